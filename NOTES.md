@@ -1,0 +1,15 @@
+# Notes
+
+## Open questions
+- The spec allows linear conditions "any moduli". That's taken to mean any positive ones, factored or not. A modulus of 0 or less is refused.
+- The spec doesn't say in which order a set is walked. Ascending order isn't promised once a quadratic leaves a choice of roots, because finding even the smallest solution is then NP-hard.
+
+## Rules that must always hold
+1. Every solution that I'm given satisfies all of my conditions.
+2. No solution is left out, even with powers of two, repeated roots or moduli that share factors.
+3. A walk gives me each solution below the combined modulus exactly once, and the count says how many that is.
+4. If I'm told that there's no solution, the conditions that are named really conflict, and I can't drop any of them and still have a conflict.
+5. If I pass off a composite number as a prime factor, I'm refused, and not given a wrong answer.
+6. A huge solution set costs no more to find, count or test than its description does.
+
+## Other rules

@@ -1,0 +1,3 @@
+# congruence
+
+A Stet package that solves linear and quadratic congruences over integers of any size.

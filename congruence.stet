@@ -1,0 +1,3 @@
+// Solves systems of linear and quadratic congruences over integers of any size.
+
+pub module
