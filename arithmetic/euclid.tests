@@ -1,0 +1,46 @@
+import random
+import ./samples { awkward, awkward_positive, nat }
+
+fn expect_bezout(a: Nat, modulus: Nat) {
+  found = extended_gcd(a, modulus)
+  expect found.gcd == a.gcd(modulus)
+  expect big.mul_mod(found.multiplier, a, modulus) == found.gcd.div_rem(modulus)?.remainder
+  expect found.multiplier.compare(modulus) < 0
+}
+
+test "every small pair" {
+  for modulus in 1..50 {
+    for a in 0..modulus { expect_bezout(nat(a), nat(modulus)) }
+  }
+}
+
+test "long numbers, with and without a common factor" (seed: Int) {
+  var rng = random.new(seed)
+  for _ in 0..20 {
+    modulus = awkward_positive(edit rng, 8)
+    a = reduce(awkward(edit rng, 8), modulus)
+    common = awkward_positive(edit rng, 3)
+    expect_bezout(a, modulus)
+    expect_bezout(a.mul(common), modulus.mul(common))
+  }
+}
+
+test "Fibonacci numbers, whose quotients are all 1" {
+  var a = nat(1), b = nat(2)
+  for _ in 0..500 {
+    expect_bezout(a, b)
+    (a, b) = (b, a.add(b))
+  }
+}
+
+test "numbers at the edges of a word" {
+  var edges = [nat(0), nat(1), nat(2)].list()
+  for bits in [32, 63, 64, 65, 127, 128, 192] {
+    power = nat(1).shl(bits)
+    edges.extend([naturals.subtract(power, nat(1)), power, power.add(nat(1))])
+  }
+
+  for i, modulus in edges {
+    for a in edges[..i] { expect_bezout(a, modulus) }
+  }
+}
