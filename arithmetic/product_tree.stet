@@ -1,0 +1,20 @@
+// The products of a list of moduli, of its halves, of their halves and so on. Reducing a long
+// number down the tree is much faster than dividing all of it by each modulus.
+
+import big { Nat }
+import ./naturals { one, reduce }
+
+pub type ProductTree { pub readonly product: Nat, pub readonly halves: Box<Halves>? }
+
+// The left half has the first `size / 2` moduli.
+pub data Halves { left: ProductTree, right: ProductTree }
+
+pub fn ProductTree.new(moduli: [Nat]) -> ProductTree {
+  if moduli.size <= 1 {
+    return ProductTree { product: moduli.first() else one(), halves: none }
+  }
+
+  left = ProductTree(moduli[..moduli.size / 2])
+  right = ProductTree(moduli[moduli.size / 2..])
+  ProductTree { product: left.product.mul(right.product), halves: Box.of(Halves { left, right }) }
+}
