@@ -1,0 +1,87 @@
+// The conditions that a caller can set.
+
+part of congruence
+
+// Wherever the package takes a number, it takes an Int, a big.Integer or a big.Nat.
+pub trait Whole { as_integer(self) -> Integer uses nothing }
+
+pub Int is Whole {
+  fn as_integer(self) -> Integer { Integer.from_int(self) }
+}
+
+pub Integer is Whole {
+  fn as_integer(self) -> Integer { self }
+}
+
+pub Nat is Whole {
+  fn as_integer(self) -> Integer { @to_integer() }
+}
+
+// Why a modulus was refused, with the number that's at fault.
+pub type BadModulus = not_positive(Integer)
+
+BadModulus is Shown {
+  fn text(self) -> Text {
+    match self {
+      :not_positive(modulus) => "a modulus has to be positive, and {modulus} isn't"
+    }
+  }
+}
+
+// One congruence in the unknown x. Its coefficients may be negative, or larger than its modulus.
+pub type Condition { equation: Equation, pub readonly modulus: Nat } where not modulus.is_zero()
+
+type Equation = linear(Linear)
+
+// a x = b
+type Linear { a: Integer, b: Integer }
+
+// The condition x ≡ residue (mod modulus).
+pub fn remainder(residue: any Whole, modulus: any Whole) -> Condition fails BadModulus {
+  linear(1, residue, modulus)
+}
+
+// The condition a x ≡ b (mod modulus).
+pub fn linear(a: any Whole, b: any Whole, modulus: any Whole) -> Condition fails BadModulus {
+  signed = modulus.as_integer()
+  if signed.sign() <= 0 { fail :not_positive(signed) }
+
+  equation = Linear { a: a.as_integer(), b: b.as_integer() }
+  Condition { equation: :linear(equation), modulus: signed.magnitude }
+}
+
+// Whether x satisfies the condition, found by substituting it.
+pub fn Condition.holds(self, x: any Whole) -> Bool {
+  reduce(@equation.difference_at(x.as_integer()).magnitude, @modulus).is_zero()
+}
+
+// Returns the left side minus the right.
+fn Equation.difference_at(self, x: Integer) -> Integer {
+  match self {
+    :linear(Linear { a, b }) => a.mul(x).sub(b)
+  }
+}
+
+fn Condition.solve_alone(self) -> Class? {
+  match @equation {
+    :linear(Linear { a, b }) => {
+      solve_linear(reduce_signed(a, @modulus), reduce_signed(b, @modulus), @modulus)
+    }
+  }
+}
+
+Condition is Shown {
+  fn text(self) -> Text {
+    match @equation {
+      :linear(Linear { a, b }) => "{term(a, "x")} ≡ {b} (mod {@modulus})"
+    }
+  }
+}
+
+fn term(coefficient: Integer, power: Str) -> Text {
+  match coefficient.to_int() {
+    some(1) => "{power}"
+    some(-1) => "-{power}"
+    else => "{coefficient}{power}"
+  }
+}

@@ -1,0 +1,59 @@
+// A plain version of the package, which tries every integer, and the comparison with it.
+
+import congruence { Condition }
+
+// Says that a x² + b x + c is a multiple of the modulus.
+pub data Rule { a: Int, b: Int, c: Int, modulus: Int }
+
+fn Rule.holds(self, x: Int) -> Bool { (@a * x * x + @b * x + @c) % @modulus == 0 }
+
+fn Rule.condition(self) -> Condition { congruence.linear(@b, -@c, @modulus) }
+
+fn combined_modulus(rules: [Rule]) -> Int {
+  var multiple = 1
+  for rule in rules { multiple *= rule.modulus / multiple.gcd(rule.modulus) }
+  multiple
+}
+
+fn search(rules: [Rule]) -> List<Int> {
+  var found = List<Int>()
+  for x in 0..combined_modulus(rules) {
+    if rules.all(rule => rule.holds(x)) { found.push(x) }
+  }
+
+  found
+}
+
+pub fn expect_same_as_search(rules: [Rule]) {
+  conditions = rules.map(rule => rule.condition())
+  for i, rule in rules {
+    for x in -3..=3 { expect conditions[i].holds(x) == rule.holds(x) }
+  }
+
+  match congruence.solve(conditions) {
+    :solutions(solutions) => expect_solutions(rules, solutions)
+    :conflict(positions) => expect_conflict(rules, positions)
+  }
+}
+
+fn expect_solutions(rules: [Rule], solutions: congruence.Solutions) {
+  modulus = combined_modulus(rules)
+  expected = search(rules)
+  expect solutions.modulus.to_u64() == u64(modulus)
+  expect solutions.count().to_u64() == u64(expected.size)
+
+  walked = solutions.walk().map(x => x.to_integer().to_int() else panic("{x} is too large"))
+  expect walked.sorted() == expected
+  for x in -modulus..modulus + 3 { expect solutions.has(x) == rules.all(rule => rule.holds(x)) }
+
+  var period = 1
+  while not expected.all(x => rules.all(rule => rule.holds(x + period))) { period += 1 }
+  expect solutions.period.to_u64() == u64(period)
+}
+
+fn expect_conflict(rules: [Rule], positions: [Int]) {
+  expect positions.is_sorted()
+  named = positions.map(position => rules[position])
+  expect search(named) == []
+  for i in 0..named.size { expect search(named[..i] + named[i + 1..]) != [] }
+}
