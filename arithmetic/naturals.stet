@@ -36,3 +36,23 @@ pub fn subtract_mod(a: Nat, b: Nat, modulus: Nat) -> Nat {
 }
 
 pub fn multiply_mod(a: Nat, b: Nat, modulus: Nat) -> Nat { reduce(a.mul(b), modulus) }
+
+pub fn power_mod(base: Nat, exponent: Nat, modulus: Nat) -> Nat {
+  big.pow_mod(base, exponent, modulus) else panic("a modulus is never zero, and fits in memory")
+}
+
+pub fn word_remainder(n: Nat, modulus: u64) -> u64 {
+  require modulus > 0
+
+  var remainder = u64(0)
+  for limb in reverse n.limbs { remainder = remainder.div_wide(limb, modulus).1 }
+  remainder
+}
+
+// A number as `prime^exponent * rest`, where the prime doesn't divide the rest.
+pub data Split { exponent: Size, rest: Nat }
+
+pub fn split_twos(n: Nat) -> Split {
+  exponent = n.trailing_zeros() else panic("zero is never split")
+  Split { exponent, rest: n.shr(exponent) }
+}

@@ -4,7 +4,7 @@
 
 import big { Nat }
 import big/limbs
-import ./naturals { reduce }
+import ./naturals { reduce, word_remainder }
 
 pub trait Ring {
   // Two elements are equal exactly when they stand for the same residue.
@@ -36,12 +36,7 @@ fn WordRing.difference(self, x: u64, y: u64) -> u64 {
 }
 
 pub WordRing is Ring {
-  fn element(self, n: Nat) -> u64 {
-    var remainder = u64(0)
-    for limb in reverse n.limbs { remainder = remainder.div_wide(limb, @modulus).1 }
-    remainder.div_wide(0, @modulus).1
-  }
-
+  fn element(self, n: Nat) -> u64 { word_remainder(n, @modulus).div_wide(0, @modulus).1 }
   fn residue(self, x: u64) -> Nat { Nat.from_u64(@product(x, 1)) }
   fn multiply(edit self, edit x: u64, y: u64) { x = @product(x, y) }
   fn square(edit self, edit x: u64) { x = @product(x, x) }

@@ -24,3 +24,31 @@ pub fn awkward_positive(edit rng: random.Rng, max_limbs: Int) -> Nat {
   n = awkward(edit rng, max_limbs)
   if n.is_zero() { nat(1) } else { n }
 }
+
+pub fn mersenne(bits: Size) -> Nat { nat(1).shl(bits).checked_sub(nat(1)) else panic("2^n > 0") }
+
+// Returns k * 2^bits + 1.
+pub fn proth(k: Int, bits: Size) -> Nat { nat(k).shl(bits).add(nat(1)) }
+
+pub fn is_prime_by_trial(n: Int) -> Bool {
+  for divisor in 2..=n.isqrt() {
+    if n % divisor == 0 { return false }
+  }
+
+  n >= 2
+}
+
+// Primes on both sides of a word's limit, with few and with many twos in p - 1.
+pub fn large_primes() -> List<Nat> {
+  [
+    nat(998_244_353),
+    mersenne(61),
+    Nat.from_u64(0xffff_ffff_0000_0001),
+    Nat.from_u64(0xffff_ffff_ffff_ffc5),
+    nat(1).shl(64).add(nat(13)),
+    proth(25, 64),
+    mersenne(127),
+    proth(45, 200),
+    mersenne(128).shl(96).add(nat(1)),
+  ]
+}

@@ -1,0 +1,50 @@
+import ./samples { is_prime_by_trial, large_primes, mersenne, nat, proth }
+
+test "the small primes multiply to their product" {
+  var product = u64(1)
+  for prime in small_primes { product *= prime }
+  expect product == small_product
+}
+
+test "small numbers agree with trial division" {
+  for n in 0..30_000 { expect is_prime(nat(n)) == is_prime_by_trial(n) }
+}
+
+test "larger numbers agree with trial division" (n: u32) {
+  expect is_prime(nat(n)) == is_prime_by_trial(n)
+}
+
+test "the Lucas test passes just the published composites, OEIS A217719" {
+  var passed = List<Int>()
+  for n in 101..32_000 by 2 {
+    var ring = WordRing(u64(n))
+    if passes_lucas(edit ring, nat(n)) != is_prime_by_trial(n) { passed.push(n) }
+  }
+
+  expect passed == [989, 3239, 5777, 10877, 27971, 29681, 30739, 31631]
+}
+
+test "composites that pass to base 2 are refused" {
+  // The two squares are of the Wieferich primes, and 3825123056546413051 passes to every base up
+  // to 23. Every Mersenne and Fermat number passes to base 2.
+  short = [8321, 42799, 1093 * 1093, 3511 * 3511, 3_215_031_751, 3_825_123_056_546_413_051]
+  for n in short { expect not is_prime(nat(n)) }
+  for n in [mersenne(67), mersenne(101), proth(1, 64), proth(1, 128)] { expect not is_prime(n) }
+}
+
+test "large primes are accepted, and their products refused" {
+  for p in large_primes() {
+    expect is_prime(p)
+    expect lucas_parameter(p.mul(p)) is none
+    for q in large_primes() { expect not is_prime(p.mul(q)) }
+  }
+}
+
+test "the Jacobi symbol over a prime says which numbers are squares" {
+  p = each(3, 5, 7, 11, 13, 17, 41, 97)
+  squares = List.filled_by(p, x => x * x % p)
+  for a in 1..200 {
+    expect jacobi(u64(a), nat(p))
+      == if a % p == 0 { 0 } else if squares.has(a % p) { 1 } else { -1 }
+  }
+}
