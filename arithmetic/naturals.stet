@@ -6,7 +6,15 @@ pub fn one() -> Nat { Nat.from_u64(1) }
 
 pub fn is_one(n: Nat) -> Bool { n.to_u64() == 1 }
 
+pub fn is_two(n: Nat) -> Bool { n.to_u64() == 2 }
+
 pub fn divide(n: Nat, divisor: Nat) -> NatDivision {
+  // A long power of two needs no division.
+  if divisor.limbs.first() == 0 and divisor.count_ones() == 1 {
+    bits = divisor.bit_length() - 1
+    return NatDivision { quotient: n.shr(bits), remainder: n.low_bits(bits) }
+  }
+
   n.div_rem(divisor) else panic("a modulus is never zero")
 }
 
@@ -55,4 +63,22 @@ pub data Split { exponent: Size, rest: Nat }
 pub fn split_twos(n: Nat) -> Split {
   exponent = n.trailing_zeros() else panic("zero is never split")
   Split { exponent, rest: n.shr(exponent) }
+}
+
+// Takes every copy of `factor` out of n. It recurses on the factor's square, so a million copies
+// take about forty divisions.
+pub fn split_off(n: Nat, factor: Nat) -> Split {
+  require not n.is_zero(), factor.bit_length() >= 2
+
+  if is_two(factor) { return split_twos(n) }
+  first = divide(n, factor)
+  if not first.remainder.is_zero() { return Split { exponent: 0, rest: n } }
+
+  pairs = split_off(first.quotient, factor.mul(factor))
+  last = divide(pairs.rest, factor)
+  if last.remainder.is_zero() {
+    Split { exponent: 2 * pairs.exponent + 2, rest: last.quotient }
+  } else {
+    Split { exponent: 2 * pairs.exponent + 1, rest: pairs.rest }
+  }
 }
