@@ -3,12 +3,12 @@
 // There can be very many roots: x² = 0 has 2^500 of them modulo 2^1000. But they always make up at
 // most two classes, which have the same modulus, and that's how they're returned.
 
-import big { Nat }
+import big { Integer, Nat }
 import ../arithmetic/naturals {
-  is_two, multiply_mod, negate_mod, one, reduce, split_off, subtract_mod,
+  is_two, multiply_mod, negate_mod, one, reduce, reduce_signed, split_off, subtract_mod,
 }
 import ../arithmetic/tonelli_shanks { inverse_square_root }
-import ./classes { Class }
+import ./classes { Class, solve_linear }
 
 // The caller has checked that the prime is one.
 pub type PrimePower {
@@ -24,6 +24,39 @@ pub fn PrimePower.new(prime: Nat, exponent: Size) -> PrimePower {
 
 fn PrimePower.with_exponent(self, exponent: Size) -> PrimePower {
   if exponent == @exponent { self } else { PrimePower(@prime, exponent) }
+}
+
+// a x² + b x + c
+pub data Quadratic { a: Integer, b: Integer, c: Integer }
+
+// Returns where the quadratic is a multiple of the modulus: nowhere, in one class, or in two that
+// are disjoint and can't be written as one.
+pub fn quadratic_roots(quadratic: Quadratic, modulus: PrimePower) -> List<Class> {
+  require modulus.exponent >= 1
+
+  m = modulus.value
+  a = reduce_signed(quadratic.a, m)
+  b = reduce_signed(quadratic.b, m)
+  c = reduce_signed(quadratic.c, m)
+  if a.is_zero() { return [solve_linear(b, negate_mod(c, m), m) else return []] }
+
+  // Completing the square multiplies by 4a, to give (2a x + b)² = b² - 4ac. Nothing is gained or
+  // lost by that if the modulus is multiplied by 4a's factors of the prime too.
+  wider = modulus.with_exponent(modulus.exponent + split_off(a.shl(2), modulus.prime).exponent)
+  discriminant = b.mul(b).to_integer().sub(a.mul(c).shl(2).to_integer())
+  roots = square_roots(reduce_signed(discriminant, wider.value), wider).filter_map(y => {
+    target = subtract_mod(y.residue, reduce(b, y.modulus), y.modulus)
+    solve_linear(reduce(a.shl(1), y.modulus), target, y.modulus)
+  })
+
+  // Two classes that are half of their modulus apart make up one.
+  if is_two(modulus.prime) and roots is [first, second] {
+    half = first.modulus.shr(1)
+    residue = reduce(first.residue, half)
+    if residue == reduce(second.residue, half) { return [Class { residue, modulus: half }] }
+  }
+
+  roots
 }
 
 // Solves y² = n, for an n that's below the modulus.

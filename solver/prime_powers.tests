@@ -43,3 +43,36 @@ test "a long root is found again from its square, however often the prime divide
     }
   }
 }
+
+fn expect_roots_as_searched(a: Int, b: Int, c: Int, p: Int, k: Size) {
+  m = p.pow(k)
+  quadratic = Quadratic { a: Integer.from_int(a), b: Integer.from_int(b), c: Integer.from_int(c) }
+  roots = quadratic_roots(quadratic, PrimePower(nat(p), k))
+  expect members(roots, m)
+    == List.filled_by(m, x => x).filter(x => (a * x * x + b * x + c) % m == 0)
+  expect roots.size <= 2 and roots.all(root => root.modulus == roots[0].modulus)
+}
+
+test "every quadratic modulo a tiny prime power agrees with a search" {
+  (p, k) =
+    each((2, 1), (2, 2), (2, 3), (2, 4), (2, 5), (3, 1), (3, 2), (3, 3), (5, 1), (5, 2), (7, 1))
+  m = p.pow(k)
+  for a in 0..m {
+    for b in 0..m {
+      for c in 0..m { expect_roots_as_searched(a, b, c, p, k) }
+    }
+  }
+}
+
+test "quadratics whose coefficients and roots share the prime agree with a search" (seed: Int) {
+  var rng = random.new(seed)
+  for (p, k) in [(2, 10), (3, 6), (5, 4)] {
+    [a, b, c] = List.filled_by(3, _ => rng.between(-30, 30) * p.pow(rng.below(k)))
+      else panic("three were made")
+    x = rng.between(-99, 99)
+    expect_roots_as_searched(a, b, c, p, k)
+
+    // This is a (X - x) (X - x - b), whose roots are close when the prime divides b.
+    expect_roots_as_searched(a, -a * (2 * x + b), a * x * (x + b), p, k)
+  }
+}
