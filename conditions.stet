@@ -18,14 +18,35 @@ pub Nat is Whole {
 }
 
 // Why a modulus was refused, with the number that's at fault.
-pub type BadModulus = not_positive(Integer)
+pub type BadModulus = not_positive(Integer) | not_prime(Integer)
 
 BadModulus is Shown {
   fn text(self) -> Text {
     match self {
       :not_positive(modulus) => "a modulus has to be positive, and {modulus} isn't"
+      :not_prime(factor) => "a modulus's factors have to be prime, and {factor} isn't"
     }
   }
+}
+
+// A modulus with its prime factors. Checking them takes longer than finding a square root does, so
+// make one of these for all the conditions that share it.
+pub type Factored { pub readonly value: Nat, powers: List<PrimePower> } where not value.is_zero()
+
+// Makes a modulus from pairs of a prime and its exponent, so 360 is [(2, 3), (3, 2), (5, 1)]. They
+// can be in any order, and a prime can be repeated.
+pub fn factored<Prime: Whole>(factors: [(Prime, Size)]) -> Factored fails BadModulus {
+  var exponents = Map<Nat, Size>()
+  for (factor, exponent) in factors {
+    signed = factor.as_integer()
+    prime = signed.magnitude
+    if signed.negative or not (exponents.has(prime) or is_prime(prime)) { fail :not_prime(signed) }
+    exponents.get_or_insert(prime, 0) += exponent
+  }
+
+  exponents.retain((_, exponent) => exponent > 0)
+  powers = exponents.map((prime, exponent) => PrimePower(prime, exponent))
+  Factored { value: ProductTree(powers.map(power => power.value)).product, powers }
 }
 
 // One congruence in the unknown x. Its coefficients may be negative, or larger than its modulus.

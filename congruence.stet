@@ -6,7 +6,10 @@ part conditions, solutions
 
 import big { Integer, Nat }
 import ./arithmetic/naturals { quotient, reduce, reduce_signed }
+import ./arithmetic/primes { is_prime }
+import ./arithmetic/product_tree { ProductTree }
 import ./solver/classes { Class, least_common_multiple, solve_linear }
+import ./solver/prime_powers { PrimePower }
 import ./solver/system { Requirement }
 
 // A conflict lists positions in the conditions, in ascending order. No integer satisfies all of

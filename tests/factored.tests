@@ -1,0 +1,28 @@
+import big { Integer, Nat }
+import congruence { BadModulus, factored }
+
+test "a modulus is the product of its factors, in any order and with repeats" {
+  expect "{factored([(2, 3), (3, 2), (5, 1)]).value}" == "360"
+  expect "{factored([(5, 1), (2, 1), (7, 0), (3, 2), (2, 2)]).value}" == "360"
+  expect "{factored(List<(Int, Size)>()).value}" == "1"
+}
+
+test "a factor that isn't prime is refused, even with an exponent of 0" {
+  factor = each(-3, 0, 1, 9, 561, 3_215_031_751)
+  expect factored([(3, 1), (factor, each(0, 1))]) fails BadModulus.not_prime(
+    Integer.from_int(factor)
+  )
+}
+
+test "a long factor is checked too" {
+  prime = Integer.from_int(2).pow(127).sub_int(1)
+  expect factored([(prime, 2)]).value == prime.magnitude.pow(2)
+  expect factored([(prime.pow(2), 1)]) fails BadModulus.not_prime(prime.pow(2))
+  expect factored([(Nat.from_u64(7), 1)]).value == Nat.from_u64(7)
+}
+
+test "a refusal says which number is at fault" {
+  four = Integer.from_int(4)
+  expect "{BadModulus.not_prime(four)}" == "a modulus's factors have to be prime, and 4 isn't"
+  expect "{BadModulus.not_positive(four.neg())}" == "a modulus has to be positive, and -4 isn't"
+}
