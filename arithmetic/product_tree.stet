@@ -18,3 +18,20 @@ pub fn ProductTree.new(moduli: [Nat]) -> ProductTree {
   right = ProductTree(moduli[moduli.size / 2..])
   ProductTree { product: left.product.mul(right.product), halves: Box.of(Halves { left, right }) }
 }
+
+// Returns n's remainder by each modulus, in order. A tree of no moduli has the one modulus 1.
+pub fn ProductTree.remainders(self, n: Nat) -> List<Nat> {
+  var found = List<Nat>()
+  @push_remainders(n, edit found)
+  found
+}
+
+fn ProductTree.push_remainders(self, n: Nat, edit found: List<Nat>) {
+  remainder = reduce(n, @product)
+  if @halves is some(halves) {
+    halves.left.push_remainders(remainder, edit found)
+    halves.right.push_remainders(remainder, edit found)
+  } else {
+    found.push(remainder)
+  }
+}
