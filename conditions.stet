@@ -52,7 +52,7 @@ pub fn factored<Prime: Whole>(factors: [(Prime, Size)]) -> Factored fails BadMod
 // One congruence in the unknown x. Its coefficients may be negative, or larger than its modulus.
 pub type Condition { equation: Equation, pub readonly modulus: Nat } where not modulus.is_zero()
 
-type Equation = linear(Linear)
+type Equation = linear(Linear) | quadratic(Quadratic, List<PrimePower>)
 
 // a x = b
 type Linear { a: Integer, b: Integer }
@@ -71,6 +71,18 @@ pub fn linear(a: any Whole, b: any Whole, modulus: any Whole) -> Condition fails
   Condition { equation: :linear(equation), modulus: signed.magnitude }
 }
 
+// The condition x² ≡ residue (mod modulus).
+pub fn square(residue: any Whole, modulus: Factored) -> Condition {
+  quadratic(1, 0, residue.as_integer().neg(), modulus)
+}
+
+// The condition a x² + b x + c ≡ 0 (mod modulus). Any coefficient may share factors with the
+// modulus, or be 0.
+pub fn quadratic(a: any Whole, b: any Whole, c: any Whole, modulus: Factored) -> Condition {
+  polynomial = Quadratic { a: a.as_integer(), b: b.as_integer(), c: c.as_integer() }
+  Condition { equation: :quadratic(polynomial, modulus.powers), modulus: modulus.value }
+}
+
 // Whether x satisfies the condition, found by substituting it.
 pub fn Condition.holds(self, x: any Whole) -> Bool {
   reduce(@equation.difference_at(x.as_integer()).magnitude, @modulus).is_zero()
@@ -80,14 +92,7 @@ pub fn Condition.holds(self, x: any Whole) -> Bool {
 fn Equation.difference_at(self, x: Integer) -> Integer {
   match self {
     :linear(Linear { a, b }) => a.mul(x).sub(b)
-  }
-}
-
-fn Condition.solve_alone(self) -> Class? {
-  match @equation {
-    :linear(Linear { a, b }) => {
-      solve_linear(reduce_signed(a, @modulus), reduce_signed(b, @modulus), @modulus)
-    }
+    :quadratic(Quadratic { a, b, c }, _) => a.mul(x).add(b).mul(x).add(c)
   }
 }
 
@@ -95,6 +100,15 @@ Condition is Shown {
   fn text(self) -> Text {
     match @equation {
       :linear(Linear { a, b }) => "{term(a, "x")} ≡ {b} (mod {@modulus})"
+      :quadratic(Quadratic { a, b, c }, _) => {
+        middle = if b.is_zero() {
+          ""
+        } else {
+          " {if b.negative { "-" } else { "+" }} {term(b.abs(), "x")}"
+        }
+
+        "{term(a, "x²")}{middle} ≡ {c.neg()} (mod {@modulus})"
+      }
     }
   }
 }

@@ -3,39 +3,108 @@
 part of congruence
 
 // The integers that satisfy some conditions. There's always at least one.
+//
+// They're kept as a residue that they all share, and a free choice between two residues for each
+// of some prime powers. That's also how they print: "x ≡ 1 (mod 6), x ≡ 2 or 3 (mod 5)".
 pub type Solutions {
   // The combined modulus: the least common multiple of the conditions' moduli.
   pub readonly modulus: Nat,
   // The smallest step by which the solutions repeat. It divides the combined modulus.
   pub readonly period: Nat,
   fixed: Class,
+  forks: List<Fork>,
+  fork_moduli: ProductTree,
+}
+
+fn solutions_of(parts: System) -> Solutions fails Conflict {
+  description = parts.solve()
+  fork_moduli = ProductTree(description.forks.map(fork => fork.modulus))
+  period = description.fixed.modulus.mul(fork_moduli.product)
+  Solutions {
+    modulus: parts.combined_modulus(period),
+    period,
+    fixed: description.fixed,
+    forks: description.forks,
+    fork_moduli,
+  }
 }
 
 // Returns how many solutions there are in 0..modulus.
-pub fn Solutions.count(self) -> Nat { quotient(@modulus, @period) }
+pub fn Solutions.count(self) -> Nat { quotient(@modulus, @period).shl(@forks.size) }
 
 // Whether x is a solution. It may be negative, or beyond the combined modulus.
 pub fn Solutions.has(self, x: any Whole) -> Bool {
-  reduce_signed(x.as_integer(), @fixed.modulus) == @fixed.residue
+  within = reduce_signed(x.as_integer(), @period)
+  if reduce(within, @fixed.modulus) != @fixed.residue { return false }
+
+  residues = @fork_moduli.remainders(within)
+  for i, fork in @forks {
+    if residues[i] != fork.low and residues[i] != fork.high { return false }
+  }
+
+  true
 }
 
-// Goes through the solutions in 0..modulus, in ascending order.
+// Goes through the solutions in 0..modulus, each once. It takes one period at a time, from the
+// lowest, but those within a period come in no particular order. With only linear conditions each
+// period has one solution, so they ascend.
 pub fn Solutions.walk(self) -> Walk {
-  Walk { modulus: @modulus, period: @period, current: @fixed.residue }
+  lows = @forks.map(fork => Class { residue: fork.low, modulus: fork.modulus })
+  Walk { modulus: @modulus, period: @period, forks: @forks, offset: join([@fixed].list() + lows) }
+}
+
+// Returns the smallest number that's in all of these classes, whose moduli are coprime.
+fn join(pieces: [Class]) -> Nat {
+  (intersect(pieces) catch _ { panic("classes with coprime moduli always meet") }).residue
 }
 
 Solutions is Shown {
-  fn text(self) -> Text { "x ≡ {@fixed.residue} (mod {@fixed.modulus})" }
+  fn text(self) -> Text {
+    var pieces = @forks.map(fork => "x ≡ {fork.low} or {fork.high} (mod {fork.modulus})")
+    if pieces.is_empty() or not naturals.is_one(@fixed.modulus) {
+      pieces.insert(0, "x ≡ {@fixed.residue} (mod {@fixed.modulus})")
+    }
+
+    pieces.join(", ")
+  }
 }
 
 // An iterator that works out each solution as it's asked for.
-pub type Walk { modulus: Nat, period: Nat, current: Nat }
+pub type Walk {
+  modulus: Nat,
+  period: Nat,
+  forks: List<Fork>,
+  // The next solution is start + offset, where start is a multiple of the period.
+  start: Nat = Nat.zero(),
+  offset: Nat,
+  visited: Int = 0,
+  // Subtracting item i from the offset crosses fork i, and changes nothing else. Fork i isn't
+  // crossed until 2^i solutions have been visited, so they're only made as they're needed.
+  crossings: List<Nat> = [],
+}
 
 pub Walk is Iterator {
   fn next(edit self) -> Nat? {
-    if @current.compare(@modulus) >= 0 { return none }
+    if @start.compare(@modulus) >= 0 { return none }
 
-    following = @current.add(@period)
-    replace(edit @current, following)
+    // This is a Gray code, which reaches every combination of sides from any first one, and crosses
+    // a single fork at each step.
+    solution = @start.add(@offset)
+    @visited += 1
+    fork = @visited.trailing_zeros()
+    if fork < @forks.size { @cross(fork) } else { @start = @start.add(@period) }
+    solution
   }
+}
+
+fn Walk.cross(edit self, index: Int) {
+  if index == @crossings.size {
+    fork = @forks[index]
+    others = Class { residue: Nat.zero(), modulus: quotient(@period, fork.modulus) }
+    back = Class { residue: subtract_mod(fork.low, fork.high, fork.modulus), modulus: fork.modulus }
+    @crossings.push(join([others, back]))
+  }
+
+  @offset = subtract_mod(@offset, @crossings[index], @period)
+  @crossings[index] = negate_mod(@crossings[index], @period)
 }

@@ -1,12 +1,7 @@
 import big { Integer, Nat }
-import congruence { Condition, Solutions, linear, remainder, solve }
+import congruence { linear, remainder, solve }
 import random
-import ./model { Rule, expect_same_as_search }
-
-fn solved(conditions: [Condition]) -> Solutions {
-  :solutions(solutions) = solve(conditions) else panic("expected a solution")
-  solutions
-}
+import ./model { Rule, expect_same_as_search, solved }
 
 test "Sunzi's puzzle" {
   solutions = solved([remainder(2, 3), remainder(3, 5), remainder(2, 7)])
@@ -56,7 +51,7 @@ test "small linear systems agree with a search" (seed: Int) {
   for _ in 0..rng.below(6) {
     b = rng.between(-40, 40)
     c = if rng.chance(0.7) { -b * x } else { rng.between(-40, 40) }
-    rules.push(Rule { a: 0, b, c, modulus: 360.gcd(1 + rng.below(360)) })
+    rules.push(Rule { a: 0, b, c, modulus: 360.gcd(1 + rng.below(360)), is_linear: true })
   }
 
   expect_same_as_search(rules)

@@ -1,13 +1,25 @@
 // A plain version of the package, which tries every integer, and the comparison with it.
 
-import congruence { Condition }
+import congruence { Condition, Solutions }
 
-// Says that a x² + b x + c is a multiple of the modulus.
-pub data Rule { a: Int, b: Int, c: Int, modulus: Int }
+// Says that a x² + b x + c is a multiple of the modulus. In a linear rule, a is 0.
+pub data Rule { a: Int, b: Int, c: Int, modulus: Int, is_linear: Bool = false }
 
 fn Rule.holds(self, x: Int) -> Bool { (@a * x * x + @b * x + @c) % @modulus == 0 }
 
-fn Rule.condition(self) -> Condition { congruence.linear(@b, -@c, @modulus) }
+fn Rule.condition(self) -> Condition {
+  if @is_linear { return congruence.linear(@b, -@c, @modulus) }
+
+  var factors = List<(Int, Size)>(), rest = @modulus
+  for divisor in 2..=@modulus {
+    while rest % divisor == 0 {
+      factors.push((divisor, 1))
+      rest /= divisor
+    }
+  }
+
+  congruence.quadratic(@a, @b, @c, congruence.factored(factors))
+}
 
 fn combined_modulus(rules: [Rule]) -> Int {
   var multiple = 1
@@ -24,6 +36,11 @@ fn search(rules: [Rule]) -> List<Int> {
   found
 }
 
+pub fn solved(conditions: [Condition]) -> Solutions {
+  :solutions(solutions) = congruence.solve(conditions) else panic("expected a solution")
+  solutions
+}
+
 pub fn expect_same_as_search(rules: [Rule]) {
   conditions = rules.map(rule => rule.condition())
   for i, rule in rules {
@@ -36,7 +53,7 @@ pub fn expect_same_as_search(rules: [Rule]) {
   }
 }
 
-fn expect_solutions(rules: [Rule], solutions: congruence.Solutions) {
+fn expect_solutions(rules: [Rule], solutions: Solutions) {
   modulus = combined_modulus(rules)
   expected = search(rules)
   expect solutions.modulus.to_u64() == u64(modulus)
@@ -49,10 +66,11 @@ fn expect_solutions(rules: [Rule], solutions: congruence.Solutions) {
   var period = 1
   while not expected.all(x => rules.all(rule => rule.holds(x + period))) { period += 1 }
   expect solutions.period.to_u64() == u64(period)
+  expect walked.map(x => x / period).is_sorted()
 }
 
 fn expect_conflict(rules: [Rule], positions: [Int]) {
-  expect positions.is_sorted()
+  expect positions.is_sorted() and positions.size <= 3
   named = positions.map(position => rules[position])
   expect search(named) == []
   for i in 0..named.size { expect search(named[..i] + named[i + 1..]) != [] }
