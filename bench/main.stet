@@ -1,0 +1,85 @@
+// Times the package on small, long and very many conditions.
+
+import big { Nat }
+import congruence { Condition, Solutions, factored, linear, quadratic, remainder, solve, square }
+import random
+import extra/timing
+
+fn solved(conditions: [Condition]) -> Solutions {
+  :solutions(solutions) = solve(conditions) else panic("every case has a solution")
+  solutions
+}
+
+fn odd_primes(count: Int) -> List<(Int, Size)> {
+  var primes = List<(Int, Size)>(), candidate = 3
+  while primes.size < count {
+    if is_odd_prime(candidate) { primes.push((candidate, 1)) }
+    candidate += 2
+  }
+
+  primes
+}
+
+fn is_odd_prime(n: Int) -> Bool {
+  for divisor in 3..=n.isqrt() by 2 {
+    if n % divisor == 0 { return false }
+  }
+
+  true
+}
+
+fn main() {
+  var rng = random.new(1)
+  one = Nat.from_u64(1)
+  x = Nat.from_bytes(rng.bytes(125_000))
+  (a, m) = (Nat.from_bytes(rng.bytes(12_500)), Nat.from_bytes(rng.bytes(12_500)))
+  p224 = one.shl(224).to_integer().sub(one.shl(96).to_integer()).add_int(1).magnitude
+  mersenne = one.shl(2203).to_integer().sub_int(1).magnitude
+  proth = Nat.from_u64(2247).shl(4000).add(one)
+  squared = x.mul(x)
+  many_primes = [square(1, factored(odd_primes(10_000)))]
+
+  var remainders = List<Condition>(), repeats = List<Condition>()
+  for _ in 0..10_000 {
+    modulus = Nat.from_u64(rng.next())
+    remainders.push(remainder(x.div_rem(modulus)?.remainder else panic("it's not 0"), modulus))
+  }
+
+  for i in 0..1_000_000 { repeats.push(remainder(-1, 1 + i % 1000)) }
+
+  cases: List<(Text, List<Condition>)> = [
+    ("3 small remainders", [remainder(2, 3), remainder(3, 5), remainder(2, 7)]),
+    ("10,000 remainders of 64 bits", remainders),
+    ("a million remainders up to 1,000", repeats),
+    ("a x = b, 100,000 bits", [linear(a, a.mul(x), m)]),
+    ("root mod 998244353", [square(123_456_789 * 123_456_789, factored([(998_244_353, 1)]))]),
+    ("root mod the P-224 prime", [square(3, factored([(p224, 1)]))]),
+    ("root mod 2^2203 - 1", [square(a.low_bits(2000).pow(2), factored([(mersenne, 1)]))]),
+    ("root mod 2247 * 2^4000 + 1", [square(a.low_bits(4000).pow(2), factored([(proth, 1)]))]),
+    ("root mod 2^1000000", [square(squared, factored([(2, 1_000_000)]))]),
+    ("root mod 7^356000", [square(squared, factored([(7, 356_000)]))]),
+    (
+      "quadratic mod 7^35600",
+      [quadratic(a, m, a.mul(x).add(m).mul(x).to_integer().neg(), factored([(7, 35_600)]))],
+    ),
+    ("roots mod 10,000 primes", many_primes),
+  ]
+
+  systems = cases.map(((name, conditions)) => (name, timing.inputs([conditions])))
+  primes = timing.inputs([mersenne])
+  huge = solved(many_primes)
+  members = timing.inputs([one, huge.walk().first() else panic("there's a solution")])
+  moderate = timing.inputs([solved([square(1, factored(odd_primes(40)))])])
+
+  report = timing.run(timing.Options { rounds: 5 }, (edit bench) => {
+    for (name, system) in systems {
+      bench.time(name, system, conditions => solved(conditions).walk().first())
+    }
+
+    bench.time("check that 2^2203 - 1 is prime", primes, prime => factored([(prime, 1)]).value)
+    bench.time("test one of 2^10000 roots", members, member => huge.has(member))
+    bench.time("walk a million of 2^40 roots", moderate, set => set.walk().get(999_999))
+  })
+
+  Console.print(report.text())
+}
