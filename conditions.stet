@@ -29,8 +29,8 @@ BadModulus is Shown {
   }
 }
 
-// A modulus with its prime factors. Checking them takes longer than finding a square root does, so
-// make one of these for all the conditions that share it.
+// A modulus with its prime factors. Checking them can take longer than finding a square root does,
+// so make one of these for all the conditions that share it.
 pub type Factored { pub readonly value: Nat, powers: List<PrimePower> } where not value.is_zero()
 
 // Makes a modulus from pairs of a prime and its exponent, so 360 is [(2, 3), (3, 2), (5, 1)]. They
@@ -101,12 +101,8 @@ Condition is Shown {
     match @equation {
       :linear(Linear { a, b }) => "{term(a, "x")} ≡ {b} (mod {@modulus})"
       :quadratic(Quadratic { a, b, c }, _) => {
-        middle = if b.is_zero() {
-          ""
-        } else {
-          " {if b.negative { "-" } else { "+" }} {term(b.abs(), "x")}"
-        }
-
+        sign = if b.negative { "-" } else { "+" }
+        middle = if b.is_zero() { "" } else { " {sign} {term(b.abs(), "x")}" }
         "{term(a, "x²")}{middle} ≡ {c.neg()} (mod {@modulus})"
       }
     }

@@ -14,7 +14,7 @@ pub module
 part conditions, solutions
 
 import big { Integer, Nat }
-import ./arithmetic/naturals { negate_mod, quotient, reduce, reduce_signed, subtract, subtract_mod }
+import ./arithmetic/naturals { negate_mod, quotient, reduce, reduce_signed, subtract_mod }
 import ./arithmetic/primes { is_prime }
 import ./arithmetic/product_tree { ProductTree }
 import ./solver/classes { Class, intersect, solve_linear }

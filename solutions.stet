@@ -49,7 +49,7 @@ pub fn Solutions.has(self, x: any Whole) -> Bool {
 // lowest, but those within a period come in no particular order. With only linear conditions each
 // period has one solution, so they ascend.
 pub fn Solutions.walk(self) -> Walk {
-  lows = @forks.map(fork => Class { residue: fork.low, modulus: fork.modulus })
+  lows = @forks.map(fork => Class.around(fork.low, fork.modulus))
   Walk { modulus: @modulus, period: @period, forks: @forks, offset: join([@fixed].list() + lows) }
 }
 
@@ -100,8 +100,8 @@ pub Walk is Iterator {
 fn Walk.cross(edit self, index: Int) {
   if index == @crossings.size {
     fork = @forks[index]
-    others = Class { residue: Nat.zero(), modulus: quotient(@period, fork.modulus) }
-    back = Class { residue: subtract_mod(fork.low, fork.high, fork.modulus), modulus: fork.modulus }
+    others = Class.multiples_of(quotient(@period, fork.modulus))
+    back = Class.around(subtract_mod(fork.low, fork.high, fork.modulus), fork.modulus)
     @crossings.push(join([others, back]))
   }
 

@@ -74,6 +74,7 @@ pub fn split_off(n: Nat, factor: Nat) -> Split {
   first = divide(n, factor)
   if not first.remainder.is_zero() { return Split { exponent: 0, rest: n } }
 
+  // allow(may-not-terminate): the factor's length doubles at each level, until it's longer than n.
   pairs = split_off(first.quotient, factor.mul(factor))
   last = divide(pairs.rest, factor)
   if last.remainder.is_zero() {

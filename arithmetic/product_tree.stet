@@ -14,6 +14,7 @@ pub fn ProductTree.new(moduli: [Nat]) -> ProductTree {
     return ProductTree { product: moduli.first() else one(), halves: none }
   }
 
+  // allow(may-not-terminate): each level halves the list.
   left = ProductTree(moduli[..moduli.size / 2])
   right = ProductTree(moduli[moduli.size / 2..])
   ProductTree { product: left.product.mul(right.product), halves: Box.of(Halves { left, right }) }

@@ -74,6 +74,8 @@ fn find_canceling_power<R: Ring>(
   half = bits.size / 2
   var low_error = copy error
   for _ in half..bits.size { ring.square(edit low_error) }
+
+  // allow(may-not-terminate): each level halves the bits, and there's always at least one.
   find_canceling_power(edit ring, low_error, powers, edit bits[..half])
 
   var high_error = take error

@@ -12,7 +12,12 @@ pub data Class { residue: Nat, modulus: Nat } where residue.compare(modulus) < 0
 // The class at this position has nothing in common with the intersection of those before it.
 pub data Disjoint { position: Int }
 
-pub fn Class.everything() -> Class { Class { residue: Nat.zero(), modulus: one() } }
+// Returns the class that n is in.
+pub fn Class.around(n: Nat, modulus: Nat) -> Class {
+  Class { residue: reduce(n, modulus), modulus }
+}
+
+pub fn Class.multiples_of(modulus: Nat) -> Class { Class { residue: Nat.zero(), modulus } }
 
 // Whether some integer is in both classes.
 pub fn Class.meets(self, other: Class) -> Bool {
@@ -40,7 +45,7 @@ pub fn intersect(classes: [Class]) -> Class fails Disjoint {
 
   // Each batch is about as long as the modulus so far. One tree over all the classes would have a
   // product far longer than the answer if the moduli repeat.
-  var merged = Class.everything(), start = 0
+  var merged = Class.multiples_of(one()), start = 0
   while start < classes.size {
     end = batch_end(classes, start, merged.modulus.bit_length())
     batch = classes[start..end]
@@ -94,6 +99,6 @@ fn steps_into(
 }
 
 pub fn least_common_multiple(moduli: [Nat]) -> Nat {
-  multiples = moduli.map(modulus => Class { residue: Nat.zero(), modulus })
+  multiples = moduli.map(modulus => Class.multiples_of(modulus))
   (intersect(multiples) catch _ { panic("0 is a multiple of every modulus") }).modulus
 }

@@ -63,7 +63,7 @@ pub fn quadratic_roots(quadratic: Quadratic, modulus: PrimePower) -> List<Class>
 fn square_roots(n: Nat, modulus: PrimePower) -> List<Class> {
   if n.is_zero() {
     half = modulus.with_exponent(modulus.exponent.ceil_div(2))
-    return [Class { residue: Nat.zero(), modulus: half.value }]
+    return [Class.multiples_of(half.value)]
   }
 
   // A root has half of n's factors of the prime, and the rest of it is a root of the rest of n.
@@ -102,6 +102,8 @@ fn lifted_inverse_root(unit: Nat, modulus: PrimePower) -> Nat? {
 
   // Modulo a power of two, the halving costs two bits of each step.
   lower = modulus.with_exponent(modulus.exponent.ceil_div(2) + Int(is_even))
+
+  // allow(may-not-terminate): each level about halves the exponent.
   z = try lifted_inverse_root(reduce(unit, lower.value), lower)
 
   m = modulus.value

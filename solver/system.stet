@@ -7,7 +7,7 @@
 // one to offer two candidates, and one to rule out each.
 
 import big { Nat }
-import ../arithmetic/naturals { quotient, reduce }
+import ../arithmetic/naturals { quotient }
 import ../arithmetic/product_tree { ProductTree }
 import ./classes { Class, intersect, least_common_multiple }
 
@@ -62,7 +62,7 @@ fn System.combine(self) -> Description fails Conflict {
   for i, group in groups {
     // This is all that the linear conditions say about the candidates.
     common = moduli[i].gcd(group[0].roots[0].modulus)
-    allowed = Class { residue: reduce(residues[i], common), modulus: common }
+    allowed = Class.around(residues[i], common)
     match group[0].roots.filter(root => root.meets(allowed) and objector(group, root) is none) {
       [] => fail @blame(group)
       [root] => settled.push(root)
@@ -75,7 +75,7 @@ fn System.combine(self) -> Description fails Conflict {
 
   // A fork whose two sides both survived already says all that `merged` does about its prime.
   modulus = quotient(merged.modulus, ProductTree(implied).product)
-  settled.push(Class { residue: reduce(merged.residue, modulus), modulus })
+  settled.push(Class.around(merged.residue, modulus))
   fixed = intersect(settled) catch _ { panic("each root was checked against the linear class") }
   Description { fixed, forks }
 }
