@@ -64,6 +64,8 @@ pub fn remainder(residue: any Whole, modulus: any Whole) -> Condition fails BadM
 
 // The condition a x ≡ b (mod modulus).
 pub fn linear(a: any Whole, b: any Whole, modulus: any Whole) -> Condition fails BadModulus {
+  claim fails == (modulus.as_integer().value() <= 0)
+
   signed = modulus.as_integer()
   if signed.sign() <= 0 { fail :not_positive(signed) }
 
@@ -85,14 +87,27 @@ pub fn quadratic(a: any Whole, b: any Whole, c: any Whole, modulus: Factored) ->
 
 // Whether x satisfies the condition, found by substituting it.
 pub fn Condition.holds(self, x: any Whole) -> Bool {
-  reduce(@equation.difference_at(x.as_integer()).magnitude, @modulus).is_zero()
+  claim result == (@equation.exact_difference(x.as_integer().value()) % @modulus.value() == 0)
+
+  division = @equation.difference_at(x.as_integer()).magnitude.div_rem(@modulus)
+    else panic("a modulus is never zero")
+  division.remainder.is_zero()
 }
 
 // Returns the left side minus the right.
 fn Equation.difference_at(self, x: Integer) -> Integer {
+  claim result.value() == @exact_difference(x.value())
+
   match self {
     :linear(Linear { a, b }) => a.mul(x).sub(b)
     :quadratic(Quadratic { a, b, c }, _) => a.mul(x).add(b).mul(x).add(c)
+  }
+}
+
+spec fn Equation.exact_difference(self, x: Int) -> Int {
+  match self {
+    :linear(Linear { a, b }) => a.value() * x - b.value()
+    :quadratic(Quadratic { a, b, c }, _) => a.value() * x * x + b.value() * x + c.value()
   }
 }
 
