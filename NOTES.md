@@ -13,3 +13,7 @@
 6. A huge solution set costs no more to find, count or test than its description does.
 
 ## Other rules
+- No conditions at all give every integer, with a combined modulus of 1. So does a condition modulo 1, and `factored` of no factors is 1.
+- A prime that's listed twice has its exponents added. One with an exponent of 0 adds nothing, but still has to be prime.
+- A conflict has no condition to spare, but a shorter one may exist elsewhere in the list. If any conditions are impossible by themselves, the first of those is named, alone.
+- A conflict's positions count from 0, and ascend.

@@ -1,3 +1,71 @@
 # congruence
 
-A Stet package that solves linear and quadratic congruences over integers of any size.
+A Stet package that solves systems of linear and quadratic congruences over integers of any size. The moduli may share factors. The answer is either a compact set of solutions, which you can count, test or walk however large it is, or the few conditions that conflict.
+
+Add it to a project with `stet add PATH/TO/congruence local/congruence`.
+
+```stet
+import local/congruence { factored, remainder, solve, square }
+
+fn main() {
+  forty = factored([(2, 3), (5, 1)])  // 2³ × 5
+  conditions = [square(9, forty), remainder(1, 6)]
+  match solve(conditions) {
+    :solutions(set) => {
+      Console.print("{set}")  // x ≡ 1 (mod 6), x ≡ 2 or 3 (mod 5)
+      Console.print("{set.count()} below {set.modulus}")  // 8 below 120
+      Console.print("{set.has(-17)}")  // true
+      for x in set.walk() { Console.print("{x}") }  // 7, 13, 43, 37, 67, 73, 103, 97
+    }
+    :conflict(positions) => for i in positions { Console.print("conflicts: {conditions[i]}") }
+  }
+}
+```
+
+demo/main.stet has more. Build it with `stet build demo/main.stet -o tmp/demo`, and run `tmp/demo`.
+
+## The calls
+A number can be an `Int`, a `big.Integer` or a `big.Nat`. Coefficients may be negative or larger than the modulus. Solutions and counts are `big.Nat`s.
+
+| Call | What it gives |
+|-|-|
+| `remainder(r, m)` | The condition x ≡ r (mod m). It fails unless m is positive |
+| `linear(a, b, m)` | The condition a x ≡ b (mod m), likewise |
+| `factored([(p, k), …])` | The modulus p^k × …, for a quadratic. It fails unless each p is prime |
+| `square(r, factored)` | The condition x² ≡ r |
+| `quadratic(a, b, c, factored)` | The condition a x² + b x + c ≡ 0 |
+| `condition.holds(x)` | Whether x satisfies it, by substitution |
+| `solve(conditions)` | `:solutions(set)`, or `:conflict(positions)`: one to three conditions that can't all hold, each of which is needed for the conflict |
+| `set.modulus` | The combined modulus, which is the least common multiple of the conditions' moduli |
+| `set.period` | The smallest step by which the solutions repeat |
+| `set.count()` | How many solutions there are from 0 up to, but not including, the combined modulus |
+| `set.walk()` | An iterator over those, each once. They ascend if all the conditions are linear. Otherwise the periods ascend, but the solutions within one don't |
+| `set.has(x)` | Whether any integer x is a solution |
+
+Nothing limits the size of a number or an exponent, so limit those that come from outside. The time depends on the values, so don't use the package for secrets.
+
+## Speed
+These are from bench/main.stet, on one x86-64 core. Each time to solve includes finding a first solution.
+
+| Job | Time |
+|-|-:|
+| Solve 3 small remainders | 1.2 µs |
+| Solve 10,000 remainders with 64-bit moduli | 52 ms |
+| Solve a x ≡ b with 100,000 bits | 18 ms |
+| Square root modulo the P-224 prime | 39 µs |
+| Square root modulo 2^2203 − 1 | 3 ms, and 4.5 ms to check the prime |
+| Square root modulo 2^1000000, or 7^356000 | 13 ms, or 120 ms |
+| Find all 2^10000 square roots of 1 modulo 10,000 primes | 23 ms, and 0.4 ms for each `has` |
+| One step of a walk through 2^40 roots | 34 ns |
+
+## What's proved and what's tested
+**Proved:** `holds` is true for exactly the integers that satisfy a condition's congruence, for all four kinds (proved.stet, which states it for `big.Integer` arguments). `linear` refuses a modulus exactly when it isn't positive.
+
+**Only tested:** all of the solver, which is `solve`, `factored`, conflicts, counts, `has` and walks.
+- Small systems are compared with a search of every integer, which also confirms that each conflict is real and has nothing to spare. So is every quadratic modulo some small prime powers, up to 2^5.
+- Long systems have planted solutions and are judged by `holds`, and a few are compared with SymPy's answers. test/large.stet goes up to a million bits.
+
+**Checked as it runs:** each factor passes the Baillie–PSW prime test. That's known to be exact below 2^64. Above it, no composite is known to pass, but that isn't a proof.
+
+## Layout
+congruence.stet and its parts, conditions.stet and solutions.stet, are what callers see. solver/ merges residue classes, lifts roots to prime powers and finds conflicts. arithmetic/ has Euclid's algorithm, the prime test and Tonelli–Shanks.
