@@ -44,19 +44,10 @@ pub fn quadratic_roots(quadratic: Quadratic, modulus: PrimePower) -> List<Class>
   // lost by that if the modulus is multiplied by 4a's factors of the prime too.
   wider = modulus.with_exponent(modulus.exponent + split_off(a.shl(2), modulus.prime).exponent)
   discriminant = b.mul(b).to_integer().sub(a.mul(c).shl(2).to_integer())
-  roots = square_roots(reduce_signed(discriminant, wider.value), wider).filter_map(y => {
+  square_roots(reduce_signed(discriminant, wider.value), wider).filter_map(y => {
     target = subtract_mod(y.residue, reduce(b, y.modulus), y.modulus)
     solve_linear(reduce(a.shl(1), y.modulus), target, y.modulus)
   })
-
-  // Two classes that are half of their modulus apart make up one.
-  if is_two(modulus.prime) and roots is [first, second] {
-    half = first.modulus.shr(1)
-    residue = reduce(first.residue, half)
-    if residue == reduce(second.residue, half) { return [Class { residue, modulus: half }] }
-  }
-
-  roots
 }
 
 // Solves y² = n, for an n that's below the modulus.
@@ -77,6 +68,8 @@ fn square_roots(n: Nat, modulus: PrimePower) -> List<Class> {
 
 fn unit_square_roots(unit: Nat, modulus: PrimePower) -> List<Class> {
   inverse = lifted_inverse_root(unit, modulus) else return []
+
+  // Up to 8, every odd number is a root. That's one class, or the period wouldn't be the smallest.
   if is_two(modulus.prime) and modulus.exponent <= 3 {
     return [Class { residue: one(), modulus: modulus.prime }]
   }
