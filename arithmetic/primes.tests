@@ -48,3 +48,10 @@ test "the Jacobi symbol over a prime says which numbers are squares" {
       == if a % p == 0 { 0 } else if squares.has(a % p) { 1 } else { -1 }
   }
 }
+
+test "there are as many primes near the edges of a word as SymPy finds" {
+  (bits, expected) = each((64, 46), (128, 21), (256, 16))
+  edge = nat(1).shl(bits).to_integer()
+  around = List.filled_by(2000, i => edge.add_int(i - 1000).magnitude)
+  expect around.count(n => is_prime(n)) == expected
+}
