@@ -25,7 +25,7 @@ fn main() {
 demo/main.stet has more. Build it with `stet build demo/main.stet -o tmp/demo`, and run `tmp/demo`.
 
 ## The calls
-A number can be an `Int`, a `big.Integer` or a `big.Nat`. Coefficients may be negative or larger than the modulus. Solutions and counts are `big.Nat`s.
+A number can be an `Int`, a `big.Integer` or a `big.Nat`, apart from an exponent, which is a `Size`. Coefficients may be negative or larger than the modulus. Solutions and counts are `big.Nat`s.
 
 | Call | What it gives |
 |-|-|
