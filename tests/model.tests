@@ -71,6 +71,8 @@ fn expect_solutions(rules: [Rule], solutions: Solutions) {
 
 fn expect_conflict(rules: [Rule], positions: [Int]) {
   expect positions.is_sorted() and positions.size <= 3
+  if rules.find_where(rule => search([rule]) == []) is some(first) { expect positions == [first] }
+
   named = positions.map(position => rules[position])
   expect search(named) == []
   for i in 0..named.size { expect search(named[..i] + named[i + 1..]) != [] }

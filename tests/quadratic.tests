@@ -37,6 +37,24 @@ test "conflicts of one, two and three conditions" {
   expect solve(triple) is :conflict([0, 2, 3])
 }
 
+test "the first condition that's impossible by itself is named, whatever else conflicts" {
+  // The first two conflict with each other, and the last is only impossible at its second prime.
+  rules = [
+    Rule { a: 0, b: 1, c: 0, modulus: 3, is_linear: true },
+    Rule { a: 1, b: 0, c: -1, modulus: 3 },
+    Rule { a: 0, b: 2, c: -1, modulus: 4, is_linear: true },
+    Rule { a: 1, b: 0, c: -2, modulus: 3 },
+    Rule { a: 1, b: 0, c: -7, modulus: 15 },
+  ]
+
+  expect_same_as_search([
+    rules[each(0..5)],
+    rules[each(0..5)],
+    rules[each(0..5)],
+    rules[each(0..5)],
+  ])
+}
+
 test "a quadratic prints with its constant on the right" {
   nine = factored([(3, 2)])
   expect "{square(4, nine)}" == "x² ≡ 4 (mod 9)"
