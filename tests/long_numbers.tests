@@ -1,50 +1,62 @@
 // Systems that are too large to search.
 
 import big { Integer, Nat }
-import congruence { Condition, factored, linear, quadratic, remainder, solve, square }
+import congruence { Condition, Solutions, factored, remainder, solve, square }
 import random
 import ../arithmetic/samples {
   awkward, awkward_positive, is_prime_by_trial, large_primes, mersenne, nat,
 }
+import ./long_model { Planted, all_hold, combined_modulus, count }
 import ./model { solved }
 
+fn primes() -> List<Nat> { [nat(2), nat(3), nat(5)] + large_primes()[..5] }
+
+// Two is drawn twice as often as the others.
+fn any_prime(edit rng: random.Rng) -> Nat { primes()[rng.below(9) % 8] }
+
 // Returns a condition that x satisfies, whose modulus is likely to share factors with others.
-fn planted(edit rng: random.Rng, x: Integer) -> Condition {
-  primes = [nat(2), nat(2), nat(3), nat(5)] + large_primes()[..5]
-  modulus = factored(List.filled_by(3, _ => (primes[rng.below(primes.size)], Size(rng.below(5)))))
-  a = awkward(edit rng, 3).mul(primes[rng.below(primes.size)]).to_integer()
+fn planted(edit rng: random.Rng, x: Integer) -> Planted {
+  var modulus = nat(1)
+  for _ in 0..3 { modulus = modulus.mul(any_prime(edit rng).pow(rng.below(5))) }
+  a = awkward(edit rng, 3).mul(any_prime(edit rng)).to_integer()
 
   // The second root is close to x at some of the primes.
-  other = x.add(modulus.value.gcd(nat(30).pow(rng.below(4))).mul(awkward(edit rng, 2)).to_integer())
+  other = x.add(modulus.gcd(nat(30).pow(rng.below(4))).mul(awkward(edit rng, 2)).to_integer())
   match rng.below(3) {
-    0 => linear(a, a.mul(x), modulus.value.mul(awkward_positive(edit rng, 2)))
-    1 => square(x.mul(x), modulus)
-    else => quadratic(a, a.mul(x.add(other)).neg(), a.mul(x).mul(other), modulus)
+    0 => Planted { a, roots: [x], modulus: modulus.mul(awkward_positive(edit rng, 2)) }
+    1 => Planted { a: Integer.from_int(1), roots: [x, x.neg()], modulus }
+    else => Planted { a, roots: [x, other], modulus }
   }
 }
 
-test "a planted solution is found, and what's walked satisfies every condition" (seed: Int) {
-  var rng = random.new(seed)
-  x = awkward(edit rng, 12).to_integer().neg()
-  conditions = List.filled_by(1 + rng.below(6), _ => planted(edit rng, x))
-  solutions = solved(conditions)
-  expect solutions.has(x)
+fn expect_same_as_model(rules: [Planted]) {
+  match solve(rules.map(rule => rule.condition(primes()))) {
+    :solutions(solutions) => expect_solutions(rules, solutions)
+    :conflict(positions) => {
+      expect positions.is_sorted() and positions.size <= 3
+      named = positions.map(position => rules[position])
+      expect count(named, primes()).is_zero()
+      for i in 0..named.size {
+        expect not count(named[..i] + named[i + 1..], primes()).is_zero()
+      }
+    }
+  }
+}
 
-  var multiple = nat(1)
-  for condition in conditions {
-    product = multiple.mul(condition.modulus)
-    multiple =
-      product.div_rem(multiple.gcd(condition.modulus))?.quotient else panic("it's positive")
+fn expect_solutions(rules: [Planted], solutions: Solutions) {
+  expect solutions.modulus == combined_modulus(rules)
+  expect solutions.count() == count(rules, primes())
+  for root in rules.flat_map(rule => rule.roots) {
+    expect solutions.has(root) == rules.all(rule => rule.holds(root))
   }
 
-  expect solutions.modulus == multiple
-
+  conditions = rules.map(rule => rule.condition(primes()))
   var seen = Set<Nat>()
   for y in solutions.walk() {
-    expect conditions.all(condition => condition.holds(y)) and solutions.has(y)
-    expect y.compare(multiple) < 0 and not seen.has(y)
+    expect all_hold(rules, y) and conditions.all(each => each.holds(y)) and solutions.has(y)
+    expect y.compare(solutions.modulus) < 0 and not seen.has(y)
     near = y.add(solutions.period.shr(1))
-    expect solutions.has(near) == conditions.all(condition => condition.holds(near))
+    expect solutions.has(near) == all_hold(rules, near)
     seen.add(y)
     if seen.size == 40 { return }
   }
@@ -52,28 +64,36 @@ test "a planted solution is found, and what's walked satisfies every condition" 
   expect nat(seen.size) == solutions.count()
 }
 
-test "one condition from another solution is in any conflict, and each one named is needed" (
-  seed: Int,
-) {
+test "a planted solution is found, in a set that agrees with the model" (seed: Int) {
+  var rng = random.new(seed)
+  x = awkward(edit rng, 12).to_integer().neg()
+  rules = List.filled_by(1 + rng.below(6), _ => planted(edit rng, x))
+  solutions = solved(rules.map(rule => rule.condition(primes())))
+  expect solutions.has(x)
+  expect_solutions(rules, solutions)
+}
+
+test "a system with one condition from another solution agrees with the model" (seed: Int) {
   var rng = random.new(seed)
   x = awkward(edit rng, 12).to_integer()
-  var conditions = List.filled_by(8, _ => planted(edit rng, x))
+  var rules = List.filled_by(8, _ => planted(edit rng, x))
   stranger = rng.below(8)
-  conditions[stranger] = planted(edit rng, x.add_int(1 + rng.below(100)))
+  rules[stranger] = planted(edit rng, x.add_int(1 + rng.below(100)))
+  expect_same_as_model(rules)
+}
 
-  match solve(conditions) {
-    :solutions(solutions) => {
-      expect solutions.walk().first() is some(y) and conditions.all(each => each.holds(y))
-    }
-    :conflict(positions) => {
-      named = positions.map(position => conditions[position])
-      expect positions.has(stranger) and solve(named) is :conflict(_)
-      for i in 0..named.size {
-        rest = named[..i] + named[i + 1..]
-        expect solved(rest).walk().first() is some(y) and rest.all(each => each.holds(y))
-      }
-    }
+test "three quadratics that share roots in pairs agree with the model" (seed: Int) {
+  var rng = random.new(seed), rules = List<Planted>()
+  shared_prime = any_prime(edit rng)
+  roots = List.filled_by(3, _ => awkward(edit rng, 6).to_integer())
+  for i, root in roots {
+    rule = planted(edit rng, root)
+    modulus = shared_prime.pow(1 + rng.below(4)).mul(any_prime(edit rng))
+    rules.push(Planted { a: rule.a, roots: [root, roots[(i + 1) % 3]], modulus })
+    if rng.chance(0.3) { rules.push(rule) }
   }
+
+  expect_same_as_model(rules)
 }
 
 test "1 has 2^302 square roots modulo 8 times the first 300 odd primes" {
