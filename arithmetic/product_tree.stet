@@ -36,3 +36,31 @@ fn ProductTree.push_remainders(self, n: Nat, edit found: List<Nat>) {
     found.push(remainder)
   }
 }
+
+// Up to this many limbs, dividing a number by each modulus is quicker than building trees.
+const short_limbs = 16
+
+// Returns n's remainder by each modulus, in order, without a pass over all of a long n for each.
+pub fn remainders(n: Nat, moduli: [Nat]) -> List<Nat> {
+  if n.limbs.size <= short_limbs { return moduli.map(modulus => reduce(n, modulus)) }
+
+  var found = List<Nat>(), start = 0
+  while start < moduli.size {
+    end = batch_end(moduli, start, n.bit_length(), modulus => modulus.bit_length())
+    ProductTree(moduli[start..end]).push_remainders(n, edit found)
+    start = end
+  }
+
+  found
+}
+
+// Returns the end of the shortest batch from `start` whose items have this many bits in all.
+pub fn batch_end<T>(items: [T], start: Int, wanted_bits: Int, bits_of: fn(T) -> Int) -> Int {
+  var end = start, bits = 0
+  while end < items.size and bits < wanted_bits {
+    bits += bits_of(items[end])
+    end += 1
+  }
+
+  end
+}

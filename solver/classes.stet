@@ -4,7 +4,7 @@
 import big { Nat }
 import ../arithmetic/euclid { extended_gcd }
 import ../arithmetic/naturals { divide, is_one, multiply_mod, one, quotient, reduce, subtract_mod }
-import ../arithmetic/product_tree { ProductTree }
+import ../arithmetic/product_tree { ProductTree, batch_end, remainders }
 
 // The integers that leave this residue.
 pub data Class { residue: Nat, modulus: Nat } where residue.compare(modulus) < 0
@@ -19,10 +19,21 @@ pub fn Class.around(n: Nat, modulus: Nat) -> Class {
 
 pub fn Class.multiples_of(modulus: Nat) -> Class { Class { residue: Nat.zero(), modulus } }
 
-// Whether some integer is in both classes.
-pub fn Class.meets(self, other: Class) -> Bool {
-  common = @modulus.gcd(other.modulus)
-  reduce(@residue, common) == reduce(other.residue, common)
+// Returns the position of the first of the others that has no integer in common with this class.
+pub fn Class.first_apart(self, others: [Class]) -> Int? {
+  moduli = others.map(other => other.modulus)
+  origins = remainders(@residue, moduli)
+  strides = remainders(@modulus, moduli)
+  for i, other in others {
+    if other.steps_from(origins[i], strides[i]) is none { return i }
+  }
+
+  none
+}
+
+// Returns the t for which `origin + t * stride` is in the class. Both are below its modulus.
+fn Class.steps_from(self, origin: Nat, stride: Nat) -> Class? {
+  solve_linear(stride, subtract_mod(@residue, origin, @modulus), @modulus)
 }
 
 // Solves a x = b, for an `a` and a `b` that are below the modulus.
@@ -47,7 +58,12 @@ pub fn intersect(classes: [Class]) -> Class fails Disjoint {
   // product far longer than the answer if the moduli repeat.
   var merged = Class.multiples_of(one()), start = 0
   while start < classes.size {
-    end = batch_end(classes, start, merged.modulus.bit_length())
+    end = batch_end(
+      classes,
+      start,
+      merged.modulus.bit_length(),
+      class => class.modulus.bit_length(),
+    )
     batch = classes[start..end]
     tree = ProductTree(batch.map(class => class.modulus))
     merged = merged.narrow(steps_into(batch, start, tree, merged.residue, merged.modulus))
@@ -55,17 +71,6 @@ pub fn intersect(classes: [Class]) -> Class fails Disjoint {
   }
 
   merged
-}
-
-// Returns the end of the shortest batch from `start` whose moduli have this many bits in all.
-fn batch_end(classes: [Class], start: Int, wanted_bits: Int) -> Int {
-  var end = start, bits = 0
-  while end < classes.size and bits < wanted_bits {
-    bits += classes[end].modulus.bit_length()
-    end += 1
-  }
-
-  end
 }
 
 // Returns the members `residue + t * modulus` whose t is in `steps`.
@@ -86,8 +91,7 @@ fn steps_into(
   origin = reduce(long_origin, tree.product)
   stride = reduce(long_stride, tree.product)
   halves = tree.halves else {
-    gap = subtract_mod(batch[0].residue, origin, tree.product)
-    return solve_linear(stride, gap, tree.product) else fail Disjoint { position }
+    return batch[0].steps_from(origin, stride) else fail Disjoint { position }
   }
 
   middle = batch.size / 2

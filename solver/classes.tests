@@ -24,7 +24,7 @@ test "every pair of small classes agrees with a search" {
     for b in 0..n {
       found = List.filled_by(m * n, x => x).filter(x => x % m == a and x % n == b)
       pair = [class_of(a, m), class_of(b, n)]
-      expect pair[0].meets(pair[1]) == not found.is_empty()
+      expect pair[0].first_apart(pair) == if found.is_empty() { 1 } else { none }
       if found.is_empty() {
         expect intersect(pair) fails Disjoint { position: 1 }
       } else {

@@ -7,8 +7,8 @@
 // one to offer two candidates, and one to rule out each.
 
 import big { Nat }
-import ../arithmetic/naturals { quotient }
-import ../arithmetic/product_tree { ProductTree }
+import ../arithmetic/naturals { quotient, reduce }
+import ../arithmetic/product_tree { ProductTree, remainders }
 import ./classes { Class, intersect, least_common_multiple }
 
 // The linear condition at this position has this modulus, and needs x to be in this class.
@@ -62,8 +62,11 @@ fn System.combine(self) -> Description fails Conflict {
   for i, group in groups {
     // This is all that the linear conditions say about the candidates.
     common = moduli[i].gcd(group[0].roots[0].modulus)
-    allowed = Class.around(residues[i], common)
-    match group[0].roots.filter(root => root.meets(allowed) and objector(group, root) is none) {
+    allowed = reduce(residues[i], common)
+    survivors = group[0].roots.filter(
+      root => reduce(root.residue, common) == allowed and objector(group, root) is none
+    )
+    match survivors {
       [] => fail @blame(group)
       [root] => settled.push(root)
       [first, second, ..] => {
@@ -107,14 +110,20 @@ fn System.group_by_prime(self) -> List<List<read PrimePart>> {
 
 // Returns the position of a quadratic that rules out one of its group's candidates.
 fn objector(group: [read PrimePart], candidate: Class) -> Int? {
-  group[1..].first_where(each => not each.roots.any(root => root.meets(candidate)))?.position
+  residues = remainders(candidate.residue, group[1..].map(each => each.roots[0].modulus))
+  for i, each in group[1..] {
+    if not each.roots.any(root => root.residue == residues[i]) { return each.position }
+  }
+
+  none
 }
 
 // Returns the position of the first linear condition that rules out a class, given that they rule
 // it out together. There is one, because classes that meet in pairs all meet.
 fn System.linear_objector(self, class: Class) -> Int {
-  @linear.first_where(each => not each.class.meets(class))?.position
+  index = class.first_apart(@linear.map(each => each.class))
     else panic("classes with nothing in common include a pair with nothing in common")
+  @linear[index].position
 }
 
 // Names the condition that offered a group's candidates, and those that ruled them all out.
