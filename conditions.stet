@@ -57,6 +57,9 @@ type Equation = linear(Linear) | quadratic(Quadratic, List<PrimePower>)
 // a x = b
 type Linear { a: Integer, b: Integer }
 
+// a x² + b x + c = 0
+type Quadratic { a: Integer, b: Integer, c: Integer }
+
 // The condition x ≡ residue (mod modulus).
 pub fn remainder(residue: any Whole, modulus: any Whole) -> Condition fails BadModulus {
   linear(1, residue, modulus)

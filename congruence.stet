@@ -16,9 +16,9 @@ part conditions, solutions
 import big { Integer, Nat }
 import ./arithmetic/naturals { negate_mod, quotient, reduce, reduce_signed, subtract_mod }
 import ./arithmetic/primes { is_prime }
-import ./arithmetic/product_tree { ProductTree }
+import ./arithmetic/product_tree { ProductTree, remainders }
 import ./solver/classes { Class, intersect, solve_linear }
-import ./solver/prime_powers { PrimePower, Quadratic, quadratic_roots }
+import ./solver/prime_powers { PrimePower, quadratic_roots }
 import ./solver/system { Conflict, Fork, LinearPart, PrimePart, System }
 
 // A conflict lists up to three positions in the conditions, in ascending order. No integer
@@ -35,24 +35,38 @@ fn solve_each(conditions: [Condition]) -> System fails Conflict {
   var parts = System {}
   for position, condition in conditions {
     match condition.equation {
-      :linear(Linear { a, b }) => {
-        modulus = condition.modulus
-        class = solve_linear(reduce_signed(a, modulus), reduce_signed(b, modulus), modulus)
-          else fail Conflict { positions: [position] }
-        parts.linear.push(LinearPart { position, modulus, class })
-      }
-      :quadratic(polynomial, powers) => for power in powers {
-        roots = quadratic_roots(polynomial, power)
-        if roots.is_empty() { fail Conflict { positions: [position] } }
-        parts.quadratic.push(PrimePart {
-          position,
-          prime: power.prime,
-          modulus: power.value,
-          roots,
-        })
-      }
+      :linear(equation) => parts.linear.push(equation.solve(position, condition.modulus))
+      :quadratic(equation, powers) => parts.quadratic.append(equation.solve(position, powers))
     }
   }
 
   parts
+}
+
+fn Linear.solve(self, position: Int, modulus: Nat) -> LinearPart fails Conflict {
+  class = solve_linear(reduce_signed(@a, modulus), reduce_signed(@b, modulus), modulus)
+    else fail Conflict { positions: [position] }
+  LinearPart { position, modulus, class }
+}
+
+fn Quadratic.solve(self, position: Int, powers: [PrimePower]) -> List<PrimePart> fails Conflict {
+  a = residues_of(@a, powers)
+  b = residues_of(@b, powers)
+  c = residues_of(@c, powers)
+
+  var parts = List<PrimePart>()
+  for i, power in powers {
+    roots = quadratic_roots(a[i], b[i], c[i], power)
+    if roots.is_empty() { fail Conflict { positions: [position] } }
+    parts.push(PrimePart { position, prime: power.prime, modulus: power.value, roots })
+  }
+
+  parts
+}
+
+// Returns the number's residue modulo each power.
+fn residues_of(n: Integer, powers: [PrimePower]) -> List<Nat> {
+  found = remainders(n.magnitude, powers.map(power => power.value))
+  if not n.negative { return found }
+  List.filled_by(powers.size, i => negate_mod(found[i], powers[i].value))
 }

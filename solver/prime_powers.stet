@@ -3,7 +3,7 @@
 // There can be very many roots: x² = 0 has 2^500 of them modulo 2^1000. But they always make up at
 // most two classes, which have the same modulus, and that's how they're returned.
 
-import big { Integer, Nat }
+import big { Nat }
 import ../arithmetic/naturals {
   is_two, multiply_mod, negate_mod, one, reduce, reduce_signed, split_off, subtract_mod,
 }
@@ -26,18 +26,12 @@ fn PrimePower.with_exponent(self, exponent: Size) -> PrimePower {
   if exponent == @exponent { self } else { PrimePower(@prime, exponent) }
 }
 
-// a x² + b x + c
-pub data Quadratic { a: Integer, b: Integer, c: Integer }
-
-// Returns where the quadratic is a multiple of the modulus: nowhere, in one class, or in two that
-// are disjoint and can't be written as one.
-pub fn quadratic_roots(quadratic: Quadratic, modulus: PrimePower) -> List<Class> {
+// Returns where a x² + b x + c is a multiple of the modulus: nowhere, in one class, or in two that
+// are disjoint and can't be written as one. The coefficients have to be below the modulus.
+pub fn quadratic_roots(a: Nat, b: Nat, c: Nat, modulus: PrimePower) -> List<Class> {
   require modulus.exponent >= 1
 
   m = modulus.value
-  a = reduce_signed(quadratic.a, m)
-  b = reduce_signed(quadratic.b, m)
-  c = reduce_signed(quadratic.c, m)
   if a.is_zero() { return [solve_linear(b, negate_mod(c, m), m) else return []] }
 
   // Completing the square multiplies by 4a, to give (2a x + b)² = b² - 4ac. Nothing is gained or

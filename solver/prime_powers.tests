@@ -46,8 +46,8 @@ test "a long root is found again from its square, however often the prime divide
 
 fn expect_roots_as_searched(a: Int, b: Int, c: Int, p: Int, k: Size) {
   m = p.pow(k)
-  quadratic = Quadratic { a: Integer.from_int(a), b: Integer.from_int(b), c: Integer.from_int(c) }
-  roots = quadratic_roots(quadratic, PrimePower(nat(p), k))
+  modulus = PrimePower(nat(p), k)
+  roots = quadratic_roots(nat(a.floor_mod(m)), nat(b.floor_mod(m)), nat(c.floor_mod(m)), modulus)
   expect members(roots, m)
     == List.filled_by(m, x => x).filter(x => (a * x * x + b * x + c) % m == 0)
   expect roots.size <= 2 and roots.all(root => root.modulus == roots[0].modulus)

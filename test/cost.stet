@@ -1,7 +1,8 @@
 // Checks that one long number and many short ones cost about as much together as they do apart.
 // Dividing the long one by each of the others would cost the product of their sizes.
 
-import congruence { Condition, factored, linear, remainder, solve, square }
+import big { Nat }
+import congruence { Condition, factored, linear, quadratic, remainder, solve, square }
 import extra/timing
 
 // Only a ratio of best times is judged, so a slow or busy machine doesn't matter.
@@ -31,6 +32,22 @@ fn Mix.ratio(self) -> F64 {
   report.cases[1].best() / report.cases[0].best()
 }
 
+// The square (k x + k)² has the root -1 modulo every prime.
+fn long_coefficients(k: Nat) -> Mix {
+  var primes = List<(Int, Size)>(), n = 2
+  while primes.size < many {
+    if every divisor in 2..n.isqrt() + 1 { n % divisor != 0 } { primes.push((n, 1)) }
+    n += 1
+  }
+
+  (a, b, modulus) = (k.mul(k), k.mul(k).shl(1), factored(primes))
+  Mix {
+    name: "long coefficients, and many primes",
+    apart: [[quadratic(a, b, a, factored([(3, 1)]))], [quadratic(1, 0, -4, modulus)]],
+    together: [quadratic(a, b, a, modulus)],
+  }
+}
+
 fn mixes() -> List<Mix> {
   long_power = factored([(7, 100_000)])
   long_root = square(2, long_power)
@@ -50,6 +67,7 @@ fn mixes() -> List<Mix> {
     ),
     Mix.of("a long root that the last remainder rules out", [long_root], last_conflicts),
     Mix.of("a long remainder that the one before it rules out", last_conflicts, [long_remainder]),
+    long_coefficients(long_power.value),
   ]
 }
 
