@@ -1,4 +1,5 @@
 import random
+import ./naturals { reduce }
 import ./samples { awkward, awkward_positive, nat }
 
 fn expect_bezout(a: Nat, modulus: Nat) {

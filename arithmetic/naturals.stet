@@ -1,6 +1,7 @@
 // Small operations on long numbers that the big package leaves out.
 
 import big { Integer, Nat, NatDivision }
+import ../proofs/divisibility { combination, divides, division, multiple }
 
 pub fn one() -> Nat { Nat.from_u64(1) }
 
@@ -9,21 +10,62 @@ pub fn is_one(n: Nat) -> Bool { n.to_u64() == 1 }
 pub fn is_two(n: Nat) -> Bool { n.to_u64() == 2 }
 
 pub fn divide(n: Nat, divisor: Nat) -> NatDivision {
+  claim divisor.value() > 0
+    and result.quotient.value() == n.value() / divisor.value()
+    and result.remainder.value() == n.value() % divisor.value()
+
   // A long power of two needs no division.
-  if divisor.limbs.first() == 0 and divisor.count_ones() == 1 {
+  if divisor.limbs.first() == 0 {
     bits = divisor.bit_length() - 1
-    return NatDivision { quotient: n.shr(bits), remainder: n.low_bits(bits) }
+    if divisor.low_bits(bits).is_zero() {
+      proof big.division_is_unique(
+        divisor.value(),
+        big.power(2, bits),
+        1,
+        divisor.value() - big.power(2, bits),
+      )
+      return NatDivision { quotient: n.shr(bits), remainder: n.low_bits(bits) }
+    }
   }
 
   n.div_rem(divisor) else panic("a modulus is never zero")
 }
 
-pub fn quotient(n: Nat, divisor: Nat) -> Nat { divide(n, divisor).quotient }
+pub fn quotient(n: Nat, divisor: Nat) -> Nat {
+  claim if divides(divisor.value(), n.value()) { n.value() == result.value() * divisor.value() }
 
-pub fn reduce(n: Nat, modulus: Nat) -> Nat { divide(n, modulus).remainder }
+  proof division(n.value(), divisor.value())
+  divide(n, divisor).quotient
+}
+
+// Whether this is what the modulus leaves of the integer n.
+pub spec fn is_residue(residue: Nat, n: Int, modulus: Nat) -> Bool {
+  residue.value() < modulus.value() and divides(modulus.value(), n - residue.value())
+}
+
+pub fn reduce(n: Nat, modulus: Nat) -> Nat {
+  claim is_residue(result, n.value(), modulus)
+
+  proof division(n.value(), modulus.value())
+  divide(n, modulus).remainder
+}
 
 // Returns the remainder in 0..modulus, whatever the sign of `n`.
 pub fn reduce_signed(n: Integer, modulus: Nat) -> Nat {
+  claim is_residue(result, n.value(), modulus) by {
+    left = reduce(n.magnitude, modulus).value()
+    if n.negative {
+      combination(
+        modulus.value(),
+        n.value() - result.value(),
+        -1,
+        n.magnitude.value() - left,
+        1,
+        -left - result.value(),
+      )
+    }
+  }
+
   remainder = reduce(n.magnitude, modulus)
   if n.negative { negate_mod(remainder, modulus) } else { remainder }
 }
@@ -33,17 +75,25 @@ pub fn subtract(a: Nat, b: Nat) -> Nat {
   a.checked_sub(b) else panic("the smaller number is subtracted from the larger")
 }
 
-// Returns -a, for an `a` that's below the modulus.
 pub fn negate_mod(a: Nat, modulus: Nat) -> Nat {
+  claim if a.value() < modulus.value() { is_residue(result, -a.value(), modulus) }
+
   if a.is_zero() { Nat.zero() } else { subtract(modulus, a) }
 }
 
-// Returns a - b, for numbers that are below the modulus.
 pub fn subtract_mod(a: Nat, b: Nat, modulus: Nat) -> Nat {
+  claim if a.value() < modulus.value() and b.value() < modulus.value() {
+    is_residue(result, a.value() - b.value(), modulus)
+  }
+
   a.checked_sub(b) else subtract(modulus, subtract(b, a))
 }
 
-pub fn multiply_mod(a: Nat, b: Nat, modulus: Nat) -> Nat { reduce(a.mul(b), modulus) }
+pub fn multiply_mod(a: Nat, b: Nat, modulus: Nat) -> Nat {
+  claim is_residue(result, a.value() * b.value(), modulus)
+
+  reduce(a.mul(b), modulus)
+}
 
 pub fn power_mod(base: Nat, exponent: Nat, modulus: Nat) -> Nat {
   big.pow_mod(base, exponent, modulus) else panic("a modulus is never zero, and fits in memory")
