@@ -15,6 +15,7 @@ pub type Solutions {
   forks: List<Fork>,
   fork_moduli: ProductTree,
 }
+  claim @fork_moduli.is_over(@forks.map(fork => fork.modulus))
 
 fn solutions_of(parts: System) -> Solutions fails Conflict {
   description = parts.solve()
@@ -37,7 +38,7 @@ pub fn Solutions.has(self, x: any Whole) -> Bool {
   within = reduce_signed(x.as_integer(), @period)
   if reduce(within, @fixed.modulus) != @fixed.residue { return false }
 
-  residues = @fork_moduli.remainders(within)
+  residues = @fork_moduli.remainders(within, proof_only(@forks.map(fork => fork.modulus)))
   for i, fork in @forks {
     if residues[i] != fork.low and residues[i] != fork.high { return false }
   }

@@ -54,9 +54,9 @@ fn System.only(self, positions: [Int]) -> System {
 fn System.combine(self) -> Description fails Conflict {
   merged = @merge_linear()
   groups = @group_by_prime()
-  tree = ProductTree(groups.map(group => group[0].roots[0].modulus))
-  residues = tree.remainders(merged.residue)
-  moduli = tree.remainders(merged.modulus)
+  powers = groups.map(group => group[0].roots[0].modulus)
+  residues = remainders(merged.residue, powers)
+  moduli = remainders(merged.modulus, powers)
 
   var settled = List<Class>(), forks = List<Fork>(), implied = List<Nat>()
   for i, group in groups {
