@@ -1,7 +1,9 @@
 // Small operations on long numbers that the big package leaves out.
 
 import big { Integer, Nat, NatDivision }
-import ../proofs/divisibility { combination, divides, division, multiple }
+import ../proofs/euler { exponents_multiply }
+import ../proofs/limb_values { lowest_bit }
+import ../proofs/divisibility { combination, divides, division, scaled, multiple }
 
 pub fn one() -> Nat { Nat.from_u64(1) }
 
@@ -96,6 +98,10 @@ pub fn multiply_mod(a: Nat, b: Nat, modulus: Nat) -> Nat {
 }
 
 pub fn power_mod(base: Nat, exponent: Nat, modulus: Nat) -> Nat {
+  claim is_residue(result, big.power(base.value(), exponent.value()), modulus)
+
+  proof big.power_is_nonnegative(base.value(), exponent.value())
+  proof division(big.power(base.value(), exponent.value()), modulus.value())
   big.pow_mod(base, exponent, modulus) else panic("a modulus is never zero, and fits in memory")
 }
 
@@ -110,8 +116,18 @@ pub fn word_remainder(n: Nat, modulus: u64) -> u64 {
 // A number as `prime^exponent * rest`, where the prime doesn't divide the rest.
 pub data Split { exponent: Size, rest: Nat }
 
+pub spec fn Split.is_of(self, n: Int, factor: Int) -> Bool {
+  n == big.power(factor, @exponent) * @rest.value() and not divides(factor, @rest.value())
+}
+
 pub fn split_twos(n: Nat) -> Split {
-  exponent = n.trailing_zeros() else panic("zero is never split")
+  claim result.is_of(n.value(), 2)
+
+  // Nat.trailing_zeros would do this, but it has no claims for a proof to use.
+  lowest = n.limbs.find_where(limb => limb != 0) else panic("zero is never split")
+  bits = n.limbs[lowest].trailing_zeros()
+  exponent = 64 * lowest + bits
+  proof lowest_bit(n.limbs, lowest, bits)
   Split { exponent, rest: n.shr(exponent) }
 }
 
@@ -119,17 +135,57 @@ pub fn split_twos(n: Nat) -> Split {
 // take about forty divisions.
 pub fn split_off(n: Nat, factor: Nat) -> Split {
   require not n.is_zero(), factor.bit_length() >= 2
+  claim result.is_of(n.value(), factor.value())
 
   if is_two(factor) { return split_twos(n) }
   first = divide(n, factor)
+  proof division(n.value(), factor.value())
   if not first.remainder.is_zero() { return Split { exponent: 0, rest: n } }
 
   // allow(may-not-terminate): the factor's length doubles at each level, until it's longer than n.
   pairs = split_off(first.quotient, factor.mul(factor))
   last = divide(pairs.rest, factor)
+  proof division(pairs.rest.value(), factor.value())
+  proof count_pairs(
+    n.value(),
+    factor.value(),
+    first.quotient.value(),
+    pairs.exponent,
+    pairs.rest.value(),
+    last.quotient.value(),
+  )
   if last.remainder.is_zero() {
+    proof scaled(factor.value(), factor.value(), last.quotient.value())
     Split { exponent: 2 * pairs.exponent + 2, rest: last.quotient }
   } else {
     Split { exponent: 2 * pairs.exponent + 1, rest: pairs.rest }
   }
+}
+
+proof fn count_pairs(
+  n: Int,
+  factor: Int,
+  after_first: Int,
+  pairs: Int,
+  rest: Int,
+  after_last: Int,
+) {
+  require pairs >= 0
+  require n == after_first * factor, after_first == big.power(factor * factor, pairs) * rest
+  claim n == big.power(factor, 2 * pairs + 1) * rest
+  claim if rest == after_last * factor { n == big.power(factor, 2 * pairs + 2) * after_last }
+
+  exponents_multiply(factor, 2, pairs)
+  prove big.power(factor, 2) == factor * factor
+  big.multiply_both_sides(factor, after_first, big.power(factor, 2 * pairs) * rest)
+  big.multiply_both_sides(
+    rest,
+    big.power(factor, 2 * pairs + 1),
+    factor * big.power(factor, 2 * pairs),
+  )
+  big.multiply_both_sides(
+    after_last,
+    big.power(factor, 2 * pairs + 2),
+    factor * big.power(factor, 2 * pairs + 1),
+  )
 }

@@ -5,8 +5,13 @@
 // powers of a generator of order 2^s. The textbook finds them a bit at a time, with up to s² / 2
 // squarings. Here they're found by halves, with about s log s.
 
-import big { Nat }
-import ./naturals { is_one, multiply_mod, one, power_mod, split_twos, subtract }
+part proofs/tonelli_shanks
+
+import big { Nat, power }
+import ../proofs/divisibility { combination, divides, division, shifted, small_multiple }
+import ../proofs/euler { congruent_powers, eulers_criterion, exponents_multiply, has_no_root }
+import ../proofs/primality { is_truly_prime }
+import ./naturals { Split, is_one, multiply_mod, one, power_mod, split_twos, subtract }
 import ./primes { jacobi }
 import ./rings { LongRing, Ring, WordRing }
 
@@ -14,23 +19,68 @@ import ./rings { LongRing, Ring, WordRing }
 // The inverse is returned because it can be lifted to powers of the prime without dividing.
 pub fn inverse_square_root(unit: Nat, prime: Nat) -> Nat? {
   require prime.is_odd(), not unit.is_zero(), unit.compare(prime) < 0
+  claim if result is some(z) {
+    divides(prime.value(), unit.value() * z.value() * z.value() - 1)
+  }
+
+  claim if result is none and is_truly_prime(prime.value()) {
+    has_no_root(unit.value(), prime.value())
+  }
 
   if is_one(unit) { return one() }
 
-  if prime.to_u64() is some(word) {
-    inverse_root_in(WordRing(word), unit, prime)
-  } else {
-    inverse_root_in(LongRing(prime), unit, prime)
-  }
-}
-
-fn inverse_root_in<R: Ring>(take ring: R, unit: Nat, prime: Nat) -> Nat? {
   order = split_twos(subtract(prime, one()))
   guess = power_mod(unit, order.rest.shr(1), prime)
-  error = multiply_mod(multiply_mod(guess, guess, prime), unit, prime)
+  error = error_of(guess, unit, prime)
   if is_one(error) { return guess }
-  if order.exponent == 1 { return none }
 
+  proposal = if order.exponent == 1 {
+    none
+  } else if prime.to_u64() is some(word) {
+    cancel_error(WordRing(word), guess, error, order, prime)
+  } else {
+    cancel_error(LongRing(prime), guess, error, order, prime)
+  }
+
+  // That search isn't proved, so its answer is checked, which costs far less than finding it.
+  if proposal is some(z) {
+    if not is_one(error_of(z, unit, prime)) { panic("modulo a prime, the error always cancels") }
+  } else {
+    sign = power_mod(error, one().shl(order.exponent - 1), prime)
+    if is_one(sign) {
+      panic("modulo a prime, a unit that passes Euler's criterion has a root")
+    }
+
+    proof if is_truly_prime(prime.value()) {
+      not_a_square(unit.value(), prime.value(), order, guess.value(), error.value(), sign.value())
+    }
+  }
+
+  proposal
+}
+
+fn error_of(z: Nat, unit: Nat, prime: Nat) -> Nat {
+  claim divides(prime.value(), unit.value() * z.value() * z.value() - result.value())
+
+  square = multiply_mod(z, z, prime)
+  error = multiply_mod(square, unit, prime)
+  proof {
+    (u, s, e) = (unit.value(), square.value(), error.value())
+    combination(
+      prime.value(),
+      u * z.value() * z.value() - e,
+      u,
+      z.value() * z.value() - s,
+      1,
+      s * u - e,
+    )
+  }
+
+  error
+}
+
+// Returns the guess with its error canceled, or none if that can't be done.
+fn cancel_error<R: Ring>(take ring: R, guess: Nat, error: Nat, order: Split, prime: Nat) -> Nat? {
   // Item i is the generator to the power 2^i, and so the last is 1.
   var powers = [ring.element(power_mod(first_non_square(prime), order.rest, prime))].list()
   for i in 0..order.exponent {

@@ -1,6 +1,7 @@
 // Facts about the number that a list of limbs stands for.
 
 import big { limbs_value, place_value }
+import ./divisibility { divides, division }
 
 // The weight of limb i.
 pub spec fn weight(i: Int) -> Int { place_value(2 * i) }
@@ -161,4 +162,30 @@ pub proof fn two_limbs_lead(limbs: [u64], top: Int, shift: Int, high: Int, low: 
   prove (1 << 64) * limbs_value(limbs) - word * leading_unit(top, shift)
     == rest + weight(top) * (low % down)
   prove 0 <= weight(top) * (low % down) <= weight(top) * (down - 1)
+}
+
+// Shifting out the bits below the lowest one loses nothing, and leaves an odd number.
+pub proof fn lowest_bit(limbs: [u64], at: Int, bits: Int) {
+  spec scale = big.power(2, 64 * at + bits)
+
+  require 0 <= at < limbs.size, every i in 0..at { limbs[i] == 0 }
+  require 0 <= bits < 64, (limbs[at] >> bits) % 2 == 1, (limbs[at] >> bits) << bits == limbs[at]
+
+  claim limbs_value(limbs) == scale * (limbs_value(limbs) / scale)
+  claim not divides(2, limbs_value(limbs) / scale)
+
+  big.value_split_at_limb(limbs, at)
+  big.value_of_zeros(limbs[..at])
+  big.limb_place_value(at)
+  big.exponents_add(2, 64 * at, bits)
+  big.exponents_add(2, bits, 63 - bits)
+  big.power_of_two_is_shift(bits)
+  big.power_of_two_is_shift(63)
+  above = limbs_value(limbs[at + 1..])
+  odd = (limbs[at] >> bits) + 2 * (big.power(2, 63 - bits) * above)
+  big.multiply_both_sides(above, big.power(2, bits) * big.power(2, 63 - bits), 1 << 63)
+  big.multiply_both_sides(weight(at), limbs_value(limbs[at..]), big.power(2, bits) * odd)
+  big.multiply_both_sides(odd, scale, weight(at) * big.power(2, bits))
+  big.division_is_unique(limbs_value(limbs), scale, odd, 0)
+  division(odd, 2)
 }

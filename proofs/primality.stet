@@ -1,0 +1,186 @@
+// Primes, their powers, and numbers that share no factor.
+
+import big { power }
+import ./divisibility {
+  cofactor, combination, divides, division, multiple, scaled, small_multiple, transitive,
+}
+
+// This is the definition, where `is_prime` is a test that isn't proved to match it.
+pub spec fn is_truly_prime(p: Int) -> Bool {
+  opaque
+
+  claim if result { p > 1 }
+
+  p > 1 and every d in 2..p { not divides(d, p) }
+}
+
+spec data Multipliers { u: Int, v: Int }
+
+pub spec fn are_coprime(a: Int, b: Int) -> Bool {
+  opaque
+
+  any pair: Multipliers { pair.u * a + pair.v * b == 1 }
+}
+
+proof fn coprime_by(a: Int, b: Int, pair: Multipliers) {
+  claim if pair.u * a + pair.v * b == 1 { are_coprime(a, b) }
+}
+
+pub proof fn coprime_both_ways(a: Int, b: Int) {
+  require are_coprime(a, b)
+  claim are_coprime(b, a)
+
+  prove every pair: Multipliers {
+    if pair.u * a + pair.v * b == 1 { are_coprime(b, a) }
+  } by {
+    coprime_by(b, a, Multipliers { u: pair.v, v: pair.u })
+  }
+}
+
+pub proof fn cancel(d: Int, a: Int, n: Int) {
+  require are_coprime(d, a)
+  claim divides(d, a * n) == divides(d, n)
+
+  combination(d, a * n, a, n, 0, 0)
+  prove every pair: Multipliers {
+    if pair.u * d + pair.v * a == 1 and divides(d, a * n) { divides(d, n) }
+  } by {
+    big.multiply_both_sides(n, pair.u * d + pair.v * a, 1)
+    combination(d, n, pair.u * n, d, pair.v, a * n)
+  }
+}
+
+// Euclid's algorithm.
+spec fn gcd_multipliers(a: Int, b: Int) -> Multipliers {
+  require a > 0, b >= 0
+  decreases b
+  claim divides(result.u * a + result.v * b, a) and divides(result.u * a + result.v * b, b)
+
+  if b == 0 { return Multipliers { u: 1, v: 0 } }
+  inner = gcd_multipliers(b, a % b)
+  combination(inner.u * b + inner.v * (a % b), a, a / b, b, 1, a % b)
+  big.multiply_both_sides(inner.v, a % b, a - a / b * b)
+  prove inner.v * a + (inner.u - a / b * inner.v) * b == inner.u * b + inner.v * (a % b)
+  Multipliers { u: inner.v, v: inner.u - a / b * inner.v }
+}
+
+pub proof fn prime_divisors(p: Int, d: Int) {
+  require is_truly_prime(p)
+  claim if divides(d, p) { d == 1 or d == p }
+
+  small_multiple(d, p)
+}
+
+pub proof fn prime_divides_a_factor(p: Int, a: Int, b: Int) {
+  require is_truly_prime(p)
+  claim divides(p, a * b) == (divides(p, a) or divides(p, b))
+
+  combination(p, a * b, b, a, 0, 0)
+  if not divides(p, a) {
+    sign = if a < 0 { -1 } else { 1 }
+    pair = gcd_multipliers(p, sign * a)
+    combination(p, a, sign, sign * a, 0, 0)
+    prime_divisors(p, pair.u * p + pair.v * (sign * a))
+    coprime_by(p, a, Multipliers { u: pair.u, v: pair.v * sign })
+    cancel(p, a, b)
+  }
+}
+
+pub spec fn is_power_of(p: Int, n: Int) -> Bool {
+  opaque
+
+  decreases n
+  claim if result { p > 1 and (n == 1 or (n >= p and divides(p, n))) }
+  claim if p > 1 and n == 1 { result }
+
+  p > 1
+    and (n == 1 or (divides(p, n) and 0 < cofactor(p, n) < n and is_power_of(p, cofactor(p, n))))
+}
+
+proof fn next_power(p: Int, n: Int) {
+  require p > 1, n > 0
+  claim is_power_of(p, p * n) == is_power_of(p, n)
+
+  multiple(p, p * n, n)
+  prove cofactor(p, p * n) == n and n < p * n
+}
+
+pub proof fn raised(p: Int, k: Int) {
+  require p > 1, k >= 0
+  claim is_power_of(p, power(p, k)) and (k == 0 or power(p, k) >= p)
+
+  if k > 0 {
+    raised(p, k - 1)
+    next_power(p, power(p, k - 1))
+  }
+}
+
+pub proof fn lower_power_divides(p: Int, j: Int, k: Int) {
+  require p > 1, 0 <= j <= k
+  claim divides(power(p, j), power(p, k))
+
+  big.exponents_add(p, j, k - j)
+  multiple(power(p, j), power(p, k), power(p, k - j))
+}
+
+pub proof fn powers_nest(p: Int, small: Int, large: Int) {
+  require is_power_of(p, small), is_power_of(p, large), small <= large
+  decreases small
+  claim divides(small, large) and (small == large or divides(p * small, large))
+
+  if small > 1 {
+    (lower_small, lower_large) = (cofactor(p, small), cofactor(p, large))
+    unfold is_power_of(p, small)
+    unfold is_power_of(p, large)
+    powers_nest(p, lower_small, lower_large)
+    scaled(p, lower_small, lower_large)
+    scaled(p, small, lower_large)
+  }
+}
+
+pub proof fn divisor_of_power(p: Int, d: Int, n: Int) {
+  require is_truly_prime(p), is_power_of(p, n), divides(d, n)
+  decreases n
+  claim is_power_of(p, d)
+
+  small_multiple(d, n)
+  if n > 1 {
+    (lower, other) = (cofactor(p, n), cofactor(d, n))
+    unfold is_power_of(p, n)
+    prime_divides_a_factor(p, other, d)
+    if divides(p, d) {
+      big.multiply_both_sides(other, d, cofactor(p, d) * p)
+      multiple(cofactor(p, d), lower, other)
+      divisor_of_power(p, cofactor(p, d), lower)
+      next_power(p, cofactor(p, d))
+    } else {
+      big.multiply_both_sides(d, other, cofactor(p, other) * p)
+      multiple(d, lower, cofactor(p, other))
+      divisor_of_power(p, d, lower)
+    }
+  }
+}
+
+pub proof fn power_is_coprime(p: Int, n: Int, a: Int) {
+  require is_truly_prime(p), is_power_of(p, n), not divides(p, a)
+  claim are_coprime(n, a)
+
+  sign = if a < 0 { -1 } else { 1 }
+  pair = gcd_multipliers(n, sign * a)
+  gcd = pair.u * n + pair.v * (sign * a)
+  combination(gcd, a, sign, sign * a, 0, 0)
+  divisor_of_power(p, gcd, n)
+  transitive(p, gcd, a)
+  coprime_by(n, a, Multipliers { u: pair.u, v: pair.v * sign })
+}
+
+// A power of a prime ignores any factor that the prime doesn't divide.
+pub proof fn cancel_unit(p: Int, modulus: Int, unit: Int, n: Int) {
+  require is_truly_prime(p), is_power_of(p, modulus)
+  claim if not divides(p, unit) { divides(modulus, unit * n) == divides(modulus, n) }
+
+  if not divides(p, unit) {
+    power_is_coprime(p, modulus, unit)
+    cancel(modulus, unit, n)
+  }
+}
