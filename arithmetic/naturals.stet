@@ -84,6 +84,7 @@ pub fn negate_mod(a: Nat, modulus: Nat) -> Nat {
 }
 
 pub fn subtract_mod(a: Nat, b: Nat, modulus: Nat) -> Nat {
+  claim modulus.value() == 0 or divides(modulus.value(), a.value() - b.value() - result.value())
   claim if a.value() < modulus.value() and b.value() < modulus.value() {
     is_residue(result, a.value() - b.value(), modulus)
   }

@@ -24,6 +24,10 @@ pub spec fn is_in_all(x: Int, classes: [Class]) -> Bool {
   every class in classes { class.has(x) }
 }
 
+pub spec fn is_in_any(x: Int, classes: [Class]) -> Bool {
+  any class in classes { class.has(x) }
+}
+
 // The class at this position has nothing in common with the intersection of those before it.
 pub data Disjoint { position: Int }
 
