@@ -3,7 +3,7 @@
 import big { Integer, Nat, NatDivision }
 import ../proofs/euler { exponents_multiply }
 import ../proofs/limb_values { lowest_bit }
-import ../proofs/divisibility { combination, divides, division, scaled, multiple }
+import ../proofs/divisibility { combination, divides, division, scaled, small_multiple, multiple }
 
 pub fn one() -> Nat { Nat.from_u64(1) }
 
@@ -43,6 +43,16 @@ pub fn quotient(n: Nat, divisor: Nat) -> Nat {
 // Whether this is what the modulus leaves of the integer n.
 pub spec fn is_residue(residue: Nat, n: Int, modulus: Nat) -> Bool {
   residue.value() < modulus.value() and divides(modulus.value(), n - residue.value())
+}
+
+pub proof fn one_residue(residue: Nat, other: Nat, n: Int, modulus: Nat) {
+  require is_residue(residue, n, modulus)
+  claim is_residue(other, n, modulus) == (other == residue)
+
+  gap = other.value() - residue.value()
+  combination(modulus.value(), gap, 1, n - residue.value(), -1, n - other.value())
+  small_multiple(modulus.value(), gap)
+  other.equals_by_value(residue)
 }
 
 pub fn reduce(n: Nat, modulus: Nat) -> Nat {

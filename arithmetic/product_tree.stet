@@ -5,6 +5,7 @@ part proofs/product_tree
 
 import big { Nat }
 import ../proofs/divisibility { divides, multiple, shifted, transitive }
+import ../proofs/primality { are_coprime, coprime_to_both, coprime_to_one }
 import ./naturals { is_residue, one, reduce }
 
 pub type ProductTree { pub readonly product: Nat, pub readonly halves: Box<Halves>? }
@@ -14,6 +15,7 @@ pub data Halves { left: ProductTree, right: ProductTree }
 
 pub spec fn product_of(moduli: [Nat]) -> Int {
   claim result >= 0
+  claim if every modulus in moduli { modulus.value() > 0 } { result > 0 }
 
   last = moduli.last() else return 1
   product_of(moduli[..moduli.size - 1]) * last.value()

@@ -50,6 +50,50 @@ pub proof fn cancel(d: Int, a: Int, n: Int) {
   }
 }
 
+pub proof fn coprime_to_divisor(a: Int, d: Int, n: Int) {
+  require are_coprime(a, n), divides(d, n)
+  claim are_coprime(a, d)
+
+  prove every pair: Multipliers {
+    if pair.u * a + pair.v * n == 1 { are_coprime(a, d) }
+  } by {
+    big.multiply_both_sides(pair.v, n, cofactor(d, n) * d)
+    coprime_by(a, d, Multipliers { u: pair.u, v: pair.v * cofactor(d, n) })
+  }
+}
+
+pub proof fn coprime_to_one(a: Int) {
+  claim are_coprime(a, 1)
+
+  coprime_by(a, 1, Multipliers { u: 0, v: 1 })
+}
+
+pub proof fn coprime_to_both(a: Int, b: Int, c: Int) {
+  require are_coprime(a, b), are_coprime(a, c)
+  claim are_coprime(a, b * c)
+
+  prove every first: Multipliers {
+    every second: Multipliers {
+      if first.u * a + first.v * b == 1 and second.u * a + second.v * c == 1 {
+        are_coprime(a, b * c)
+      }
+    }
+  } by {
+    big.multiply_both_sides(first.v * b, second.u * a + second.v * c, 1)
+    coprime_by(a, b * c, Multipliers { u: first.u + first.v * b * second.u, v: first.v * second.v })
+  }
+}
+
+pub proof fn product_divides(a: Int, b: Int, n: Int) {
+  require are_coprime(a, b), a > 0, b > 0
+  claim divides(b * a, n) == (divides(a, n) and divides(b, n))
+
+  multiple(b, b * a, a)
+  transitive(b, b * a, n)
+  cancel(a, b, cofactor(b, n))
+  scaled(b, a, cofactor(b, n))
+}
+
 // Euclid's algorithm.
 spec fn gcd_multipliers(a: Int, b: Int) -> Multipliers {
   require a > 0, b >= 0
@@ -182,5 +226,15 @@ pub proof fn cancel_unit(p: Int, modulus: Int, unit: Int, n: Int) {
   if not divides(p, unit) {
     power_is_coprime(p, modulus, unit)
     cancel(modulus, unit, n)
+  }
+}
+
+pub proof fn no_other_prime(p: Int, n: Int, other: Int) {
+  require is_truly_prime(p), is_power_of(p, n)
+  claim if is_truly_prime(other) and other != p { not divides(other, n) }
+
+  if is_truly_prime(other) and divides(other, n) {
+    divisor_of_power(p, other, n)
+    prime_divisors(other, p)
   }
 }

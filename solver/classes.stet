@@ -5,7 +5,9 @@ part proofs/classes
 
 import big { Nat }
 import ../arithmetic/euclid { extended_gcd, is_bezout }
-import ../arithmetic/naturals { divide, is_one, multiply_mod, one, quotient, reduce, subtract_mod }
+import ../arithmetic/naturals {
+  divide, is_one, multiply_mod, one, one_residue, quotient, reduce, subtract_mod,
+}
 import ../arithmetic/product_tree {
   ProductTree, batch_end, divides_product, product_of, remainders,
 }
@@ -33,7 +35,17 @@ pub data Disjoint { position: Int }
 
 // Returns the class that n is in.
 pub fn Class.around(n: Nat, modulus: Nat) -> Class {
+  claim result.has(n.value()) and result.modulus == modulus
+
   Class { residue: reduce(n, modulus), modulus }
+}
+
+pub fn Class.contains(self, n: Nat) -> Bool {
+  claim result == @has(n.value())
+
+  residue = reduce(n, @modulus)
+  proof one_residue(residue, @residue, n.value(), @modulus)
+  residue == @residue
 }
 
 pub fn Class.multiples_of(modulus: Nat) -> Class { Class { residue: Nat.zero(), modulus } }

@@ -6,10 +6,23 @@
 // others just keeps them or rules them out. That's why a conflict needs at most three conditions:
 // one to offer two candidates, and one to rule out each.
 
+part proofs/groups, proofs/choices, proofs/conflicts
+
 import big { Nat }
-import ../arithmetic/naturals { quotient, reduce }
-import ../arithmetic/product_tree { ProductTree, remainders }
-import ./classes { Class, intersect, least_common_multiple }
+import ../arithmetic/euclid { extended_gcd, is_bezout }
+import ../arithmetic/naturals { is_residue, one_residue, quotient }
+import ../arithmetic/product_tree {
+  ProductTree, coprime_to_product, divides_product, product_of, remainders,
+}
+import ../proofs/divisibility {
+  Number, cofactor, combination, divides, multiple, scaled, shifted, small_multiple, transitive,
+}
+import ../proofs/primality {
+  are_coprime, cancel_unit, coprime_both_ways, coprime_to_divisor, divisor_of_power, is_power_of,
+  is_truly_prime, no_other_prime, power_is_coprime, powers_nest, product_divides,
+}
+import ./classes { Class, common_period, intersect, is_in_all, is_in_any, least_common_multiple }
+import ./prime_powers { are_twins }
 
 // The linear condition at this position has this modulus, and needs x to be in this class.
 pub data LinearPart { position: Int, modulus: Nat, class: Class }
@@ -17,7 +30,7 @@ pub data LinearPart { position: Int, modulus: Nat, class: Class }
 // The quadratic at this position has this power of the prime in its modulus, and needs x to be in
 // one of these classes. They have the same modulus.
 pub data PrimePart { position: Int, prime: Nat, modulus: Nat, roots: List<Class> }
-  where 1 <= roots.size <= 2
+  where 1 <= roots.size <= 2 and roots[roots.size - 1].modulus == roots[0].modulus
 
 // Each condition has solutions by itself. The linear parts are in order of position.
 pub data System { linear: List<LinearPart> = [], quadratic: List<PrimePart> = [] }
@@ -32,87 +45,289 @@ pub data Description { fixed: Class, forks: List<Fork> }
 // The positions of conditions that can't all hold, in ascending order.
 pub data Conflict { positions: List<Int> }
 
+// Whether the prime is one, and the roots are as `quadratic_roots` then leaves them.
+pub spec fn PrimePart.is_sound(self) -> Bool {
+  is_truly_prime(@prime.value())
+    and is_power_of(@prime.value(), @period())
+    and (@roots.size == 1 or are_twins(@roots[0], @roots[1]))
+}
+
+pub spec fn PrimePart.period(self) -> Int { @roots[0].modulus.value() }
+
+pub spec fn System.is_sound(self) -> Bool {
+  every each in @quadratic { each.is_sound() }
+}
+
+pub spec fn System.allows(self, x: Int) -> Bool {
+  every each in @linear { each.class.has(x) }
+    and every each in @quadratic { is_in_any(x, each.roots) }
+}
+
+// Whether the condition at this position allows x.
+pub spec fn System.allows_at(self, position: Int, x: Int) -> Bool {
+  every each in @linear { each.position != position or each.class.has(x) }
+    and every each in @quadratic { each.position != position or is_in_any(x, each.roots) }
+}
+
+pub spec fn System.has_position(self, position: Int) -> Bool {
+  any each in @linear { each.position == position }
+    or any each in @quadratic { each.position == position }
+}
+
+// Whether some integer suits the conditions at all of these positions.
+pub spec fn System.can_meet(self, positions: [Int]) -> Bool {
+  any x: Number {
+    every position in positions { @allows_at(position, x.value) }
+  }
+}
+
+pub spec fn System.is_conflict(self, positions: [Int]) -> Bool {
+  opaque
+
+  positions.size <= 3
+    and ascend(positions)
+    and every position in positions { @has_position(position) }
+    and not @can_meet(positions)
+}
+
+pub spec fn ascend(positions: [Int]) -> Bool {
+  every i in 1..positions.size { positions[i - 1] < positions[i] }
+}
+
+pub spec fn Fork.has(self, x: Int) -> Bool {
+  divides(@modulus.value(), x - @low.value()) or divides(@modulus.value(), x - @high.value())
+}
+
+// Whether the two sides differ, and can't be written as one class.
+pub spec fn Fork.is_sound(self) -> Bool {
+  @low.value() < @high.value() < @modulus.value()
+    and not divides(@modulus.value(), 2 * (@low.value() - @high.value()))
+}
+
+pub spec fn Description.has(self, x: Int) -> Bool {
+  @fixed.has(x) and every fork in @forks { fork.has(x) }
+}
+
+// Whether each fork's side can be chosen without regard to the others, or to a class of this
+// modulus.
+pub spec fn are_free(forks: [Fork], modulus: Int) -> Bool {
+  every i, fork in forks {
+    fork.is_sound()
+      and are_coprime(fork.modulus.value(), modulus)
+      and every j in 0..i { are_coprime(fork.modulus.value(), forks[j].modulus.value()) }
+  }
+}
+
+pub spec fn Description.describes(self, system: System) -> Bool {
+  opaque
+
+  are_free(@forks, @fixed.modulus.value())
+    and every x: Number { @has(x.value) == system.allows(x.value) }
+}
+
 // If this fails, no smaller part of its conflict is a conflict.
 pub fn System.solve(self) -> Description fails Conflict {
+  claim if @is_sound() and succeeds { result.describes(self) }
+  claim if @is_sound() and fails Conflict { positions } { @is_conflict(positions) }
+
   @combine() catch conflict {
     // Three conditions that conflict at one prime may include two that conflict at another.
     if conflict.positions is [a, b, c] {
-      for pair in [[a, b], [a, c], [b, c]] { _ = @only(pair).combine() }
+      @try_pair(a, b)
+      @try_pair(a, c)
+      @try_pair(b, c)
     }
 
     fail conflict
   }
 }
 
-fn System.only(self, positions: [Int]) -> System {
-  System {
-    linear: @linear.filter(each => positions.has(each.position)),
-    quadratic: @quadratic.filter(each => positions.has(each.position)),
+fn System.try_pair(self, a: Int, b: Int) fails Conflict {
+  claim if @is_sound() and fails Conflict { positions } { @is_conflict(positions) }
+
+  pair = System {
+    linear: @linear.filter(each => each.position == a or each.position == b),
+    quadratic: @quadratic.filter(each => each.position == a or each.position == b),
+  }
+
+  prove pair.is_pair_of(self, a, b)
+  _ = pair.combine() catch conflict {
+    proof if @is_sound() { pair_conflicts(pair, self, a, b, conflict.positions) }
+    fail conflict
   }
 }
 
 fn System.combine(self) -> Description fails Conflict {
+  claim if @is_sound() and succeeds { result.describes(self) }
+  claim if @is_sound() and fails Conflict { positions } { @is_conflict(positions) }
+
   merged = @merge_linear()
   groups = @group_by_prime()
   powers = groups.map(group => group[0].roots[0].modulus)
   residues = remainders(merged.residue, powers)
   moduli = remainders(merged.modulus, powers)
 
-  var settled = List<Class>(), forks = List<Fork>(), implied = List<Nat>()
+  var choices = Choices {}
+  proof no_choices_yet(choices, merged)
   for i, group in groups {
+    invariant not @is_sound() or choices.cover(groups[..i], merged)
+
     // This is all that the linear conditions say about the candidates.
-    common = moduli[i].gcd(group[0].roots[0].modulus)
-    allowed = reduce(residues[i], common)
-    survivors = group[0].roots.filter(
-      root => reduce(root.residue, common) == allowed and objector(group, root) is none
-    )
-    match survivors {
-      [] => fail @blame(group)
-      [root] => settled.push(root)
-      [first, second, ..] => {
-        forks.push(Fork.between(first, second))
-        implied.push(common)
-      }
+    common = extended_gcd(moduli[i], powers[i])
+    allowed = Class.around(residues[i], common.gcd)
+    roots = survivors(group, allowed)
+    proof if @is_sound() {
+      one_group(groups, self, i)
+      gcd_says_all(
+        allowed,
+        merged,
+        group[0],
+        residues[i].value(),
+        moduli[i].value(),
+        common.multiplier.value(),
+      )
+    }
+
+    if roots.is_empty() { fail @blame(group) }
+
+    spec before = choices
+    choices.add(roots, common.gcd)
+    proof if @is_sound() {
+      cover_another(choices, before, groups[..i + 1], merged, roots, allowed)
     }
   }
 
-  // A fork whose two sides both survived already says all that `merged` does about its prime.
-  modulus = quotient(merged.modulus, ProductTree(implied).product)
-  settled.push(Class.around(merged.residue, modulus))
-  fixed = intersect(settled) catch _ { panic("each root was checked against the linear class") }
-  Description { fixed, forks }
+  spec all = choices
+  description = choices.describe(merged)
+  proof if @is_sound() { all_are_covered(description, all, groups, merged, self) }
+  description
+}
+
+// What's left at each prime. A fork whose two sides both survived already says all that the linear
+// conditions do about its prime, and `implied` has that prime's share of their modulus.
+type Choices { settled: List<Class> = [], forks: List<Fork> = [], implied: List<Nat> = [] }
+
+fn Choices.add(edit self, roots: [Class], share: Nat) {
+  claim @follows(old self, roots, share)
+
+  if roots is [first, second] {
+    @forks.push(Fork.between(first, second))
+    @implied.push(share)
+  } else {
+    @settled.push(roots[0])
+  }
+}
+
+fn Choices.describe(take self, merged: Class) -> Description {
+  claim result.sums_up(self, merged)
+
+  spec all = self
+  rest = Class.around(merged.residue, quotient(merged.modulus, ProductTree(@implied).product))
+  @settled.push(rest)
+  fixed = intersect(@settled) catch _ { panic("each root was checked against the linear class") }
+  proof sum_up(Description { fixed, forks: @forks }, all, merged, @settled[all.settled.size])
+  Description { fixed, forks: @forks }
 }
 
 fn System.merge_linear(self) -> Class fails Conflict {
-  intersect(@linear.map(each => each.class)) catch disjoint {
+  claim if succeeds { @merges_to(result) }
+  claim if fails Conflict { positions } { @is_conflict(positions) }
+
+  classes = @linear.map(each => each.class)
+  merged = intersect(classes) catch disjoint {
     later = @linear[disjoint.position]
-    fail Conflict { positions: [@linear_objector(later.class), later.position] }
+    earlier = @linear_objector(later.class)
+    conflict = Conflict.between(earlier, earlier, later.position)
+    proof linear_pair_conflicts(self, conflict.positions, earlier, disjoint.position)
+    fail conflict
   }
+
+  prove every x: Number {
+    is_in_all(x.value, classes) == every each in @linear { each.class.has(x.value) }
+  }
+
+  merged
 }
 
 // Returns a group for each prime, in ascending order. Its first part has the candidates.
 fn System.group_by_prime(self) -> List<List<read PrimePart>> {
+  claim are_groups(result, @quadratic)
+
+  parts = @sorted_parts()
+  var groups = List<List<read PrimePart>>()
+  for i, each in parts {
+    invariant are_groups(groups, parts[..i])
+    invariant i == 0 or (groups.size > 0 and leads(groups[groups.size - 1], parts[i - 1]))
+
+    spec before = groups
+    if i == 0 or each.prime.compare(parts[i - 1].prime) != 0 {
+      groups.push([each])
+      proof start_group(groups, before, parts[..i + 1])
+    } else {
+      groups[groups.size - 1].push(each)
+      proof join_group(groups, before, parts[..i + 1])
+    }
+  }
+
+  proof in_any_order(groups, parts, @quadratic)
+  groups
+}
+
+fn System.sorted_parts(self) -> List<read PrimePart> {
+  claim have_same_parts(result, @quadratic)
+  claim every i in 1..result.size { not goes_before(result[i], result[i - 1]) }
+
   var parts = List<read PrimePart>()
   for each in @quadratic { parts.push(each) }
+  prove parts == @quadratic
   parts.sort_with((a, b) => match a.prime.compare(b.prime) {
     0 => a.roots[0].modulus.compare(b.roots[0].modulus) > 0
     else => a.prime.compare(b.prime) < 0
   })
 
-  var groups = List<List<read PrimePart>>()
-  for i, each in parts {
-    if i == 0 or each.prime != parts[i - 1].prime { groups.push([]) }
-    groups[groups.size - 1].push(each)
+  parts
+}
+
+// Returns the group's candidates that are in the allowed class, and that none of it rules out.
+fn survivors(group: [read PrimePart], allowed: Class) -> List<Class> {
+  claim if is_sound_group(group) and divides(allowed.modulus.value(), group[0].period()) {
+    are_survivors(result, group, allowed)
   }
 
-  groups
+  var kept = List<Class>()
+  for i, root in group[0].roots {
+    invariant not is_sound_group(group)
+      or kept == group[0].roots[..i].filter(each => survives(each.residue.value(), group, allowed))
+
+    if allowed.contains(root.residue) and objector(group, root) is none { kept.push(root) }
+  }
+
+  proof if is_sound_group(group) and divides(allowed.modulus.value(), group[0].period()) {
+    residues_decide(kept, group, allowed)
+  }
+
+  kept
 }
 
 // Returns the position of a quadratic that rules out one of its group's candidates.
 fn objector(group: [read PrimePart], candidate: Class) -> Int? {
+  spec x = candidate.residue.value()
+
+  claim if result is some(position) {
+    any each in group { each.position == position and not is_in_any(x, each.roots) }
+  }
+
+  claim if result is none {
+    every i in 1..group.size { is_in_any(x, group[i].roots) }
+  }
+
   residues = remainders(candidate.residue, group[1..].map(each => each.roots[0].modulus))
-  for i, each in group[1..] {
-    if not each.roots.any(root => root.residue == residues[i]) { return each.position }
+  for i in 1..group.size {
+    invariant every j in 1..i { is_in_any(x, group[j].roots) }
+
+    each = group[i]
+    proof root_by_residue(each, residues[i - 1], x)
+    if not each.roots.any(root => root.residue == residues[i - 1]) { return each.position }
   }
 
   none
@@ -121,6 +336,8 @@ fn objector(group: [read PrimePart], candidate: Class) -> Int? {
 // Returns the position of the first linear condition that rules out a class, given that they rule
 // it out together. There is one, because classes that meet in pairs all meet.
 fn System.linear_objector(self, class: Class) -> Int {
+  claim @rules_out(result, class)
+
   index = class.first_apart(@linear.map(each => each.class))
     else panic("classes with nothing in common include a pair with nothing in common")
   @linear[index].position
@@ -128,15 +345,45 @@ fn System.linear_objector(self, class: Class) -> Int {
 
 // Names the condition that offered a group's candidates, and those that ruled them all out.
 fn System.blame(self, group: [read PrimePart]) -> Conflict {
-  var positions = [group[0].position].list()
-  for root in group[0].roots {
-    positions.push_unique(objector(group, root) else @linear_objector(root))
+  claim if @has_group(group) { @is_conflict(result.positions) }
+
+  offer = group[0]
+  first = @any_objector(group, offer.roots[0])
+  second = if offer.roots.size == 2 { @any_objector(group, offer.roots[1]) } else { first }
+  conflict = Conflict.between(offer.position, first, second)
+  proof if @has_group(group) {
+    no_candidate_is_left(self, conflict.positions, offer, first, second)
   }
 
-  Conflict { positions: positions.sorted() }
+  conflict
+}
+
+fn System.any_objector(self, group: [read PrimePart], candidate: Class) -> Int {
+  claim if @has_group(group) and candidate.modulus.value() == group[0].period() {
+    @rules_out(result, candidate)
+  }
+
+  position = objector(group, candidate) else return @linear_objector(candidate)
+  proof if @has_group(group) and candidate.modulus.value() == group[0].period() {
+    objects_to_all(self, group, position, candidate)
+  }
+
+  position
+}
+
+// The positions may repeat, and be in any order.
+fn Conflict.between(a: Int, b: Int, c: Int) -> Conflict {
+  claim are_just(result.positions, a, b, c)
+
+  var positions = [min(a, min(b, c))].list()
+  positions.push_unique(a.clamp(min(b, c), max(b, c)))
+  positions.push_unique(max(a, max(b, c)))
+  Conflict { positions }
 }
 
 fn Fork.between(first: Class, second: Class) -> Fork {
+  claim result.joins(first, second)
+
   var low = first.residue, high = second.residue
   if low.compare(high) > 0 { swap(edit low, edit high) }
   Fork { low, high, modulus: first.modulus }

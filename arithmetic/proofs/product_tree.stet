@@ -44,3 +44,14 @@ proof fn residues_of_remainder(residues: [Nat], n: Int, remainder: Int, moduli: 
     )
   }
 }
+
+pub proof fn coprime_to_product(n: Int, moduli: [Nat]) {
+  require every modulus in moduli { are_coprime(n, modulus.value()) }
+  claim are_coprime(n, product_of(moduli))
+
+  coprime_to_one(n)
+  if moduli.last() is some(last) {
+    coprime_to_product(n, moduli[..moduli.size - 1])
+    coprime_to_both(n, product_of(moduli[..moduli.size - 1]), last.value())
+  }
+}
