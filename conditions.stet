@@ -32,6 +32,12 @@ BadModulus is Shown {
 // A modulus with its prime factors. Checking them can take longer than finding a square root does,
 // so make one of these for all the conditions that share it.
 pub type Factored { pub readonly value: Nat, powers: List<PrimePower> } where not value.is_zero()
+  claim is_factoring(@powers, @value)
+
+// Whether the factors, which passed the prime test, really are prime.
+pub spec fn Factored.has_true_primes(self) -> Bool {
+  every power in @powers { power.is_genuine() }
+}
 
 // Makes a modulus from pairs of a prime and its exponent, so 360 is [(2, 3), (3, 2), (5, 1)]. They
 // can be in any order, and a prime can be repeated.
@@ -51,6 +57,17 @@ pub fn factored<Prime: Whole>(factors: [(Prime, Size)]) -> Factored fails BadMod
 
 // One congruence in the unknown x. Its coefficients may be negative, or larger than its modulus.
 pub type Condition { equation: Equation, pub readonly modulus: Nat } where not modulus.is_zero()
+  claim if @equation is :quadratic(_, powers) { is_factoring(powers, @modulus) }
+
+pub spec fn Condition.is_met_by(self, x: Int) -> Bool {
+  divides(@modulus.value(), @equation.exact_difference(x))
+}
+
+// A linear condition has no primes, so this is true of it.
+pub spec fn Condition.has_true_primes(self) -> Bool {
+  :quadratic(_, powers) = @equation else return true
+  every power in powers { power.is_genuine() }
+}
 
 type Equation = linear(Linear) | quadratic(Quadratic, List<PrimePower>)
 
@@ -91,6 +108,7 @@ pub fn quadratic(a: any Whole, b: any Whole, c: any Whole, modulus: Factored) ->
 // Whether x satisfies the condition, found by substituting it.
 pub fn Condition.holds(self, x: any Whole) -> Bool {
   claim result == (@equation.exact_difference(x.as_integer().value()) % @modulus.value() == 0)
+  claim result == @is_met_by(x.as_integer().value())
 
   division = @equation.difference_at(x.as_integer()).magnitude.div_rem(@modulus)
     else panic("a modulus is never zero")

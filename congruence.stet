@@ -11,15 +11,29 @@
 
 pub module
 
-part conditions, solutions
+part conditions, solutions, proofs/solve
 
 import big { Integer, Nat }
-import ./arithmetic/naturals { negate_mod, quotient, reduce, reduce_signed, subtract_mod }
+import ./arithmetic/naturals {
+  is_residue, negate_mod, one_residue, quotient, reduce_signed, subtract_mod,
+}
 import ./arithmetic/primes { is_prime }
-import ./arithmetic/product_tree { ProductTree, remainders }
-import ./solver/classes { Class, intersect, solve_linear }
-import ./solver/prime_powers { PrimePower, quadratic_roots }
-import ./solver/system { Conflict, Fork, LinearPart, PrimePart, System }
+import ./arithmetic/product_tree {
+  ProductTree, are_all_coprime, are_residues, coprime_to_product, divides_product, each_divides,
+  product_of, remainders,
+}
+import ./proofs/divisibility {
+  Number, cofactor, combination, divides, multiple, shifted, small_multiple, transitive,
+}
+import ./proofs/primality {
+  are_coprime, coprime_both_ways, coprime_to_both, divisor_of_power, is_power_of, is_truly_prime,
+  no_other_prime, power_is_coprime, product_divides, raised,
+}
+import ./solver/classes { Class, intersect, is_in, is_in_all, is_in_any, solve_linear, solves }
+import ./solver/prime_powers { PrimePower, are_roots, quadratic_roots }
+import ./solver/system {
+  Conflict, Description, Fork, LinearPart, PrimePart, System, are_free, ascend,
+}
 
 // A conflict lists up to three positions in the conditions, in ascending order. No integer
 // satisfies all that it names, but leave out any one of them and some integer satisfies the rest.
@@ -27,16 +41,76 @@ pub type Answer = solutions(Solutions) | conflict(List<Int>)
 
 // Finds the integers that satisfy every condition. With no conditions, that's all of them.
 pub fn solve(conditions: [Condition]) -> Answer {
-  :solutions(solutions_of(solve_each(conditions))) catch conflict { :conflict(conflict.positions) }
+  spec has_true_primes = every condition in conditions { condition.has_true_primes() }
+
+  // The set has every integer that satisfies all of the conditions, and no other.
+  claim if has_true_primes and result is :solutions(set) {
+    set.is_sound() and every x: Number { set.contains(x.value) == meets_all(x.value, conditions) }
+  }
+
+  // No integer satisfies all of the conditions that a conflict names.
+  claim if has_true_primes and result is :conflict(positions) { is_conflict(positions, conditions) }
+
+  parts = solve_each(conditions) catch conflict { return :conflict(conflict.positions) }
+  description = parts.solve() catch conflict {
+    proof if has_true_primes { conflict_carries_over(parts, conditions, conflict.positions) }
+    return :conflict(conflict.positions)
+  }
+
+  proof if has_true_primes { solutions_carry_over(parts, conditions, description) }
+  :solutions(solutions_of(parts, description))
+}
+
+pub spec fn meets_all(x: Int, conditions: [Condition]) -> Bool {
+  every condition in conditions { condition.is_met_by(x) }
+}
+
+// Whether some integer satisfies the conditions at all of these positions.
+pub spec fn can_all_hold(positions: [Int], conditions: [Condition]) -> Bool {
+  any x: Number {
+    every i, condition in conditions { not positions.has(i) or condition.is_met_by(x.value) }
+  }
+}
+
+pub spec fn is_conflict(positions: [Int], conditions: [Condition]) -> Bool {
+  positions.size <= 3
+    and ascend(positions)
+    and every i in positions { 0 <= i < conditions.size }
+    and not can_all_hold(positions, conditions)
 }
 
 // Solves each condition by itself, and a quadratic at each of its primes.
 fn solve_each(conditions: [Condition]) -> System fails Conflict {
+  spec has_true_primes = every condition in conditions { condition.has_true_primes() }
+
+  claim if has_true_primes and succeeds { stand_for(result, conditions) }
+  claim if has_true_primes and fails Conflict { positions } { is_conflict(positions, conditions) }
+
   var parts = System {}
   for position, condition in conditions {
+    invariant not has_true_primes or stand_for(parts, conditions[..position])
+
+    spec before = parts
     match condition.equation {
-      :linear(equation) => parts.linear.push(equation.solve(position, condition.modulus))
-      :quadratic(equation, powers) => parts.quadratic.append(equation.solve(position, powers))
+      :linear(equation) => {
+        parts.linear.push(equation.solve(position, condition.modulus))
+        proof if has_true_primes {
+          add_linear(parts, before, conditions[..position + 1], parts.linear[before.linear.size])
+        }
+      }
+      :quadratic(equation, powers) => {
+        parts.quadratic.append(equation.solve(position, powers))
+        proof if has_true_primes {
+          add_quadratic(
+            parts,
+            before,
+            conditions[..position + 1],
+            parts.quadratic[before.quadratic.size..],
+            equation,
+            powers,
+          )
+        }
+      }
     }
   }
 
@@ -44,19 +118,38 @@ fn solve_each(conditions: [Condition]) -> System fails Conflict {
 }
 
 fn Linear.solve(self, position: Int, modulus: Nat) -> LinearPart fails Conflict {
-  class = solve_linear(reduce_signed(@a, modulus), reduce_signed(@b, modulus), modulus)
-    else fail Conflict { positions: [position] }
-  LinearPart { position, modulus, class }
+  claim every x: Number {
+    divides(modulus.value(), @at(x.value)) == (succeeds and result.class.has(x.value))
+  }
+
+  claim if succeeds { result.position == position and result.modulus == modulus }
+  claim if fails Conflict { positions } { positions == [position] }
+
+  (a, b) = (reduce_signed(@a, modulus), reduce_signed(@b, modulus))
+  class = solve_linear(a, b, modulus)
+  proof reduced_linear(class, self, a.value(), b.value(), modulus.value())
+  LinearPart { position, modulus, class: class else fail Conflict { positions: [position] } }
 }
 
 fn Quadratic.solve(self, position: Int, powers: [PrimePower]) -> List<PrimePart> fails Conflict {
-  a = residues_of(@a, powers)
-  b = residues_of(@b, powers)
-  c = residues_of(@c, powers)
+  spec has_true_primes = every power in powers { power.is_genuine() }
+
+  claim if has_true_primes and succeeds { @has_parts(result, position, powers) }
+  claim if has_true_primes and fails { @is_impossible(powers) }
+  claim if fails Conflict { positions } { positions == [position] }
+
+  moduli = powers.map(power => power.value)
+  (a, b, c) = (residues_of(@a, moduli), residues_of(@b, moduli), residues_of(@c, moduli))
 
   var parts = List<PrimePart>()
   for i, power in powers {
+    invariant not has_true_primes or @has_parts(parts, position, powers[..i])
+
     roots = quadratic_roots(a[i], b[i], c[i], power)
+    proof if has_true_primes {
+      reduced_quadratic(roots, self, a[i].value(), b[i].value(), c[i].value(), powers, i)
+    }
+
     if roots.is_empty() { fail Conflict { positions: [position] } }
     parts.push(PrimePart { position, prime: power.prime, modulus: power.value, roots })
   }
@@ -64,9 +157,24 @@ fn Quadratic.solve(self, position: Int, powers: [PrimePower]) -> List<PrimePart>
   parts
 }
 
-// Returns the number's residue modulo each power.
-fn residues_of(n: Integer, powers: [PrimePower]) -> List<Nat> {
-  found = remainders(n.magnitude, powers.map(power => power.value))
+fn residues_of(n: Integer, moduli: [Nat]) -> List<Nat> {
+  claim are_residues(result, n.value(), moduli)
+
+  found = remainders(n.magnitude, moduli)
   if not n.negative { return found }
-  List.filled_by(powers.size, i => negate_mod(found[i], powers[i].value))
+
+  negated = List.filled_by(moduli.size, i => negate_mod(found[i], moduli[i]))
+  prove every i, residue in negated { is_residue(residue, n.value(), moduli[i]) } by {
+    (left, right) = (found[i].value(), residue.value())
+    combination(
+      moduli[i].value(),
+      n.value() - right,
+      -1,
+      n.magnitude.value() - left,
+      1,
+      -left - right,
+    )
+  }
+
+  negated
 }

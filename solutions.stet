@@ -16,9 +16,19 @@ pub type Solutions {
   fork_moduli: ProductTree,
 }
   claim @fork_moduli.is_over(@forks.map(fork => fork.modulus))
+  claim @period.value() == @fixed.modulus.value() * @fork_moduli.product.value()
 
-fn solutions_of(parts: System) -> Solutions fails Conflict {
-  description = parts.solve()
+// Whether x is in the set. `has` is proved to tell.
+pub spec fn Solutions.contains(self, x: Int) -> Bool {
+  @fixed.has(x) and every fork in @forks { fork.has(x) }
+}
+
+// What the set's methods rely on. `solve` proves it, given that the primes are true ones.
+pub spec fn Solutions.is_sound(self) -> Bool { are_free(@forks, @fixed.modulus.value()) }
+
+fn solutions_of(parts: System, take description: Description) -> Solutions {
+  claim result.fixed == description.fixed and result.forks == description.forks
+
   fork_moduli = ProductTree(description.forks.map(fork => fork.modulus))
   period = description.fixed.modulus.mul(fork_moduli.product)
   Solutions {
@@ -35,11 +45,19 @@ pub fn Solutions.count(self) -> Nat { quotient(@modulus, @period).shl(@forks.siz
 
 // Whether x is a solution. It may be negative, or beyond the combined modulus.
 pub fn Solutions.has(self, x: any Whole) -> Bool {
-  within = reduce_signed(x.as_integer(), @period)
-  if reduce(within, @fixed.modulus) != @fixed.residue { return false }
+  claim if @is_sound() { result == @contains(x.as_integer().value()) }
+
+  signed = x.as_integer()
+  within = reduce_signed(signed, @period)
+  proof @repeats(signed.value(), within.value())
+  if not @fixed.contains(within) { return false }
 
   residues = @fork_moduli.remainders(within, proof_only(@forks.map(fork => fork.modulus)))
   for i, fork in @forks {
+    invariant every earlier in @forks[..i] { earlier.has(within.value()) }
+
+    proof one_residue(residues[i], fork.low, within.value(), fork.modulus)
+    proof one_residue(residues[i], fork.high, within.value(), fork.modulus)
     if residues[i] != fork.low and residues[i] != fork.high { return false }
   }
 

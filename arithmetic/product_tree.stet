@@ -5,7 +5,7 @@ part proofs/product_tree
 
 import big { Nat }
 import ../proofs/divisibility { divides, multiple, shifted, transitive }
-import ../proofs/primality { are_coprime, coprime_to_both, coprime_to_one }
+import ../proofs/primality { are_coprime, coprime_to_both, coprime_to_one, product_divides }
 import ./naturals { is_residue, one, reduce }
 
 pub type ProductTree { pub readonly product: Nat, pub readonly halves: Box<Halves>? }

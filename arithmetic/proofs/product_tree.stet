@@ -55,3 +55,21 @@ pub proof fn coprime_to_product(n: Int, moduli: [Nat]) {
     coprime_to_both(n, product_of(moduli[..moduli.size - 1]), last.value())
   }
 }
+
+pub spec fn are_all_coprime(moduli: [Nat]) -> Bool {
+  every i, modulus in moduli {
+    modulus.value() > 0 and every j in 0..i { are_coprime(modulus.value(), moduli[j].value()) }
+  }
+}
+
+pub proof fn each_divides(moduli: [Nat], n: Int) {
+  require are_all_coprime(moduli)
+  claim divides(product_of(moduli), n) == every modulus in moduli { divides(modulus.value(), n) }
+
+  if moduli.last() is some(last) {
+    others = moduli[..moduli.size - 1]
+    each_divides(others, n)
+    coprime_to_product(last.value(), others)
+    product_divides(last.value(), product_of(others), n)
+  }
+}

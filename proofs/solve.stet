@@ -1,0 +1,292 @@
+// Why a system's parts mean just what its conditions do.
+
+part of congruence
+
+spec fn values_of(powers: [PrimePower]) -> [Nat] { powers.map(power => power.value) }
+
+spec fn is_factoring(powers: [PrimePower], modulus: Nat) -> Bool {
+  product_of(values_of(powers)) == modulus.value() and every i, power in powers {
+    every j in 0..i { power.prime != powers[j].prime }
+  }
+}
+
+spec fn Linear.at(self, x: Int) -> Int { @a.value() * x - @b.value() }
+
+spec fn Quadratic.at(self, x: Int) -> Int { @a.value() * x * x + @b.value() * x + @c.value() }
+
+proof fn reduced_linear(class: Class?, equation: Linear, a: Int, b: Int, m: Int) {
+  require solves(class, a, b, m),
+    divides(m, equation.a.value() - a),
+    divides(m, equation.b.value() - b)
+  claim every x: Number { is_in(x.value, class) == divides(m, equation.at(x.value)) } by {
+    reduced = a * x.value - b
+    gap = equation.at(x.value) - reduced
+    combination(m, gap, x.value, equation.a.value() - a, -1, equation.b.value() - b)
+    shifted(m, equation.at(x.value), reduced, 1, gap)
+  }
+}
+
+spec fn Quadratic.has_roots(self, roots: [Class], power: PrimePower) -> Bool {
+  are_roots(roots, @a.value(), @b.value(), @c.value(), power.value.value())
+}
+
+spec fn Quadratic.has_parts(self, parts: [PrimePart], position: Int, powers: [PrimePower]) -> Bool {
+  parts.size == powers.size and every i, each in parts {
+    each.position == position
+      and each.prime == powers[i].prime
+      and each.modulus == powers[i].value
+      and @has_roots(each.roots, powers[i])
+  }
+}
+
+spec fn Quadratic.is_impossible(self, powers: [PrimePower]) -> Bool {
+  every x: Number { not divides(product_of(values_of(powers)), @at(x.value)) }
+}
+
+proof fn reduced_quadratic(
+  roots: [Class],
+  equation: Quadratic,
+  a: Int,
+  b: Int,
+  c: Int,
+  powers: [PrimePower],
+  i: Int,
+) {
+  require 0 <= i < powers.size
+
+  spec m = powers[i].value.value()
+  spec (a_gap, b_gap, c_gap) =
+    (equation.a.value() - a, equation.b.value() - b, equation.c.value() - c)
+
+  require are_roots(roots, a, b, c, m), divides(m, a_gap), divides(m, b_gap), divides(m, c_gap)
+
+  claim equation.has_roots(roots, powers[i])
+  claim if roots.size == 0 { equation.is_impossible(powers) }
+
+  prove every x: Number {
+    is_in_any(x.value, roots) == divides(m, equation.at(x.value))
+  } by {
+    reduced = a * x.value * x.value + b * x.value + c
+    gap = equation.at(x.value) - reduced
+    prove is_in_any(x.value, roots) == divides(m, reduced)
+    combination(m, a_gap * x.value + b_gap, x.value, a_gap, 1, b_gap)
+    combination(m, gap, x.value, a_gap * x.value + b_gap, 1, c_gap)
+    shifted(m, equation.at(x.value), reduced, 1, gap)
+  }
+
+  whole = product_of(values_of(powers))
+  prove every x: Number {
+    if divides(whole, equation.at(x.value)) { is_in_any(x.value, roots) }
+  } by {
+    divides_product(values_of(powers), i)
+    transitive(m, whole, equation.at(x.value))
+  }
+}
+
+proof fn other_primes_are_coprime(p: Int, m: Int, q: Int, n: Int) {
+  require is_truly_prime(p), is_power_of(p, m), is_truly_prime(q), is_power_of(q, n), p != q
+  claim are_coprime(m, n)
+
+  no_other_prime(q, n, p)
+  power_is_coprime(p, m, n)
+}
+
+// Divisors of different primes' powers are coprime.
+proof fn factors_are_coprime(divisors: [Nat], powers: [PrimePower], modulus: Nat) {
+  require is_factoring(powers, modulus), every power in powers { power.is_genuine() }
+  require divisors.size == powers.size,
+    every i, d in divisors { divides(d.value(), powers[i].value.value()) }
+  claim are_all_coprime(divisors)
+
+  prove every i, power in powers { is_power_of(power.prime.value(), divisors[i].value()) } by {
+    raised(power.prime.value(), power.exponent)
+    divisor_of_power(power.prime.value(), divisors[i].value(), power.value.value())
+  }
+
+  prove every i, d in divisors {
+    every j in 0..i { are_coprime(d.value(), divisors[j].value()) }
+  } by {
+    powers[i].prime.equals_by_value(powers[j].prime)
+    other_primes_are_coprime(
+      powers[i].prime.value(),
+      d.value(),
+      powers[j].prime.value(),
+      divisors[j].value(),
+    )
+  }
+}
+
+spec fn stand_for(parts: System, conditions: [Condition]) -> Bool {
+  opaque
+
+  claim if result { parts.is_sound() }
+
+  parts.is_sound()
+    and every each in parts.linear { 0 <= each.position < conditions.size }
+    and every each in parts.quadratic { 0 <= each.position < conditions.size }
+    and every x: Number {
+      every i, condition in conditions {
+        parts.allows_at(i, x.value) == condition.is_met_by(x.value)
+      }
+    }
+}
+
+proof fn one_condition(parts: System, conditions: [Condition], i: Int, x: Number) {
+  require stand_for(parts, conditions), 0 <= i <= conditions.size
+  claim parts.allows_at(i, x.value) == (i == conditions.size or conditions[i].is_met_by(x.value))
+}
+
+proof fn add_linear(parts: System, before: System, conditions: [Condition], added: LinearPart) {
+  spec last = conditions.size - 1
+
+  require last >= 0, stand_for(before, conditions[..last])
+  require parts.linear == before.linear + [added], parts.quadratic == before.quadratic
+  require added.position == last, added.modulus == conditions[last].modulus
+  require every x: Number {
+    added.class.has(x.value) == conditions[last].is_met_by(x.value)
+  }
+
+  claim stand_for(parts, conditions)
+
+  prove every x: Number {
+    every i, condition in conditions { parts.allows_at(i, x.value) == condition.is_met_by(x.value) }
+  } by {
+    one_condition(before, conditions[..last], i, x)
+    prove parts.allows_at(i, x.value)
+      == (before.allows_at(i, x.value) and (i != last or added.class.has(x.value)))
+  }
+
+  unfold stand_for(before, conditions[..last])
+}
+
+proof fn parts_of_quadratic(
+  added: [PrimePart],
+  position: Int,
+  equation: Quadratic,
+  powers: [PrimePower],
+  modulus: Nat,
+) {
+  require equation.has_parts(added, position, powers)
+  require is_factoring(powers, modulus), every power in powers { power.is_genuine() }
+  claim every i, each in added {
+    each.is_sound() and divides(each.period(), powers[i].value.value())
+  } by {
+    prove prime_powers.are_compact(each.roots, powers[i].value.value())
+    raised(each.prime.value(), powers[i].exponent)
+    divisor_of_power(each.prime.value(), each.period(), powers[i].value.value())
+  }
+
+  claim every x: Number {
+    divides(modulus.value(), equation.at(x.value))
+      == every each in added { is_in_any(x.value, each.roots) }
+  } by {
+    each_divides(values_of(powers), equation.at(x.value))
+    prove every i, each in added {
+      is_in_any(x.value, each.roots) == divides(values_of(powers)[i].value(), equation.at(x.value))
+    }
+  }
+
+  factors_are_coprime(values_of(powers), powers, modulus)
+}
+
+proof fn add_quadratic(
+  parts: System,
+  before: System,
+  conditions: [Condition],
+  added: [PrimePart],
+  equation: Quadratic,
+  powers: [PrimePower],
+) {
+  spec last = conditions.size - 1
+
+  require last >= 0, stand_for(before, conditions[..last]), conditions[last].has_true_primes()
+  require conditions[last].equation is :quadratic(given, factors)
+    and given == equation
+    and factors == powers
+  require parts.linear == before.linear, parts.quadratic == before.quadratic + added
+  require equation.has_parts(added, last, powers)
+
+  claim stand_for(parts, conditions)
+
+  parts_of_quadratic(added, last, equation, powers, conditions[last].modulus)
+  prove every x: Number {
+    every i, condition in conditions { parts.allows_at(i, x.value) == condition.is_met_by(x.value) }
+  } by {
+    one_condition(before, conditions[..last], i, x)
+    prove parts.allows_at(i, x.value)
+      == (before.allows_at(i, x.value)
+        and (i != last or every each in added { is_in_any(x.value, each.roots) }))
+  }
+
+  unfold stand_for(before, conditions[..last])
+}
+
+proof fn each_position(parts: System, size: Int, x: Int) {
+  require every each in parts.linear { 0 <= each.position < size }
+  require every each in parts.quadratic { 0 <= each.position < size }
+  claim parts.allows(x) == every i in 0..size { parts.allows_at(i, x) }
+
+  prove every each in parts.linear {
+    if parts.allows_at(each.position, x) { each.class.has(x) }
+  }
+
+  prove every each in parts.quadratic {
+    if parts.allows_at(each.position, x) { is_in_any(x, each.roots) }
+  }
+}
+
+proof fn solutions_carry_over(parts: System, conditions: [Condition], description: Description) {
+  require stand_for(parts, conditions), description.describes(parts)
+  claim are_free(description.forks, description.fixed.modulus.value())
+  claim every x: Number { description.has(x.value) == meets_all(x.value, conditions) } by {
+    prove description.has(x.value) == parts.allows(x.value)
+    each_position(parts, conditions.size, x.value)
+    prove every i, condition in conditions {
+      parts.allows_at(i, x.value) == condition.is_met_by(x.value)
+    }
+  }
+}
+
+proof fn same_meetings(parts: System, conditions: [Condition], positions: [Int]) {
+  require stand_for(parts, conditions), every i in positions { 0 <= i < conditions.size }
+  claim parts.can_meet(positions) == can_all_hold(positions, conditions)
+
+  prove every x: Number {
+    (every i in positions { parts.allows_at(i, x.value) })
+      == every i, condition in conditions { not positions.has(i) or condition.is_met_by(x.value) }
+  } by {
+    prove every i, condition in conditions {
+      parts.allows_at(i, x.value) == condition.is_met_by(x.value)
+    }
+  }
+}
+
+proof fn conflict_carries_over(parts: System, conditions: [Condition], positions: [Int]) {
+  require stand_for(parts, conditions), parts.is_conflict(positions)
+  claim is_conflict(positions, conditions)
+
+  unfold parts.is_conflict(positions)
+  same_meetings(parts, conditions, positions)
+}
+
+proof fn Solutions.repeats(self, x: Int, y: Int) {
+  require divides(@period.value(), x - y)
+  claim @fixed.has(x) == @fixed.has(y) and every fork in @forks {
+    fork.has(x) == fork.has(y) and divides(fork.modulus.value(), x - y)
+  }
+
+  product = @fork_moduli.product.value()
+  multiple(@fixed.modulus.value(), @period.value(), product)
+  transitive(@fixed.modulus.value(), @period.value(), x - y)
+  @fixed.compare_members(x, y)
+  multiple(product, @period.value(), @fixed.modulus.value())
+  transitive(product, @period.value(), x - y)
+  prove every i, fork in @forks {
+    fork.has(x) == fork.has(y) and divides(fork.modulus.value(), x - y)
+  } by {
+    divides_product(@forks.map(each => each.modulus), i)
+    transitive(fork.modulus.value(), product, x - y)
+    shifted(fork.modulus.value(), x - fork.low.value(), y - fork.low.value(), 1, x - y)
+    shifted(fork.modulus.value(), x - fork.high.value(), y - fork.high.value(), 1, x - y)
+  }
+}
