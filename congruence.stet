@@ -29,7 +29,9 @@ import ./proofs/primality {
   are_coprime, coprime_both_ways, coprime_to_both, divisor_of_power, is_power_of, is_truly_prime,
   no_other_prime, power_is_coprime, product_divides, raised,
 }
-import ./solver/classes { Class, intersect, is_in, is_in_all, is_in_any, solve_linear, solves }
+import ./solver/classes {
+  Class, common_member, intersect, is_in, is_in_all, is_in_any, solve_linear, solves,
+}
 import ./solver/prime_powers { PrimePower, are_roots, quadratic_roots }
 import ./solver/system {
   Conflict, Description, Fork, LinearPart, PrimePart, System, are_free, ascend,
@@ -51,7 +53,23 @@ pub fn solve(conditions: [Condition]) -> Answer {
   // No integer satisfies all of the conditions that a conflict names.
   claim if has_true_primes and result is :conflict(positions) { is_conflict(positions, conditions) }
 
-  parts = solve_each(conditions) catch conflict { return :conflict(conflict.positions) }
+  // Leave out any one of them, and some integer satisfies the rest.
+  claim if has_true_primes and result is :conflict(positions) {
+    has_none_spare(positions, conditions)
+  }
+
+  // If a condition is impossible by itself, then it or an earlier one is named, alone.
+  claim every i, condition in conditions {
+    if has_true_primes and not condition.is_possible() {
+      result is :conflict([first]) and first <= i
+    }
+  }
+
+  parts = solve_each(conditions) catch conflict {
+    proof if has_true_primes { nothing_can_hold(conditions, Number { value: 0 }) }
+    return :conflict(conflict.positions)
+  }
+
   description = parts.solve() catch conflict {
     proof if has_true_primes { conflict_carries_over(parts, conditions, conflict.positions) }
     return :conflict(conflict.positions)
@@ -79,16 +97,29 @@ pub spec fn is_conflict(positions: [Int], conditions: [Condition]) -> Bool {
     and not can_all_hold(positions, conditions)
 }
 
+pub spec fn has_none_spare(positions: [Int], conditions: [Condition]) -> Bool {
+  every dropped in 0..positions.size { can_all_hold(positions.without(dropped), conditions) }
+}
+
+pub spec fn Condition.is_possible(self) -> Bool {
+  any x: Number { @is_met_by(x.value) }
+}
+
 // Solves each condition by itself, and a quadratic at each of its primes.
 fn solve_each(conditions: [Condition]) -> System fails Conflict {
   spec has_true_primes = every condition in conditions { condition.has_true_primes() }
 
   claim if has_true_primes and succeeds { stand_for(result, conditions) }
   claim if has_true_primes and fails Conflict { positions } { is_conflict(positions, conditions) }
+  claim if has_true_primes and succeeds { are_possible(conditions) }
+  claim if has_true_primes and fails Conflict { positions } {
+    positions is [first] and 0 <= first < conditions.size and are_possible(conditions[..first])
+  }
 
   var parts = System {}
   for position, condition in conditions {
     invariant not has_true_primes or stand_for(parts, conditions[..position])
+    invariant not has_true_primes or are_possible(conditions[..position])
 
     spec before = parts
     match condition.equation {

@@ -108,6 +108,26 @@ spec fn gcd_multipliers(a: Int, b: Int) -> Multipliers {
   Multipliers { u: inner.v, v: inner.u - a / b * inner.v }
 }
 
+// The Chinese remainder theorem: an integer that leaves r by m, and s by n.
+pub spec fn with_remainders(r: Int, m: Int, s: Int, n: Int) -> Int {
+  opaque
+
+  require m > 0, n > 0, are_coprime(n, m)
+  claim divides(m, result - r) and divides(n, result - s)
+
+  pair = gcd_multipliers(n, m)
+  gcd = pair.u * n + pair.v * m
+  coprime_to_divisor(n, gcd, m)
+  coprime_both_ways(n, gcd)
+  cancel(gcd, n, 1)
+  small_multiple(gcd, 1)
+  x = r + pair.v * (s - r) * m
+  big.multiply_both_sides(s - r, gcd, 1)
+  multiple(m, x - r, pair.v * (s - r))
+  multiple(n, x - s, pair.u * (r - s))
+  x
+}
+
 pub proof fn prime_divisors(p: Int, d: Int) {
   require is_truly_prime(p)
   claim if divides(d, p) { d == 1 or d == p }

@@ -136,6 +136,15 @@ proof fn one_condition(parts: System, conditions: [Condition], i: Int, x: Number
   claim parts.allows_at(i, x.value) == (i == conditions.size or conditions[i].is_met_by(x.value))
 }
 
+spec fn are_possible(conditions: [Condition]) -> Bool {
+  every condition in conditions { condition.is_possible() }
+}
+
+proof fn Condition.is_possible_by(self, x: Number) {
+  require @is_met_by(x.value)
+  claim @is_possible()
+}
+
 proof fn add_linear(parts: System, before: System, conditions: [Condition], added: LinearPart) {
   spec last = conditions.size - 1
 
@@ -146,8 +155,9 @@ proof fn add_linear(parts: System, before: System, conditions: [Condition], adde
     added.class.has(x.value) == conditions[last].is_met_by(x.value)
   }
 
-  claim stand_for(parts, conditions)
+  claim stand_for(parts, conditions) and conditions[last].is_possible()
 
+  conditions[last].is_possible_by(Number { value: added.class.residue.value() })
   prove every x: Number {
     every i, condition in conditions { parts.allows_at(i, x.value) == condition.is_met_by(x.value) }
   } by {
@@ -206,9 +216,17 @@ proof fn add_quadratic(
   require parts.linear == before.linear, parts.quadratic == before.quadratic + added
   require equation.has_parts(added, last, powers)
 
-  claim stand_for(parts, conditions)
+  claim stand_for(parts, conditions) and conditions[last].is_possible()
 
   parts_of_quadratic(added, last, equation, powers, conditions[last].modulus)
+  firsts = added.map(each => each.roots[0])
+  factors_are_coprime(firsts.map(root => root.modulus), powers, conditions[last].modulus)
+  member = common_member(firsts)
+  prove every i, each in added {
+    firsts[i].has(member.value) and is_in_any(member.value, each.roots)
+  }
+
+  conditions[last].is_possible_by(member)
   prove every x: Number {
     every i, condition in conditions { parts.allows_at(i, x.value) == condition.is_met_by(x.value) }
   } by {
@@ -261,12 +279,33 @@ proof fn same_meetings(parts: System, conditions: [Condition], positions: [Int])
   }
 }
 
+proof fn nothing_can_hold(conditions: [Condition], x: Number) {
+  claim can_all_hold([], conditions)
+
+  prove every i, condition in conditions { i >= 0 or condition.is_met_by(x.value) }
+}
+
 proof fn conflict_carries_over(parts: System, conditions: [Condition], positions: [Int]) {
-  require stand_for(parts, conditions), parts.is_conflict(positions)
-  claim is_conflict(positions, conditions)
+  require stand_for(parts, conditions), are_possible(conditions), parts.is_conflict(positions)
+  require if positions is [a, b, c] {
+    parts.can_meet([a, b]) and parts.can_meet([a, c]) and parts.can_meet([b, c])
+  }
+
+  claim is_conflict(positions, conditions) and has_none_spare(positions, conditions)
 
   unfold parts.is_conflict(positions)
   same_meetings(parts, conditions, positions)
+  nothing_can_hold(conditions, Number { value: 0 })
+  prove every dropped in 0..positions.size {
+    can_all_hold(positions.without(dropped), conditions)
+  } by {
+    rest = positions.without(dropped)
+    if rest is [only] { prove conditions[only].is_possible() }
+    if positions is [a, b, c] {
+      prove rest == [a, b] or rest == [a, c] or rest == [b, c]
+      same_meetings(parts, conditions, rest)
+    }
+  }
 }
 
 proof fn Solutions.repeats(self, x: Int, y: Int) {

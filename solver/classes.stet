@@ -9,11 +9,13 @@ import ../arithmetic/naturals {
   divide, is_one, multiply_mod, one, one_residue, quotient, reduce, subtract_mod,
 }
 import ../arithmetic/product_tree {
-  ProductTree, batch_end, divides_product, product_of, remainders,
+  ProductTree, are_all_coprime, batch_end, coprime_to_product, divides_product, product_of,
+  remainders,
 }
 import ../proofs/divisibility {
   Number, cofactor, combination, divides, division, multiple, scaled, shifted, transitive,
 }
+import ../proofs/primality { with_remainders }
 
 // The integers that leave this residue.
 pub data Class { residue: Nat, modulus: Nat } where residue.compare(modulus) < 0

@@ -21,7 +21,9 @@ import ../proofs/primality {
   are_coprime, cancel_unit, coprime_both_ways, coprime_to_divisor, divisor_of_power, is_power_of,
   is_truly_prime, no_other_prime, power_is_coprime, powers_nest, product_divides,
 }
-import ./classes { Class, common_period, intersect, is_in_all, is_in_any, least_common_multiple }
+import ./classes {
+  Class, common_member, common_period, intersect, is_in_all, is_in_any, least_common_multiple,
+}
 import ./prime_powers { are_twins }
 
 // The linear condition at this position has this modulus, and needs x to be in this class.
@@ -129,6 +131,9 @@ pub spec fn Description.describes(self, system: System) -> Bool {
 pub fn System.solve(self) -> Description fails Conflict {
   claim if @is_sound() and succeeds { result.describes(self) }
   claim if @is_sound() and fails Conflict { positions } { @is_conflict(positions) }
+  claim if @is_sound() and fails Conflict { positions } and positions is [a, b, c] {
+    @can_meet([a, b]) and @can_meet([a, c]) and @can_meet([b, c])
+  }
 
   @combine() catch conflict {
     // Three conditions that conflict at one prime may include two that conflict at another.
@@ -143,7 +148,11 @@ pub fn System.solve(self) -> Description fails Conflict {
 }
 
 fn System.try_pair(self, a: Int, b: Int) fails Conflict {
-  claim if @is_sound() and fails Conflict { positions } { @is_conflict(positions) }
+  claim if @is_sound() and fails Conflict { positions } {
+    @is_conflict(positions) and positions.size <= 2
+  }
+
+  claim if @is_sound() and succeeds { @can_meet([a, b]) }
 
   pair = System {
     linear: @linear.filter(each => each.position == a or each.position == b),
@@ -151,10 +160,12 @@ fn System.try_pair(self, a: Int, b: Int) fails Conflict {
   }
 
   prove pair.is_pair_of(self, a, b)
-  _ = pair.combine() catch conflict {
+  _description = pair.combine() catch conflict {
     proof if @is_sound() { pair_conflicts(pair, self, a, b, conflict.positions) }
     fail conflict
   }
+
+  proof if @is_sound() { pair_meets(pair, self, a, b, _description) }
 }
 
 fn System.combine(self) -> Description fails Conflict {

@@ -242,3 +242,26 @@ pub proof fn common_period(common: Class, classes: [Class]) {
     }
   }
 }
+
+// Classes with coprime moduli always meet, and this is an integer that's in all of them.
+pub spec fn common_member(classes: [Class]) -> Number {
+  opaque
+
+  require are_all_coprime(classes.map(class => class.modulus))
+  claim is_in_all(result.value, classes)
+
+  last = classes.last() else return Number { value: 0 }
+  others = classes[..classes.size - 1]
+  moduli = others.map(class => class.modulus)
+  prove moduli == classes.map(class => class.modulus)[..others.size]
+  earlier = common_member(others).value
+  coprime_to_product(last.modulus.value(), moduli)
+  x = with_remainders(earlier, product_of(moduli), last.residue.value(), last.modulus.value())
+  prove every i, class in others { class.has(x) } by {
+    divides_product(moduli, i)
+    transitive(class.modulus.value(), product_of(moduli), x - earlier)
+    class.compare_members(x, earlier)
+  }
+
+  Number { value: x }
+}

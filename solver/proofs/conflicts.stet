@@ -1,4 +1,4 @@
-// Why a conflict is real.
+// Why a conflict is real, and why a pair that combines is not one.
 
 part of system
 
@@ -80,12 +80,39 @@ spec fn System.is_pair_of(self, whole: System, a: Int, b: Int) -> Bool {
 
 proof fn pair_conflicts(pair: System, whole: System, a: Int, b: Int, positions: [Int]) {
   require pair.is_pair_of(whole, a, b), pair.is_conflict(positions)
-  claim whole.is_conflict(positions)
+  claim whole.is_conflict(positions) and positions.size <= 2
 
   unfold pair.is_conflict(positions)
+  prove every position in positions { position == a or position == b }
+  prove if positions.size == 3 { positions[0] < positions[1] < positions[2] }
   prove every x: Number {
     every position in positions {
       if whole.allows_at(position, x.value) { pair.allows_at(position, x.value) }
     }
   }
+}
+
+// A description is never empty.
+pub spec fn Description.member(self) -> Number {
+  opaque
+
+  require are_free(@forks, @fixed.modulus.value())
+  claim @has(result.value)
+
+  classes = [@fixed] + @forks.map(fork => Class { residue: fork.low, modulus: fork.modulus })
+  prove classes[0] == @fixed
+  prove every i, fork in @forks {
+    classes[i + 1].residue == fork.low and classes[i + 1].modulus == fork.modulus
+  }
+
+  common_member(classes)
+}
+
+proof fn pair_meets(pair: System, whole: System, a: Int, b: Int, description: Description) {
+  require pair.is_pair_of(whole, a, b), description.describes(pair)
+  claim whole.can_meet([a, b])
+
+  x = description.member()
+  prove pair.allows(x.value)
+  prove whole.allows_at(a, x.value) and whole.allows_at(b, x.value)
 }
