@@ -11,7 +11,7 @@
 
 pub module
 
-part conditions, solutions, proofs/solve
+part conditions, solutions, proofs/solve, proofs/count
 
 import big { Integer, Nat }
 import ./arithmetic/naturals {
@@ -23,11 +23,12 @@ import ./arithmetic/product_tree {
   product_of, remainders,
 }
 import ./proofs/divisibility {
-  Number, cofactor, combination, divides, multiple, shifted, small_multiple, transitive,
+  Number, cofactor, combination, divides, multiple, shifted, small_multiple, step_within_pair,
+  transitive,
 }
 import ./proofs/primality {
   are_coprime, coprime_both_ways, coprime_to_both, divisor_of_power, is_power_of, is_truly_prime,
-  no_other_prime, power_is_coprime, product_divides, raised,
+  no_other_prime, power_is_coprime, product_divides, raised, with_remainders,
 }
 import ./solver/classes {
   Class, common_member, intersect, is_in, is_in_all, is_in_any, solve_linear, solves,
@@ -48,6 +49,13 @@ pub fn solve(conditions: [Condition]) -> Answer {
   // The set has every integer that satisfies all of the conditions, and no other.
   claim if has_true_primes and result is :solutions(set) {
     set.is_sound() and every x: Number { set.contains(x.value) == meets_all(x.value, conditions) }
+  }
+
+  // Its modulus is the least common multiple of theirs.
+  claim if has_true_primes and result is :solutions(set) {
+    every n: Number {
+      divides(set.modulus.value(), n.value) == is_common_multiple(n.value, conditions)
+    }
   }
 
   // No integer satisfies all of the conditions that a conflict names.
@@ -75,8 +83,18 @@ pub fn solve(conditions: [Condition]) -> Answer {
     return :conflict(conflict.positions)
   }
 
-  proof if has_true_primes { solutions_carry_over(parts, conditions, description) }
-  :solutions(solutions_of(parts, description))
+  spec found = description
+  set = solutions_of(parts, description)
+  proof if has_true_primes {
+    solutions_carry_over(parts, conditions, found)
+    modulus_carries_over(parts, conditions, set)
+  }
+
+  :solutions(set)
+}
+
+pub spec fn is_common_multiple(n: Int, conditions: [Condition]) -> Bool {
+  every condition in conditions { divides(condition.modulus.value(), n) }
 }
 
 pub spec fn meets_all(x: Int, conditions: [Condition]) -> Bool {

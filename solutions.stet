@@ -24,13 +24,22 @@ pub spec fn Solutions.contains(self, x: Int) -> Bool {
 }
 
 // What the set's methods rely on. `solve` proves it, given that the primes are true ones.
-pub spec fn Solutions.is_sound(self) -> Bool { are_free(@forks, @fixed.modulus.value()) }
+pub spec fn Solutions.is_sound(self) -> Bool {
+  are_free(@forks, @fixed.modulus.value()) and divides(@period.value(), @modulus.value())
+}
 
 fn solutions_of(parts: System, take description: Description) -> Solutions {
   claim result.fixed == description.fixed and result.forks == description.forks
+  claim if parts.is_sound() and description.describes(parts) {
+    result.is_sound() and result.has_modulus_of(parts)
+  }
 
   fork_moduli = ProductTree(description.forks.map(fork => fork.modulus))
   period = description.fixed.modulus.mul(fork_moduli.product)
+  proof if parts.is_sound() and description.describes(parts) {
+    parts_repeat(parts, description, fork_moduli, period)
+  }
+
   Solutions {
     modulus: parts.combined_modulus(period),
     period,
@@ -41,7 +50,30 @@ fn solutions_of(parts: System, take description: Description) -> Solutions {
 }
 
 // Returns how many solutions there are in 0..modulus.
-pub fn Solutions.count(self) -> Nat { quotient(@modulus, @period).shl(@forks.size) }
+pub fn Solutions.count(self) -> Nat {
+  claim if @is_sound() { result.value() == @count_below(@modulus.value()) }
+
+  periods = quotient(@modulus, @period)
+  proof if @is_sound() {
+    forks_double(
+      @fixed.residue.value(),
+      @fixed.modulus.value(),
+      @forks,
+      periods.value(),
+      @modulus.value(),
+    )
+    @is_tallied(@modulus.value())
+  }
+
+  periods.shl(@forks.size)
+}
+
+// How many solutions there are in 0..n, found by trying each.
+pub spec fn Solutions.count_below(self, n: Int) -> Int {
+  decreases n
+
+  if n <= 0 { 0 } else { @count_below(n - 1) + Int(@contains(n - 1)) }
+}
 
 // Whether x is a solution. It may be negative, or beyond the combined modulus.
 pub fn Solutions.has(self, x: any Whole) -> Bool {

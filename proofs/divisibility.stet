@@ -60,6 +60,23 @@ pub proof fn small_multiple(d: Int, n: Int) {
   claim if divides(d, n) and -d < n < d { n == 0 }
 }
 
+// If two steps from x both stay in a pair of classes that aren't half of d apart, d divides the
+// step.
+pub proof fn step_within_pair(d: Int, r: Int, s: Int, x: Int, step: Int) {
+  require not divides(d, 2 * (r - s))
+  require divides(d, x - r) or divides(d, x - s)
+  require divides(d, x + step - r) or divides(d, x + step - s)
+  require divides(d, x + 2 * step - r) or divides(d, x + 2 * step - s)
+  claim divides(d, step)
+
+  first = if divides(d, x - r) { r } else { s }
+  second = if divides(d, x + step - r) { r } else { s }
+  third = if divides(d, x + 2 * step - r) { r } else { s }
+  combination(d, step + first - second, 1, x + step - second, -1, x - first)
+  combination(d, step + second - third, 1, x + 2 * step - third, -1, x + step - second)
+  combination(d, 2 * (r - s), 1, step + r - s, -1, step + s - r)
+}
+
 pub proof fn division(n: Int, d: Int) {
   require n >= 0
   claim if d > 0 { n == n / d * d + n % d and 0 <= n % d < d }

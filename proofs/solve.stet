@@ -122,6 +122,9 @@ spec fn stand_for(parts: System, conditions: [Condition]) -> Bool {
   claim if result { parts.is_sound() }
 
   parts.is_sound()
+    and every n: Number {
+      parts.has_multiple(n.value) == is_common_multiple(n.value, conditions)
+    }
     and every each in parts.linear { 0 <= each.position < conditions.size }
     and every each in parts.quadratic { 0 <= each.position < conditions.size }
     and every x: Number {
@@ -164,6 +167,14 @@ proof fn add_linear(parts: System, before: System, conditions: [Condition], adde
     one_condition(before, conditions[..last], i, x)
     prove parts.allows_at(i, x.value)
       == (before.allows_at(i, x.value) and (i != last or added.class.has(x.value)))
+  }
+
+  prove every n: Number {
+    parts.has_multiple(n.value) == is_common_multiple(n.value, conditions)
+  } by {
+    prove before.has_multiple(n.value) == is_common_multiple(n.value, conditions[..last])
+    prove parts.has_multiple(n.value)
+      == (before.has_multiple(n.value) and divides(conditions[last].modulus.value(), n.value))
   }
 
   unfold stand_for(before, conditions[..last])
@@ -234,6 +245,19 @@ proof fn add_quadratic(
     prove parts.allows_at(i, x.value)
       == (before.allows_at(i, x.value)
         and (i != last or every each in added { is_in_any(x.value, each.roots) }))
+  }
+
+  prove every n: Number {
+    parts.has_multiple(n.value) == is_common_multiple(n.value, conditions)
+  } by {
+    prove before.has_multiple(n.value) == is_common_multiple(n.value, conditions[..last])
+    factors_are_coprime(values_of(powers), powers, conditions[last].modulus)
+    each_divides(values_of(powers), n.value)
+    prove every i, each in added { each.modulus == values_of(powers)[i] }
+    prove divides(conditions[last].modulus.value(), n.value)
+      == every each in added { divides(each.modulus.value(), n.value) }
+    prove parts.has_multiple(n.value)
+      == (before.has_multiple(n.value) and divides(conditions[last].modulus.value(), n.value))
   }
 
   unfold stand_for(before, conditions[..last])
@@ -308,24 +332,45 @@ proof fn conflict_carries_over(parts: System, conditions: [Condition], positions
   }
 }
 
-proof fn Solutions.repeats(self, x: Int, y: Int) {
-  require divides(@period.value(), x - y)
-  claim @fixed.has(x) == @fixed.has(y) and every fork in @forks {
-    fork.has(x) == fork.has(y) and divides(fork.modulus.value(), x - y)
+proof fn Condition.repeats(self, x: Int, step: Int) {
+  require divides(@modulus.value(), step)
+  claim @is_met_by(x + step) == @is_met_by(x)
+
+  slope = match @equation {
+    :linear(equation) => equation.a.value()
+    :quadratic(equation, _) => equation.a.value() * (2 * x + step) + equation.b.value()
   }
 
-  product = @fork_moduli.product.value()
-  multiple(@fixed.modulus.value(), @period.value(), product)
-  transitive(@fixed.modulus.value(), @period.value(), x - y)
-  @fixed.compare_members(x, y)
-  multiple(product, @period.value(), @fixed.modulus.value())
-  transitive(product, @period.value(), x - y)
-  prove every i, fork in @forks {
-    fork.has(x) == fork.has(y) and divides(fork.modulus.value(), x - y)
+  shifted(
+    @modulus.value(),
+    @equation.exact_difference(x + step),
+    @equation.exact_difference(x),
+    slope,
+    step,
+  )
+}
+
+// A multiple of every modulus is a step by which the solutions repeat, so the period divides it.
+proof fn modulus_carries_over(parts: System, conditions: [Condition], set: Solutions) {
+  require stand_for(parts, conditions), set.is_sound(), set.has_modulus_of(parts)
+  require every x: Number { set.contains(x.value) == meets_all(x.value, conditions) }
+  claim every n: Number {
+    divides(set.modulus.value(), n.value) == is_common_multiple(n.value, conditions)
   } by {
-    divides_product(@forks.map(each => each.modulus), i)
-    transitive(fork.modulus.value(), product, x - y)
-    shifted(fork.modulus.value(), x - fork.low.value(), y - fork.low.value(), 1, x - y)
-    shifted(fork.modulus.value(), x - fork.high.value(), y - fork.high.value(), 1, x - y)
+    prove parts.has_multiple(n.value) == is_common_multiple(n.value, conditions)
+    if is_common_multiple(n.value, conditions) {
+      prove every x: Number {
+        if set.contains(x.value) { set.contains(x.value + n.value) }
+      } by {
+        next = Number { value: x.value + n.value }
+        prove every condition in conditions { condition.is_met_by(next.value) } by {
+          condition.repeats(x.value, n.value)
+        }
+
+        prove set.contains(next.value) == meets_all(next.value, conditions)
+      }
+
+      set.period_is_smallest(n.value)
+    }
   }
 }

@@ -212,6 +212,7 @@ fn steps_into(
 }
 
 pub fn least_common_multiple(moduli: [Nat]) -> Nat {
+  claim result.value() > 0
   claim every n: Number {
     divides(result.value(), n.value)
       == every modulus in moduli { divides(modulus.value(), n.value) }

@@ -6,7 +6,7 @@
 // others just keeps them or rules them out. That's why a conflict needs at most three conditions:
 // one to offer two candidates, and one to rule out each.
 
-part proofs/groups, proofs/choices, proofs/conflicts
+part proofs/groups, proofs/choices, proofs/conflicts, proofs/periods
 
 import big { Nat }
 import ../arithmetic/euclid { extended_gcd, is_bezout }
@@ -15,7 +15,8 @@ import ../arithmetic/product_tree {
   ProductTree, coprime_to_product, divides_product, product_of, remainders,
 }
 import ../proofs/divisibility {
-  Number, cofactor, combination, divides, multiple, scaled, shifted, small_multiple, transitive,
+  Number, cofactor, combination, divides, multiple, scaled, shifted, small_multiple,
+  step_within_pair, transitive,
 }
 import ../proofs/primality {
   are_coprime, cancel_unit, coprime_both_ways, coprime_to_divisor, divisor_of_power, is_power_of,
@@ -400,15 +401,53 @@ fn Fork.between(first: Class, second: Class) -> Fork {
   Fork { low, high, modulus: first.modulus }
 }
 
+// Whether n is a multiple of every condition's modulus.
+pub spec fn System.has_multiple(self, n: Int) -> Bool {
+  every each in @linear { divides(each.modulus.value(), n) }
+    and every each in @quadratic { divides(each.modulus.value(), n) }
+}
+
+// Whether n is a multiple of every class's modulus.
+pub spec fn System.has_period(self, n: Int) -> Bool {
+  every each in @linear { divides(each.class.modulus.value(), n) }
+    and every each in @quadratic { divides(each.period(), n) }
+}
+
 // Returns the least common multiple of the conditions' moduli, given the solutions' period. Most
 // parts have the same modulus as their classes, so it already divides the period.
 pub fn System.combined_modulus(self, period: Nat) -> Nat {
+  claim if @has_period(period.value()) { divides(period.value(), result.value()) } by {
+    own = Number { value: result.value() }
+    prove divides(result.value(), own.value)
+  }
+
+  claim if @has_period(period.value()) {
+    every n: Number {
+      divides(result.value(), n.value)
+        == (divides(period.value(), n.value) and @has_multiple(n.value))
+    }
+  }
+
+  spec repeats = @has_period(period.value())
   var moduli = [period].list()
-  for each in @linear {
+  for i, each in @linear {
+    invariant not repeats or have_multiples_of(moduli, period, @first_parts(i, 0))
+
+    proof if repeats {
+      next_modulus(moduli, period, @first_parts(i, 0), @first_parts(i + 1, 0), each.modulus)
+    }
+
     if each.modulus != each.class.modulus { moduli.push(each.modulus) }
   }
 
-  for each in @quadratic {
+  spec all = @linear.size
+  for i, each in @quadratic {
+    invariant not repeats or have_multiples_of(moduli, period, @first_parts(all, i))
+
+    proof if repeats {
+      next_modulus(moduli, period, @first_parts(all, i), @first_parts(all, i + 1), each.modulus)
+    }
+
     if each.modulus != each.roots[0].modulus { moduli.push(each.modulus) }
   }
 
