@@ -11,7 +11,7 @@
 
 pub module
 
-part conditions, solutions, proofs/solve, proofs/count
+part conditions, solutions, proofs/solve, proofs/count, proofs/walk
 
 import big { Integer, Nat }
 import ./arithmetic/naturals {
@@ -27,11 +27,11 @@ import ./proofs/divisibility {
   transitive,
 }
 import ./proofs/primality {
-  are_coprime, coprime_both_ways, coprime_to_both, divisor_of_power, is_power_of, is_truly_prime,
-  no_other_prime, power_is_coprime, product_divides, raised, with_remainders,
+  are_coprime, cancel, coprime_both_ways, coprime_to_both, divisor_of_power, is_power_of,
+  is_truly_prime, no_other_prime, power_is_coprime, product_divides, raised, with_remainders,
 }
 import ./solver/classes {
-  Class, common_member, intersect, is_in, is_in_all, is_in_any, solve_linear, solves,
+  Class, common_member, common_period, intersect, is_in, is_in_all, is_in_any, solve_linear, solves,
 }
 import ./solver/prime_powers { PrimePower, are_roots, quadratic_roots }
 import ./solver/system {

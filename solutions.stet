@@ -100,13 +100,26 @@ pub fn Solutions.has(self, x: any Whole) -> Bool {
 // lowest, but those within a period come in no particular order. With only linear conditions each
 // period has one solution, so they ascend.
 pub fn Solutions.walk(self) -> Walk {
-  lows = @forks.map(fork => Class.around(fork.low, fork.modulus))
-  Walk { modulus: @modulus, period: @period, forks: @forks, offset: join([@fixed].list() + lows) }
+  claim if @is_sound() {
+    result.is_sound() and every x: Number {
+      result.has_ahead(x.value) == (@contains(x.value) and 0 <= x.value < @modulus.value())
+    }
+  }
+
+  pieces = [@fixed].list() + @forks.map(fork => Class.around(fork.low, fork.modulus))
+  offset = join(pieces, proof_only(@period))
+  walk = Walk { set: proof_only(self), modulus: @modulus, period: @period, forks: @forks, offset }
+  proof if @is_sound() { walk.begins(pieces) }
+  walk
 }
 
 // Returns the smallest number that's in all of these classes, whose moduli are coprime.
-fn join(pieces: [Class]) -> Nat {
-  (intersect(pieces) catch _ { panic("classes with coprime moduli always meet") }).residue
+fn join(pieces: [Class], period: ProofOnly<Nat>) -> Nat {
+  claim is_joint(result, pieces, period)
+
+  common = intersect(pieces) catch _ { panic("classes with coprime moduli always meet") }
+  proof residue_is_joint(common, pieces, period)
+  common.residue
 }
 
 Solutions is Shown {
@@ -122,6 +135,7 @@ Solutions is Shown {
 
 // An iterator that works out each solution as it's asked for.
 pub type Walk {
+  set: ProofOnly<Solutions>,
   modulus: Nat,
   period: Nat,
   forks: List<Fork>,
@@ -134,8 +148,46 @@ pub type Walk {
   crossings: List<Nat> = [],
 }
 
+// Whether the walk has yet to give x.
+pub spec fn Walk.has_ahead(self, x: Int) -> Bool {
+  @set.contains(x)
+    and @start.value() <= x < @modulus.value()
+    and (x >= @start.value() + @period.value()
+      or is_pending(@forks, 0, x, @offset.value(), @visited))
+}
+
+// What `next` relies on, and keeps true.
+pub spec fn Walk.is_sound(self) -> Bool {
+  @set.is_sound()
+    and @modulus == @set.modulus
+    and @period == @set.period
+    and @forks == @set.forks
+    and divides(@period.value(), @start.value())
+    and @visited >= 0
+    and @offset.value() < @period.value()
+    and @set.contains(@offset.value())
+    and every i, crossing in @crossings { @set.is_crossing(i, crossing.value(), @offset.value()) }
+    and every i in @crossings.size..@forks.size { is_low(@forks[i], @offset.value()) }
+}
+
 pub Walk is Iterator {
   fn next(edit self) -> Nat? {
+    // It gives one of the solutions that were ahead, and leaves just the others there.
+    claim if (old self).is_sound() and result is some(given) {
+      (old self).has_ahead(given.value()) and every x: Number {
+        @has_ahead(x.value) == ((old self).has_ahead(x.value) and x.value != given.value())
+      }
+    }
+
+    // It only ends when there are none.
+    claim if result is none {
+      every x: Number {
+        not (old self).has_ahead(x.value) and not @has_ahead(x.value)
+      }
+    }
+
+    claim if (old self).is_sound() { @is_sound() }
+
     if @start.compare(@modulus) >= 0 { return none }
 
     // This is a Gray code, which reaches every combination of sides from any first one, and crosses
@@ -144,18 +196,43 @@ pub Walk is Iterator {
     @visited += 1
     fork = @visited.trailing_zeros()
     if fork < @forks.size { @cross(fork) } else { @start = @start.add(@period) }
+    proof if (old self).is_sound() {
+      lowest_one(@visited, fork)
+      @has_stepped(old self, fork)
+    }
+
     solution
   }
 }
 
 fn Walk.cross(edit self, index: Int) {
-  if index == @crossings.size {
-    fork = @forks[index]
-    others = Class.multiples_of(quotient(@period, fork.modulus))
-    back = Class.around(subtract_mod(fork.low, fork.high, fork.modulus), fork.modulus)
-    @crossings.push(join([others, back]))
+  claim @set == old @set and @start == old @start and @visited == old @visited
+  claim if (old self).is_sound() {
+    @is_sound() and differ_only_at(@forks, index, @offset.value(), (old @offset).value())
   }
 
+  if index == @crossings.size { @crossings.push(@first_crossing(index)) }
+
+  spec before = self
   @offset = subtract_mod(@offset, @crossings[index], @period)
   @crossings[index] = negate_mod(@crossings[index], @period)
+  proof if (old self).is_sound() { @has_crossed(before, index) }
+}
+
+// A walk begins on each fork's low side.
+fn Walk.first_crossing(self, index: Int) -> Nat {
+  claim if @is_sound() and index == @crossings.size {
+    @set.is_crossing(index, result.value(), @offset.value())
+  }
+
+  fork = @forks[index]
+  others = Class.multiples_of(quotient(@period, fork.modulus))
+  gap = subtract_mod(fork.low, fork.high, fork.modulus)
+  pieces = [others, Class.around(gap, fork.modulus)]
+  crossing = join(pieces, proof_only(@period))
+  proof if @is_sound() and index == @crossings.size {
+    @set.crosses_from_low(index, crossing, @offset.value(), pieces, gap.value())
+  }
+
+  crossing
 }
