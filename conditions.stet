@@ -42,18 +42,46 @@ pub spec fn Factored.has_true_primes(self) -> Bool {
 // Makes a modulus from pairs of a prime and its exponent, so 360 is [(2, 3), (3, 2), (5, 1)]. They
 // can be in any order, and a prime can be repeated.
 pub fn factored<Prime: Whole>(factors: [(Prime, Size)]) -> Factored fails BadModulus {
+  spec given = factors.map(((factor, exponent)) => (factor.as_integer().magnitude, exponent))
+  spec are_prime = every (factor, _) in factors { is_truly_prime(factor.as_integer().value()) }
+
+  claim succeeds == every (factor, _) in factors { passes_as_prime(factor.as_integer()) }
+  claim if succeeds { result.value.value() == product_of_powers(given) }
+  claim if succeeds and are_prime { result.has_true_primes() }
+
   var exponents = Map<Nat, Size>()
-  for (factor, exponent) in factors {
+  for i, (factor, exponent) in factors {
+    invariant every (earlier, _) in factors[..i] { passes_as_prime(earlier.as_integer()) }
+    invariant every known, _ in exponents {
+      is_prime(known) and (not are_prime or is_truly_prime(known.value()))
+    }
+
+    invariant product_of_powers(pairs_of(exponents.entry_list())) == product_of_powers(given[..i])
+
     signed = factor.as_integer()
     prime = signed.magnitude
     if signed.negative or not (exponents.has(prime) or is_prime(prime)) { fail :not_prime(signed) }
+
+    spec before = pairs_of(exponents.entry_list())
     exponents.get_or_insert(prime, 0) += exponent
+    proof raise_one(
+      pairs_of(exponents.entry_list()),
+      before,
+      before.find_where(pair => pair.0 == prime) else before.size,
+      prime,
+      exponent,
+    )
   }
 
+  spec all = exponents.entry_list()
   exponents.retain((_, exponent) => exponent > 0)
+  prove exponents.entry_list() == all.filter(entry => entry.value > 0)
   powers = exponents.map((prime, exponent) => PrimePower(prime, exponent))
+  proof drop_zero_exponents(powers, exponents.entry_list(), all)
   Factored { value: ProductTree(powers.map(power => power.value)).product, powers }
 }
+
+spec fn passes_as_prime(n: Integer) -> Bool { not n.negative and is_prime(n.magnitude) }
 
 // One congruence in the unknown x. Its coefficients may be negative, or larger than its modulus.
 pub type Condition { equation: Equation, pub readonly modulus: Nat } where not modulus.is_zero()
@@ -85,6 +113,9 @@ pub fn remainder(residue: any Whole, modulus: any Whole) -> Condition fails BadM
 // The condition a x ≡ b (mod modulus).
 pub fn linear(a: any Whole, b: any Whole, modulus: any Whole) -> Condition fails BadModulus {
   claim fails == (modulus.as_integer().value() <= 0)
+  claim if succeeds {
+    result.modulus.value() == modulus.as_integer().value() and result.has_true_primes()
+  }
 
   signed = modulus.as_integer()
   if signed.sign() <= 0 { fail :not_positive(signed) }
@@ -101,6 +132,8 @@ pub fn square(residue: any Whole, modulus: Factored) -> Condition {
 // The condition a x² + b x + c ≡ 0 (mod modulus). Any coefficient may share factors with the
 // modulus, or be 0.
 pub fn quadratic(a: any Whole, b: any Whole, c: any Whole, modulus: Factored) -> Condition {
+  claim result.modulus == modulus.value and result.has_true_primes() == modulus.has_true_primes()
+
   polynomial = Quadratic { a: a.as_integer(), b: b.as_integer(), c: c.as_integer() }
   Condition { equation: :quadratic(polynomial, modulus.powers), modulus: modulus.value }
 }

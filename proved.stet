@@ -1,9 +1,20 @@
-// A condition means what its name says. The tests rely on that when they use `holds` to judge the
-// solver's answers.
+// The package's laws, stated by its public calls alone.
 
-import big { Integer }
-import ./congruence { Factored, linear, quadratic, remainder, square }
+import big { Integer, Nat }
+import ./congruence {
+  Answer, Condition, Factored, Solutions, Whole, can_all_hold, linear, meets_all, quadratic,
+  remainder, solve, square,
+}
+import ./proofs/divisibility { Number }
 
+// Each kind of number is read as the integer that it is.
+pub proof fn numbers_keep_their_values(small: Int, signed: Integer, natural: Nat) {
+  claim small.as_integer().value() == small
+  claim signed.as_integer().value() == signed.value()
+  claim natural.as_integer().value() == natural.value()
+}
+
+// A condition means what its name says.
 pub proof fn remainder_is_exact(residue: Integer, modulus: Integer, x: Integer) {
   require modulus.value() > 0
   claim remainder(residue, modulus).holds(x)
@@ -25,4 +36,55 @@ pub proof fn quadratic_is_exact(a: Integer, b: Integer, c: Integer, modulus: Fac
   spec total = a.value() * x.value() * x.value() + b.value() * x.value() + c.value()
 
   claim quadratic(a, b, c, modulus).holds(x) == (total % modulus.value.value() == 0)
+}
+
+// Solving and then testing a number gives the same answer as substituting it in every condition. So
+// nobody is given a false solution, or told that there's none when there is one.
+pub fn is_solution(conditions: [Condition], x: Integer) -> Bool {
+  proved require every condition in conditions { condition.has_true_primes() }
+  claim result == every condition in conditions { condition.is_met_by(x.value()) }
+
+  answer = solve(conditions)
+  proof one_integer(answer, conditions, Number { value: x.value() })
+  answer is :solutions(set) and set.has(x)
+}
+
+proof fn one_integer(answer: Answer, conditions: [Condition], n: Number) {
+  require match answer {
+    :solutions(set) => every x: Number { set.contains(x.value) == meets_all(x.value, conditions) }
+    :conflict(positions) => not can_all_hold(positions, conditions)
+  }
+
+  claim meets_all(n.value, conditions) == (answer is :solutions(set) and set.contains(n.value))
+}
+
+// A whole walk lists the solutions below the modulus, with none missing and none repeated.
+pub fn walk_to_the_end(set: Solutions) -> List<Nat> {
+  proved require set.is_sound()
+  claim every x: Number {
+    is_listed(x.value, result) == (set.contains(x.value) and 0 <= x.value < set.modulus.value())
+  }
+
+  claim every j in 0..result.size { not is_listed(result[j].value(), result[..j]) }
+
+  var walk = set.walk(), found = List<Nat>()
+  loop {
+    invariant walk.is_sound()
+    invariant every x: Number {
+      (is_listed(x.value, found) or walk.has_ahead(x.value))
+        == (set.contains(x.value) and 0 <= x.value < set.modulus.value())
+    }
+
+    invariant every x: Number { not (is_listed(x.value, found) and walk.has_ahead(x.value)) }
+    invariant every j in 0..found.size { not is_listed(found[j].value(), found[..j]) }
+
+    next = walk.next() else return found
+    spec given = Number { value: next.value() }
+    prove not is_listed(given.value, found)
+    found.push(next)
+  }
+}
+
+pub spec fn is_listed(x: Int, list: [Nat]) -> Bool {
+  any n in list { n.value() == x }
 }

@@ -10,6 +10,61 @@ spec fn is_factoring(powers: [PrimePower], modulus: Nat) -> Bool {
   }
 }
 
+spec fn product_of_powers(pairs: [(Nat, Size)]) -> Int {
+  (prime, exponent) = pairs.last() else return 1
+  product_of_powers(pairs[..pairs.size - 1]) * big.power(prime.value(), exponent)
+}
+
+spec fn pairs_of(entries: [MapEntry<Nat, Size>]) -> [(Nat, Size)] {
+  entries.map(entry => (entry.key, entry.value))
+}
+
+proof fn raise_one(
+  pairs: [(Nat, Size)],
+  before: [(Nat, Size)],
+  at: Int,
+  prime: Nat,
+  exponent: Size,
+) {
+  require 0 <= at <= before.size, pairs.size == max(before.size, at + 1)
+  require every i, pair in before { i == at or pairs[i] == pair }
+  require pairs[at].0 == prime, at == before.size or before[at].0 == prime
+  require pairs[at].1 == exponent + if at < before.size { before[at].1 } else { 0 }
+  decreases pairs.size
+  claim product_of_powers(pairs) == product_of_powers(before) * big.power(prime.value(), exponent)
+
+  last = pairs.size - 1
+  if at < last {
+    raise_one(pairs[..last], before[..last], at, prime, exponent)
+    prove pairs[last] == before[last]
+  } else {
+    prove pairs[..last] == before[..last]
+    if at < before.size { big.exponents_add(prime.value(), before[at].1, exponent) }
+  }
+}
+
+proof fn drop_zero_exponents(
+  powers: [PrimePower],
+  kept: [MapEntry<Nat, Size>],
+  all: [MapEntry<Nat, Size>],
+) {
+  require kept == all.filter(entry => entry.value > 0), powers.size == kept.size
+  require every i, power in powers {
+    power.prime == kept[i].key and power.exponent == kept[i].value
+  }
+
+  decreases all.size
+  claim product_of(values_of(powers)) == product_of_powers(pairs_of(all))
+
+  if all.last() is some(last) {
+    others = all[..all.size - 1]
+    size = powers.size - Int(last.value > 0)
+    drop_zero_exponents(powers[..size], kept[..size], others)
+    prove values_of(powers[..size]) == values_of(powers)[..size]
+    prove pairs_of(others) == pairs_of(all)[..others.size]
+  }
+}
+
 spec fn Linear.at(self, x: Int) -> Int { @a.value() * x - @b.value() }
 
 spec fn Quadratic.at(self, x: Int) -> Int { @a.value() * x * x + @b.value() * x + @c.value() }
