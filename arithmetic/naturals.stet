@@ -11,26 +11,30 @@ pub fn is_one(n: Nat) -> Bool { n.to_u64() == 1 }
 
 pub fn is_two(n: Nat) -> Bool { n.to_u64() == 2 }
 
-pub fn divide(n: Nat, divisor: Nat) -> NatDivision {
+// As a call of its own, this slowed a tree of remainders by a fifth.
+pub inline fn divide(n: Nat, divisor: Nat) -> NatDivision {
   claim divisor.value() > 0
     and result.quotient.value() == n.value() / divisor.value()
     and result.remainder.value() == n.value() % divisor.value()
 
   // A long power of two needs no division.
-  if divisor.limbs.first() == 0 {
+  if divisor.limbs.first() == 0 and is_power_of_two(divisor) {
     bits = divisor.bit_length() - 1
-    if divisor.low_bits(bits).is_zero() {
-      proof big.division_is_unique(
-        divisor.value(),
-        big.power(2, bits),
-        1,
-        divisor.value() - big.power(2, bits),
-      )
-      return NatDivision { quotient: n.shr(bits), remainder: n.low_bits(bits) }
-    }
+    return NatDivision { quotient: n.shr(bits), remainder: n.low_bits(bits) }
   }
 
   n.div_rem(divisor) else panic("a modulus is never zero")
+}
+
+// Nat.count_ones would tell, but it has no claims for a proof to use.
+fn is_power_of_two(n: Nat) -> Bool {
+  spec top = big.power(2, big.bit_size(n.value()) - 1)
+
+  claim if result { n.value() == top } by {
+    big.division_is_unique(n.value(), top, 1, n.value() - top)
+  }
+
+  n.low_bits(n.bit_length() - 1).is_zero()
 }
 
 pub fn quotient(n: Nat, divisor: Nat) -> Nat {

@@ -9,8 +9,7 @@
 part proofs/groups, proofs/choices, proofs/conflicts, proofs/periods
 
 import big { Nat }
-import ../arithmetic/euclid { extended_gcd, is_bezout }
-import ../arithmetic/naturals { is_residue, one_residue, quotient }
+import ../arithmetic/naturals { Split, is_residue, one_residue, quotient, split_off }
 import ../arithmetic/product_tree {
   ProductTree, coprime_to_product, divides_product, product_of, remainders,
 }
@@ -20,7 +19,7 @@ import ../proofs/divisibility {
 }
 import ../proofs/primality {
   are_coprime, cancel_unit, coprime_both_ways, coprime_to_divisor, divisor_of_power, is_power_of,
-  is_truly_prime, no_other_prime, power_is_coprime, powers_nest, product_divides,
+  is_truly_prime, no_other_prime, power_is_coprime, powers_nest, product_divides, raised,
 }
 import ./classes {
   Class, common_member, common_period, intersect, is_in_all, is_in_any, least_common_multiple,
@@ -185,25 +184,18 @@ fn System.combine(self) -> Description fails Conflict {
     invariant not @is_sound() or choices.cover(groups[..i], merged)
 
     // This is all that the linear conditions say about the candidates.
-    common = extended_gcd(moduli[i], powers[i])
-    allowed = Class.around(residues[i], common.gcd)
+    common = group[0].share_of(moduli[i])
+    allowed = Class.around(residues[i], common)
     roots = survivors(group, allowed)
     proof if @is_sound() {
       one_group(groups, self, i)
-      gcd_says_all(
-        allowed,
-        merged,
-        group[0],
-        residues[i].value(),
-        moduli[i].value(),
-        common.multiplier.value(),
-      )
+      share_says_all(allowed, merged, group[0], residues[i].value(), moduli[i].value())
     }
 
     if roots.is_empty() { fail @blame(group) }
 
     spec before = choices
-    choices.add(roots, common.gcd)
+    choices.add(roots, common)
     proof if @is_sound() {
       cover_another(choices, before, groups[..i + 1], merged, roots, allowed)
     }
@@ -213,6 +205,17 @@ fn System.combine(self) -> Description fails Conflict {
   description = choices.describe(merged)
   proof if @is_sound() { all_are_covered(description, all, groups, merged, self) }
   description
+}
+
+// Returns the gcd of the roots' modulus and a number that's below it.
+fn PrimePart.share_of(self, n: Nat) -> Nat {
+  claim if @is_sound() and n.value() < @period() { @is_share_of(result.value(), n.value()) }
+
+  if n.is_zero() { return @roots[0].modulus }
+
+  split = split_off(n, @prime)
+  proof if @is_sound() and n.value() < @period() { split_gives_share(self, split, n.value()) }
+  @prime.pow(split.exponent)
 }
 
 // What's left at each prime. A fork whose two sides both survived already says all that the linear

@@ -2,28 +2,45 @@
 
 part of system
 
-// Whether `allowed` is all that the merged class says modulo the part's period.
-spec fn is_share(allowed: Class, merged: Class, offer: PrimePart) -> Bool {
-  share = allowed.modulus.value()
-  allowed.has(merged.residue.value())
-    and divides(share, merged.modulus.value())
-    and divides(share, offer.period())
-    and (share == offer.period()
-      or not divides(offer.prime.value() * share, merged.modulus.value()))
+// Whether this is as much of the prime as n and the part's period both have.
+spec fn PrimePart.is_share_of(self, share: Int, n: Int) -> Bool {
+  divides(share, n)
+    and divides(share, @period())
+    and (share == @period() or not divides(@prime.value() * share, n))
 }
 
-proof fn gcd_says_all(
+proof fn split_gives_share(offer: PrimePart, split: Split, n: Int) {
+  spec p = offer.prime.value()
+  spec share = big.power(p, split.exponent)
+
+  require offer.is_sound(), 0 < n < offer.period(), split.is_of(n, p)
+
+  claim offer.is_share_of(share, n)
+
+  multiple(share, n, split.rest.value())
+  small_multiple(share, n)
+  raised(p, split.exponent)
+  powers_nest(p, share, offer.period())
+  scaled(share, p, split.rest.value())
+}
+
+// Whether `allowed` is all that the merged class says modulo the part's period.
+spec fn is_share(allowed: Class, merged: Class, offer: PrimePart) -> Bool {
+  allowed.has(merged.residue.value())
+    and offer.is_share_of(allowed.modulus.value(), merged.modulus.value())
+}
+
+proof fn share_says_all(
   allowed: Class,
   merged: Class,
   offer: PrimePart,
   residue: Int,
   modulus: Int,
-  multiplier: Int,
 ) {
   spec (p, period, share) = (offer.prime.value(), offer.period(), allowed.modulus.value())
   spec long = merged.modulus.value()
 
-  require offer.is_sound(), is_bezout(modulus, period, share, multiplier), allowed.has(residue)
+  require offer.is_sound(), offer.is_share_of(share, modulus), allowed.has(residue)
   require divides(period, merged.residue.value() - residue), divides(period, long - modulus)
 
   claim is_share(allowed, merged, offer)
@@ -35,17 +52,8 @@ proof fn gcd_says_all(
   divisor_of_power(p, share, period)
   small_multiple(share, period)
   powers_nest(p, share, period)
-  combination(
-    period,
-    multiplier * long - share,
-    multiplier,
-    long - modulus,
-    1,
-    multiplier * modulus - share,
-  )
-  transitive(p * share, period, multiplier * long - share)
-  combination(p * share, share, multiplier, long, -1, multiplier * long - share)
-  small_multiple(p * share, share)
+  transitive(p * share, period, long - modulus)
+  shifted(p * share, long, modulus, 1, long - modulus)
 }
 
 spec fn Fork.joins(self, first: Class, second: Class) -> Bool {
