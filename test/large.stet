@@ -53,10 +53,27 @@ fn check_many_primes() {
   check(roots.count() == Nat.from_u64(1).shl(10_000), "the count for 10,000 primes")
 }
 
+fn check_long_among_short() {
+  seven = factored([(7, 1)])
+  (short, long) = (square(2, seven), square(2, factored([(7, 100_000)])))
+  var conditions = List.filled(20_000, short) + [long]
+  :solutions(solutions) = solve(conditions) else panic("no solutions: a long root among short ones")
+  roots = solutions.walk().list()
+  check(roots.size == 2 and roots.all(x => short.holds(x) and long.holds(x)), "both long roots")
+
+  conditions.grow_by(20_000, remainder(1, 3))
+  for last in [square(1, seven), remainder(1, 7)] {
+    conditions.push(last)
+    check(solve(conditions) is :conflict([first, 40_001]) and first <= 20_000, "{last} conflicts")
+    _ = conditions.pop()
+  }
+}
+
 fn main() {
   var rng = random.new(1)
   check_many_remainders(edit rng)
   check_many_primes()
+  check_long_among_short()
 
   x = Nat.from_bytes(rng.bytes(125_000))
   (a, modulus) = (Nat.from_bytes(rng.bytes(12_500)), Nat.from_bytes(rng.bytes(12_500)))
