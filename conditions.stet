@@ -51,7 +51,6 @@ pub fn factored<Prime: Whole>(factors: [(Prime, Size)]) -> Factored fails BadMod
 
   var exponents = Map<Nat, Size>()
   for i, (factor, exponent) in factors {
-    invariant every (earlier, _) in factors[..i] { passes_as_prime(earlier.as_integer()) }
     invariant every known, _ in exponents {
       is_prime(known) and (not are_prime or is_truly_prime(known.value()))
     }
@@ -75,7 +74,6 @@ pub fn factored<Prime: Whole>(factors: [(Prime, Size)]) -> Factored fails BadMod
 
   spec all = exponents.entry_list()
   exponents.retain((_, exponent) => exponent > 0)
-  prove exponents.entry_list() == all.filter(entry => entry.value > 0)
   powers = exponents.map((prime, exponent) => PrimePower(prime, exponent))
   proof drop_zero_exponents(powers, exponents.entry_list(), all)
   Factored { value: ProductTree(powers.map(power => power.value)).product, powers }

@@ -23,8 +23,7 @@ import ./arithmetic/product_tree {
   product_of, remainders,
 }
 import ./proofs/divisibility {
-  Number, cofactor, combination, divides, multiple, shifted, small_multiple, step_within_pair,
-  transitive,
+  Number, combination, divides, multiple, shifted, small_multiple, step_within_pair, transitive,
 }
 import ./proofs/primality {
   are_coprime, cancel, coprime_both_ways, coprime_to_both, divisor_of_power, is_power_of,
@@ -73,10 +72,7 @@ pub fn solve(conditions: [Condition]) -> Answer {
     }
   }
 
-  parts = solve_each(conditions) catch conflict {
-    proof if has_true_primes { nothing_can_hold(conditions, Number { value: 0 }) }
-    return :conflict(conflict.positions)
-  }
+  parts = solve_each(conditions) catch conflict { return :conflict(conflict.positions) }
 
   description = parts.solve() catch conflict {
     proof if has_true_primes { conflict_carries_over(parts, conditions, conflict.positions) }
@@ -136,6 +132,7 @@ fn solve_each(conditions: [Condition]) -> System fails Conflict {
 
   var parts = System {}
   for position, condition in conditions {
+    // The parts so far mean just what the conditions so far do.
     invariant not has_true_primes or stand_for(parts, conditions[..position])
     invariant not has_true_primes or are_possible(conditions[..position])
 

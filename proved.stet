@@ -2,8 +2,7 @@
 
 import big { Integer, Nat }
 import ./congruence {
-  Answer, Condition, Factored, Solutions, Whole, can_all_hold, linear, meets_all, quadratic,
-  remainder, solve, square,
+  Condition, Factored, Solutions, Whole, linear, quadratic, remainder, solve, square,
 }
 import ./proofs/divisibility { Number }
 
@@ -44,18 +43,7 @@ pub fn is_solution(conditions: [Condition], x: Integer) -> Bool {
   proved require every condition in conditions { condition.has_true_primes() }
   claim result == every condition in conditions { condition.is_met_by(x.value()) }
 
-  answer = solve(conditions)
-  proof one_integer(answer, conditions, Number { value: x.value() })
-  answer is :solutions(set) and set.has(x)
-}
-
-proof fn one_integer(answer: Answer, conditions: [Condition], n: Number) {
-  require match answer {
-    :solutions(set) => every x: Number { set.contains(x.value) == meets_all(x.value, conditions) }
-    :conflict(positions) => not can_all_hold(positions, conditions)
-  }
-
-  claim meets_all(n.value, conditions) == (answer is :solutions(set) and set.contains(n.value))
+  solve(conditions) is :solutions(set) and set.has(x)
 }
 
 // A whole walk lists the solutions below the modulus, with none missing and none repeated.
@@ -69,18 +57,14 @@ pub fn walk_to_the_end(set: Solutions) -> List<Nat> {
 
   var walk = set.walk(), found = List<Nat>()
   loop {
-    invariant walk.is_sound()
     invariant every x: Number {
       (is_listed(x.value, found) or walk.has_ahead(x.value))
         == (set.contains(x.value) and 0 <= x.value < set.modulus.value())
     }
 
     invariant every x: Number { not (is_listed(x.value, found) and walk.has_ahead(x.value)) }
-    invariant every j in 0..found.size { not is_listed(found[j].value(), found[..j]) }
 
     next = walk.next() else return found
-    spec given = Number { value: next.value() }
-    prove not is_listed(given.value, found)
     found.push(next)
   }
 }

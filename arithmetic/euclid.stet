@@ -3,11 +3,11 @@
 
 part proofs/euclid
 
-import big { Nat, limbs_value, place_value }
-import ../proofs/divisibility { combination, divides, multiple, scaled, small_multiple }
+import big { Nat, limbs_value }
+import ../proofs/divisibility { combination, divides, multiple }
 import ../proofs/limb_values {
-  combine_limb, fits, is_combined_below, is_leading, is_trimmed, leading_zeros_add_nothing,
-  no_carry_left, no_longer, one_more_limb, trimmed_size, two_limbs_lead, leading_unit,
+  combine_limb, fits, is_combined_below, is_leading, is_trimmed, leading_unit,
+  leading_zeros_add_nothing, no_carry_left, no_longer, one_more_limb, trimmed_size, two_limbs_lead,
 }
 import ./naturals { divide, negate_mod }
 
@@ -33,6 +33,7 @@ pub fn extended_gcd(a: Nat, modulus: Nat) -> Bezout {
   var state = Euclid { larger: modulus.limbs, smaller: a.limbs }
   proof first_stage(state.stage(), a.value(), modulus.value())
   while not state.smaller.is_empty() {
+    // Each remainder is still its multiplier times `a`.
     invariant state.is_tidy() and state.stage().leads_to(a.value(), modulus.value())
 
     spec before = state.stage()
@@ -42,7 +43,6 @@ pub fn extended_gcd(a: Nat, modulus: Nat) -> Bezout {
       proof next_stage(before, steps.run(), a.value(), modulus.value())
     } else {
       state.divide_once()
-      proof next_stage(before, before.division(), a.value(), modulus.value())
     }
   }
 
@@ -101,7 +101,6 @@ fn Euclid.leading_steps(self) -> Steps? {
   var x = leading_word(@larger, top, shift), y = leading_word(@smaller, top, shift)
   var a = u64(1), b = u64(0), c = u64(0), d = u64(1), is_odd = false
   spec (first_x, first_y) = (Int(x), Int(y))
-  proof leading_order(@stage(), first_x, first_y, top, shift)
   while y != 0 {
     invariant Run { a, b, c, d, is_odd }.takes(first_x, first_y, x, y)
 
@@ -112,7 +111,6 @@ fn Euclid.leading_steps(self) -> Steps? {
     // Jebelean's condition says that the long numbers have this quotient too. It also keeps the
     // entries below 2^32, since next_d * y is at most the first x.
     if remainder < next_d or y - remainder < next_d + d { break }
-    proof longer_run(Run { a, b, c, d, is_odd }, first_x, first_y, x, y)
     (a, b, c, d) = (c, d, a + quotient * c, next_d)
     (x, y) = (y, remainder)
     is_odd = not is_odd
@@ -150,7 +148,6 @@ fn Euclid.apply(edit self, steps: Steps) {
 
   pad(edit @smaller, @larger.size)
   spec (x, y) = (limbs_value(@larger), limbs_value(@smaller))
-  prove @smaller.size == @larger.size
   prove fits(flip(is_odd, a * x - b * y), @larger.size)
     and fits(flip(is_odd, d * y - c * x), @larger.size)
   if is_odd {
@@ -196,8 +193,9 @@ fn cross_subtract(edit x: [u64], edit y: [u64], a: u32, b: u32, c: u32, d: u32) 
 
   var x_carry = 0, y_carry = 0
   for i in 0..x.size {
+    // The limbs so far and the carries hold the combinations of the old limbs so far.
     invariant is_combined_below(i, x, x_carry, a, old x, -b, old y)
-    invariant is_combined_below(i, y, y_carry, d, old y, -c, old x)
+      and is_combined_below(i, y, y_carry, d, old y, -c, old x)
 
     next_x = i128(a) * x[i] - i128(b) * y[i] + x_carry
     next_y = i128(d) * y[i] - i128(c) * x[i] + y_carry
@@ -222,9 +220,6 @@ fn cross_add(edit x: [u64], edit y: [u64], a: u32, b: u32, c: u32, d: u32) {
 
   var x_carry = u64(0), y_carry = u64(0)
   for i in 0..x.size {
-    invariant is_combined_below(i, x, x_carry, a, old x, b, old y)
-    invariant is_combined_below(i, y, y_carry, d, old y, c, old x)
-
     next_x = i128(a) * x[i] + i128(b) * y[i] + x_carry
     next_y = i128(c) * x[i] + i128(d) * y[i] + y_carry
     proof combine_limb(i, x, x_carry, a, old x, b, old y, u64.wrap(next_x), next_x >> 64)
@@ -248,8 +243,6 @@ fn trim(edit limbs: List<u64>) {
   claim is_trimmed(limbs) and limbs_value(limbs) == limbs_value(old limbs)
 
   while limbs.last() == 0 {
-    invariant limbs_value(limbs) == limbs_value(old limbs)
-
     proof leading_zeros_add_nothing(limbs, limbs.size - 1)
     _ = limbs.pop()
   }

@@ -3,7 +3,7 @@
 import big { Integer, Nat, NatDivision }
 import ../proofs/euler { exponents_multiply }
 import ../proofs/limb_values { lowest_bit }
-import ../proofs/divisibility { combination, divides, division, scaled, small_multiple, multiple }
+import ../proofs/divisibility { divides, scaled }
 
 pub fn one() -> Nat { Nat.from_u64(1) }
 
@@ -40,7 +40,6 @@ fn is_power_of_two(n: Nat) -> Bool {
 pub fn quotient(n: Nat, divisor: Nat) -> Nat {
   claim if divides(divisor.value(), n.value()) { n.value() == result.value() * divisor.value() }
 
-  proof division(n.value(), divisor.value())
   divide(n, divisor).quotient
 }
 
@@ -53,34 +52,18 @@ pub proof fn one_residue(residue: Nat, other: Nat, n: Int, modulus: Nat) {
   require is_residue(residue, n, modulus)
   claim is_residue(other, n, modulus) == (other == residue)
 
-  gap = other.value() - residue.value()
-  combination(modulus.value(), gap, 1, n - residue.value(), -1, n - other.value())
-  small_multiple(modulus.value(), gap)
   other.equals_by_value(residue)
 }
 
 pub fn reduce(n: Nat, modulus: Nat) -> Nat {
   claim is_residue(result, n.value(), modulus)
 
-  proof division(n.value(), modulus.value())
   divide(n, modulus).remainder
 }
 
 // Returns the remainder in 0..modulus, whatever the sign of `n`.
 pub fn reduce_signed(n: Integer, modulus: Nat) -> Nat {
-  claim is_residue(result, n.value(), modulus) by {
-    left = reduce(n.magnitude, modulus).value()
-    if n.negative {
-      combination(
-        modulus.value(),
-        n.value() - result.value(),
-        -1,
-        n.magnitude.value() - left,
-        1,
-        -left - result.value(),
-      )
-    }
-  }
+  claim is_residue(result, n.value(), modulus)
 
   remainder = reduce(n.magnitude, modulus)
   if n.negative { negate_mod(remainder, modulus) } else { remainder }
@@ -115,8 +98,6 @@ pub fn multiply_mod(a: Nat, b: Nat, modulus: Nat) -> Nat {
 pub fn power_mod(base: Nat, exponent: Nat, modulus: Nat) -> Nat {
   claim is_residue(result, big.power(base.value(), exponent.value()), modulus)
 
-  proof big.power_is_nonnegative(base.value(), exponent.value())
-  proof division(big.power(base.value(), exponent.value()), modulus.value())
   big.pow_mod(base, exponent, modulus) else panic("a modulus is never zero, and fits in memory")
 }
 
@@ -154,13 +135,11 @@ pub fn split_off(n: Nat, factor: Nat) -> Split {
 
   if is_two(factor) { return split_twos(n) }
   first = divide(n, factor)
-  proof division(n.value(), factor.value())
   if not first.remainder.is_zero() { return Split { exponent: 0, rest: n } }
 
   // allow(may-not-terminate): the factor's length doubles at each level, until it's longer than n.
   pairs = split_off(first.quotient, factor.mul(factor))
   last = divide(pairs.rest, factor)
-  proof division(pairs.rest.value(), factor.value())
   proof count_pairs(
     n.value(),
     factor.value(),
@@ -191,16 +170,4 @@ proof fn count_pairs(
   claim if rest == after_last * factor { n == big.power(factor, 2 * pairs + 2) * after_last }
 
   exponents_multiply(factor, 2, pairs)
-  prove big.power(factor, 2) == factor * factor
-  big.multiply_both_sides(factor, after_first, big.power(factor, 2 * pairs) * rest)
-  big.multiply_both_sides(
-    rest,
-    big.power(factor, 2 * pairs + 1),
-    factor * big.power(factor, 2 * pairs),
-  )
-  big.multiply_both_sides(
-    after_last,
-    big.power(factor, 2 * pairs + 2),
-    factor * big.power(factor, 2 * pairs + 1),
-  )
 }

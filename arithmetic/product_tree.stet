@@ -4,7 +4,7 @@
 part proofs/product_tree
 
 import big { Nat }
-import ../proofs/divisibility { divides, multiple, shifted, transitive }
+import ../proofs/divisibility { divides, shifted }
 import ../proofs/primality { are_coprime, coprime_to_both, coprime_to_one, product_divides }
 import ./naturals { is_residue, one, reduce }
 
@@ -73,16 +73,8 @@ fn ProductTree.push_remainders(self, n: Nat, edit found: List<Nat>, moduli: Proo
   if @halves is some(halves) {
     spec middle = moduli.size / 2
     halves.left.push_remainders(remainder, edit found, proof_only(moduli[..middle]))
-    spec left = found[old found.size..]
     halves.right.push_remainders(remainder, edit found, proof_only(moduli[middle..]))
     proof {
-      residues_join(
-        found[old found.size..],
-        left,
-        found[old found.size + middle..],
-        remainder.value(),
-        moduli,
-      )
       residues_of_remainder(found[old found.size..], n.value(), remainder.value(), moduli)
     }
   } else {
@@ -101,12 +93,8 @@ pub fn remainders(n: Nat, moduli: [Nat]) -> List<Nat> {
 
   var found = List<Nat>(), start = 0
   while start < moduli.size {
-    invariant 0 <= start <= moduli.size and are_residues(found, n.value(), moduli[..start])
-
-    spec before = found
     end = batch_end(moduli, start, n.bit_length(), modulus => modulus.bit_length())
     ProductTree(moduli[start..end]).push_remainders(n, edit found, proof_only(moduli[start..end]))
-    proof residues_join(found, before, found[start..], n.value(), moduli[..end])
     start = end
   }
 

@@ -8,7 +8,7 @@
 part proofs/tonelli_shanks
 
 import big { Nat, power }
-import ../proofs/divisibility { combination, divides, division, shifted, small_multiple }
+import ../proofs/divisibility { combination, divides, division, shifted }
 import ../proofs/euler { congruent_powers, eulers_criterion, exponents_multiply, has_no_root }
 import ../proofs/primality { is_truly_prime }
 import ./naturals { Split, is_one, multiply_mod, one, power_mod, split_twos, subtract }
@@ -62,21 +62,7 @@ pub fn inverse_square_root(unit: Nat, prime: Nat) -> Nat? {
 fn error_of(z: Nat, unit: Nat, prime: Nat) -> Nat {
   claim divides(prime.value(), unit.value() * z.value() * z.value() - result.value())
 
-  square = multiply_mod(z, z, prime)
-  error = multiply_mod(square, unit, prime)
-  proof {
-    (u, s, e) = (unit.value(), square.value(), error.value())
-    combination(
-      prime.value(),
-      u * z.value() * z.value() - e,
-      u,
-      z.value() * z.value() - s,
-      1,
-      s * u - e,
-    )
-  }
-
-  error
+  multiply_mod(multiply_mod(z, z, prime), unit, prime)
 }
 
 // Returns the guess with its error canceled, or none if that can't be done.

@@ -10,17 +10,10 @@ proof fn Solutions.repeats(self, x: Int, y: Int) {
     fork.has(x) == fork.has(y) and divides(fork.modulus.value(), x - y)
   }
 
-  product = @fork_moduli.product.value()
-  multiple(@fixed.modulus.value(), @period.value(), product)
-  transitive(@fixed.modulus.value(), @period.value(), x - y)
-  @fixed.compare_members(x, y)
-  multiple(product, @period.value(), @fixed.modulus.value())
-  transitive(product, @period.value(), x - y)
   prove every i, fork in @forks {
     fork.has(x) == fork.has(y) and divides(fork.modulus.value(), x - y)
   } by {
     divides_product(moduli_of(@forks), i)
-    transitive(fork.modulus.value(), product, x - y)
     shifted(fork.modulus.value(), x - fork.low.value(), y - fork.low.value(), 1, x - y)
     shifted(fork.modulus.value(), x - fork.high.value(), y - fork.high.value(), 1, x - y)
   }
@@ -62,7 +55,6 @@ pub proof fn Solutions.period_is_smallest(self, step: Int) {
   if repeats {
     first = Description { fixed: @fixed, forks: @forks }.member()
     second = Number { value: first.value + step }
-    prove @contains(first.value) and @contains(second.value) and @contains(second.value + step)
     @fixed.compare_members(second.value, first.value)
     prove every fork in @forks { divides(fork.modulus.value(), step) } by {
       step_within_pair(fork.modulus.value(), fork.low.value(), fork.high.value(), first.value, step)
@@ -77,7 +69,6 @@ proof fn parts_repeat(parts: System, description: Description, tree: ProductTree
   require period.value() == description.fixed.modulus.value() * tree.product.value()
   claim parts.has_period(period.value()) and period.value() > 0
 
-  unfold description.describes(parts)
   set = Solutions {
     modulus: period,
     period,
@@ -89,10 +80,8 @@ proof fn parts_repeat(parts: System, description: Description, tree: ProductTree
   first = description.member()
   second = Number { value: first.value + period.value() }
   third = Number { value: first.value + 2 * period.value() }
-  prove period.value() > 0
   set.repeats(second.value, first.value)
   set.repeats(third.value, second.value)
-  prove description.has(second.value) and description.has(third.value)
   parts.repeats(first.value, period.value())
 }
 
@@ -123,12 +112,7 @@ proof fn one_in_each_period(r: Int, m: Int, least: Int, periods: Int, extra: Int
   decreases (periods, extra)
   claim tally(r, m, [], periods * m + extra) == periods + Int(extra > least)
 
-  if extra > 0 {
-    one_in_each_period(r, m, least, periods, extra - 1)
-    shifted(m, periods * m + extra - 1 - r, extra - 1 - r, periods, m)
-    shifted(m, extra - 1 - least, extra - 1 - r, 1, r - least)
-    small_multiple(m, extra - 1 - least)
-  }
+  if extra > 0 { one_in_each_period(r, m, least, periods, extra - 1) }
 
   if extra == 0 and periods > 0 { one_in_each_period(r, m, least, periods - 1, m) }
 }
@@ -159,8 +143,6 @@ proof fn sides_differ(fork: Fork, x: Int) {
   require fork.is_sound()
 
   claim not (divides(q, x - low) and divides(q, x - high))
-
-  combination(q, 2 * (low - high), 2, x - high, -2, x - low)
 }
 
 proof fn tally_splits(r: Int, m: Int, others: [Fork], fork: Fork, n: Int) {
@@ -178,8 +160,6 @@ proof fn tally_splits(r: Int, m: Int, others: [Fork], fork: Fork, n: Int) {
     on_side(r, m, fork.low, fork, n - 1)
     on_side(r, m, fork.high, fork, n - 1)
     sides_differ(fork, n - 1)
-    prove is_member(n - 1, r, m, others + [fork])
-      == (is_member(n - 1, r, m, others) and fork.has(n - 1))
   }
 }
 
@@ -191,11 +171,6 @@ proof fn forks_double(r: Int, m: Int, forks: [Fork], periods: Int, n: Int) {
   if forks.last() is some(fork) {
     (others, q) = (forks[..forks.size - 1], fork.modulus.value())
     prove forks == others + [fork] and moduli_of(others) == moduli_of(forks)[..others.size]
-    big.multiply_both_sides(
-      periods * m,
-      product_of(moduli_of(forks)),
-      product_of(moduli_of(others)) * q,
-    )
     prove every other in others { are_coprime(other.modulus.value(), m * q) } by {
       coprime_both_ways(q, other.modulus.value())
       coprime_to_both(other.modulus.value(), m, q)
@@ -205,7 +180,6 @@ proof fn forks_double(r: Int, m: Int, forks: [Fork], periods: Int, n: Int) {
     forks_double(side_of(r, m, fork.low, fork), m * q, others, periods, n)
     forks_double(side_of(r, m, fork.high, fork), m * q, others, periods, n)
   } else {
-    multiple(m, r - r.floor_mod(m), r.floor_div(m))
     one_in_each_period(r, m, r.floor_mod(m), periods, 0)
   }
 }

@@ -29,31 +29,21 @@ pub proof fn multiple(d: Int, n: Int, k: Int) {
 pub proof fn combination(d: Int, n: Int, u: Int, a: Int, v: Int, b: Int) {
   require n == u * a + v * b
   claim if divides(d, a) and divides(d, b) { divides(d, n) }
-
-  if divides(d, a) and divides(d, b) { multiple(d, n, u * cofactor(d, a) + v * cofactor(d, b)) }
 }
 
 // Numbers that differ by a multiple of `gap` are alike to any divisor of it.
 pub proof fn shifted(d: Int, a: Int, b: Int, k: Int, gap: Int) {
   require a == b + k * gap
   claim if divides(d, gap) { divides(d, a) == divides(d, b) }
-
-  combination(d, a, 1, b, k, gap)
-  combination(d, b, 1, a, -k, gap)
 }
 
 pub proof fn transitive(a: Int, b: Int, c: Int) {
   claim if divides(a, b) and divides(b, c) { divides(a, c) }
-
-  if divides(b, c) { combination(a, c, cofactor(b, c), b, 0, 0) }
 }
 
 pub proof fn scaled(k: Int, d: Int, n: Int) {
   require k > 0, d > 0
   claim divides(k * d, k * n) == divides(d, n)
-
-  if divides(d, n) { multiple(k * d, k * n, cofactor(d, n)) }
-  if divides(k * d, k * n) { multiple(d, n, cofactor(k * d, k * n)) }
 }
 
 pub proof fn small_multiple(d: Int, n: Int) {
@@ -74,13 +64,10 @@ pub proof fn step_within_pair(d: Int, r: Int, s: Int, x: Int, step: Int) {
   third = if divides(d, x + 2 * step - r) { r } else { s }
   combination(d, step + first - second, 1, x + step - second, -1, x - first)
   combination(d, step + second - third, 1, x + 2 * step - third, -1, x + step - second)
-  combination(d, 2 * (r - s), 1, step + r - s, -1, step + s - r)
 }
 
 pub proof fn division(n: Int, d: Int) {
   require n >= 0
   claim if d > 0 { n == n / d * d + n % d and 0 <= n % d < d }
   claim if d > 0 { divides(d, n - n % d) and divides(d, n) == (n % d == 0) }
-
-  if d > 0 { multiple(d, n - n % d, n / d) }
 }

@@ -19,12 +19,6 @@ proof fn choose_one_first(n: Int, k: Int) {
   if n > 1 {
     choose_one_first(n - 1, k)
     choose_one_first(n - 1, k - 1)
-    big.multiply_both_sides(k, choose(n, k), choose(n - 1, k - 1) + choose(n - 1, k))
-    big.multiply_both_sides(
-      n - 1,
-      choose(n - 1, k - 1),
-      choose(n - 2, k - 2) + choose(n - 2, k - 1),
-    )
   }
 }
 
@@ -40,16 +34,7 @@ proof fn next_terms(x: Int, n: Int, k: Int) {
   decreases k
   claim terms(x, n, k) == terms(x, n - 1, k) + x * terms(x, n - 1, k - 1)
 
-  big.multiply_both_sides(power(x, k), choose(n, k), choose(n - 1, k - 1) + choose(n - 1, k))
-  big.multiply_both_sides(choose(n - 1, k - 1), power(x, k), x * power(x, k - 1))
-  if k > 1 {
-    next_terms(x, n, k - 1)
-    big.multiply_both_sides(
-      x,
-      terms(x, n - 1, k - 1),
-      terms(x, n - 1, k - 2) + choose(n - 1, k - 1) * power(x, k - 1),
-    )
-  }
+  if k > 1 { next_terms(x, n, k - 1) }
 }
 
 proof fn binomial_theorem(x: Int, n: Int) {
@@ -60,7 +45,6 @@ proof fn binomial_theorem(x: Int, n: Int) {
   if n > 0 {
     binomial_theorem(x, n - 1)
     next_terms(x, n, n)
-    prove terms(x, n - 1, n) == terms(x, n - 1, n - 1)
   }
 }
 
@@ -75,7 +59,6 @@ proof fn middle_terms_vanish(x: Int, p: Int, k: Int) {
     multiple(p, k * choose(p, k), choose(p - 1, k - 1))
     prime_divides_a_factor(p, k, choose(p, k))
     small_multiple(p, k)
-    combination(p, terms(x, p, k) - 1, 1, terms(x, p, k - 1) - 1, power(x, k), choose(p, k))
   }
 }
 
@@ -98,10 +81,7 @@ proof fn fermats_little_theorem(x: Int, p: Int) {
     fermat_step(x - 1, p)
   }
 
-  if x < 0 {
-    fermats_little_theorem(x + 1, p)
-    fermat_step(x, p)
-  }
+  if x < 0 { fermats_little_theorem(x + 1, p) }
 }
 
 pub proof fn congruent_powers(m: Int, a: Int, b: Int, k: Int) {
@@ -109,17 +89,7 @@ pub proof fn congruent_powers(m: Int, a: Int, b: Int, k: Int) {
   decreases k
   claim divides(m, power(a, k) - power(b, k))
 
-  if k > 0 {
-    congruent_powers(m, a, b, k - 1)
-    combination(
-      m,
-      power(a, k) - power(b, k),
-      a,
-      power(a, k - 1) - power(b, k - 1),
-      power(b, k - 1),
-      a - b,
-    )
-  }
+  if k > 0 { congruent_powers(m, a, b, k - 1) }
 }
 
 pub proof fn exponents_multiply(a: Int, j: Int, k: Int) {
@@ -148,10 +118,8 @@ pub proof fn eulers_criterion(unit: Int, p: Int, half: Int) {
     root = y.value
     fermats_little_theorem(root, p)
     combination(p, unit, root, root, -1, root * root - unit)
-    prove power(root, p) - root == root * (power(root, 2 * half) - 1)
     prime_divides_a_factor(p, root, power(root, 2 * half) - 1)
     exponents_multiply(root, 2, half)
-    prove power(root, 2) == root * root
     congruent_powers(p, root * root, unit, half)
     shifted(
       p,

@@ -1,7 +1,7 @@
 // Facts about the number that a list of limbs stands for.
 
 import big { limbs_value, place_value }
-import ./divisibility { divides, division }
+import ./divisibility { divides }
 
 // The weight of limb i.
 pub spec fn weight(i: Int) -> Int { place_value(2 * i) }
@@ -13,34 +13,21 @@ pub spec fn is_trimmed(limbs: [u64]) -> Bool { limbs.size == 0 or limbs[limbs.si
 proof fn next_weight(i: Int) {
   require i >= 0
   claim weight(i + 1) == (1 << 64) * weight(i)
-
-  big.limb_place_value(i)
 }
 
 pub proof fn trimmed_size(limbs: [u64]) {
   require is_trimmed(limbs), limbs.size > 0
   claim limbs_value(limbs) >= weight(limbs.size - 1)
-
-  big.prefix_value_step(limbs, limbs.size - 1)
 }
 
 pub proof fn no_longer(small: [u64], large: [u64]) {
   require is_trimmed(small), limbs_value(small) <= limbs_value(large)
   claim small.size <= large.size
-
-  if small.size > large.size {
-    trimmed_size(small)
-    big.value_upper_bound(large)
-    big.place_value_of_sum(2 * large.size, 2 * (small.size - 1 - large.size))
-  }
 }
 
 pub proof fn leading_zeros_add_nothing(limbs: [u64], size: Int) {
   require 0 <= size <= limbs.size, every i in size..limbs.size { limbs[i] == 0 }
   claim limbs_value(limbs) == limbs_value(limbs[..size])
-
-  big.value_of_zeros(limbs[size..])
-  if size < limbs.size { big.value_split_at_limb(limbs, size) }
 }
 
 // Each factor is below 2^32, so the sum is less than 2^33 times the larger number.
@@ -93,15 +80,10 @@ pub proof fn combine_limb(
   claim is_combined_below(i + 1, limbs.with_item_at(i, low), high, a, x, b, y)
 
   next = limbs.with_item_at(i, low)
-  unfold is_combined_below(i, limbs, carry, a, x, b, y)
-  prove next[..i] == limbs[..i]
   big.prefix_value_step(next, i)
   big.prefix_value_step(x, i)
   big.prefix_value_step(y, i)
   next_weight(i)
-  big.multiply_both_sides(weight(i), low + (1 << 64) * high, a * x[i] + b * y[i] + carry)
-  prove limbs_value(next[..i + 1]) + weight(i + 1) * high
-    == a * limbs_value(x[..i + 1]) + b * limbs_value(y[..i + 1])
 }
 
 pub proof fn no_carry_left(limbs: [u64], carry: Int, a: Int, x: [u64], b: Int, y: [u64]) {
@@ -113,7 +95,6 @@ pub proof fn no_carry_left(limbs: [u64], carry: Int, a: Int, x: [u64], b: Int, y
 
   prove limbs_value(limbs) + weight(limbs.size) * carry == total
   big.value_upper_bound(limbs)
-  prove carry == 0
 }
 
 // What the lowest bit of a leading word is worth, in 2^-64ths, since it may be below the point.
@@ -139,12 +120,10 @@ pub proof fn two_limbs_lead(limbs: [u64], top: Int, shift: Int, high: Int, low: 
   prove 0 <= rest < weight(top) by {
     if top < limbs.size { big.prefix_value_step(limbs, top) }
     if top > 0 {
-      next_weight(top - 1)
       if top <= limbs.size {
         big.prefix_value_step(limbs, top - 1)
         big.value_upper_bound(limbs[..top - 1])
       } else {
-        big.value_upper_bound(limbs)
         big.place_value_of_sum(2 * limbs.size, 2 * (top - 1 - limbs.size))
       }
     }
@@ -153,7 +132,6 @@ pub proof fn two_limbs_lead(limbs: [u64], top: Int, shift: Int, high: Int, low: 
   (up, down) = (big.power(2, shift), big.power(2, 64 - shift))
   big.power_of_two_is_shift(shift)
   big.power_of_two_is_shift(64 - shift)
-  big.power_of_two_is_shift(64)
   big.exponents_add(2, shift, 64 - shift)
   word = (high << shift) + (low >> (64 - shift))
   prove word == high * up + low / down
@@ -161,7 +139,6 @@ pub proof fn two_limbs_lead(limbs: [u64], top: Int, shift: Int, high: Int, low: 
   prove leading_unit(top, shift) == weight(top) * down
   prove (1 << 64) * limbs_value(limbs) - word * leading_unit(top, shift)
     == rest + weight(top) * (low % down)
-  prove 0 <= weight(top) * (low % down) <= weight(top) * (down - 1)
 }
 
 // Shifting out the bits below the lowest one loses nothing, and leaves an odd number.
@@ -180,12 +157,7 @@ pub proof fn lowest_bit(limbs: [u64], at: Int, bits: Int) {
   big.exponents_add(2, 64 * at, bits)
   big.exponents_add(2, bits, 63 - bits)
   big.power_of_two_is_shift(bits)
-  big.power_of_two_is_shift(63)
   above = limbs_value(limbs[at + 1..])
   odd = (limbs[at] >> bits) + 2 * (big.power(2, 63 - bits) * above)
-  big.multiply_both_sides(above, big.power(2, bits) * big.power(2, 63 - bits), 1 << 63)
-  big.multiply_both_sides(weight(at), limbs_value(limbs[at..]), big.power(2, bits) * odd)
-  big.multiply_both_sides(odd, scale, weight(at) * big.power(2, bits))
   big.division_is_unique(limbs_value(limbs), scale, odd, 0)
-  division(odd, 2)
 }

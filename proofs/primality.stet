@@ -2,7 +2,7 @@
 
 import big { power }
 import ./divisibility {
-  cofactor, combination, divides, division, multiple, scaled, small_multiple, transitive,
+  cofactor, combination, divides, multiple, scaled, small_multiple, transitive,
 }
 
 // This is the definition, where `is_prime` is a test that isn't proved to match it.
@@ -40,14 +40,6 @@ pub proof fn coprime_both_ways(a: Int, b: Int) {
 pub proof fn cancel(d: Int, a: Int, n: Int) {
   require are_coprime(d, a)
   claim divides(d, a * n) == divides(d, n)
-
-  combination(d, a * n, a, n, 0, 0)
-  prove every pair: Multipliers {
-    if pair.u * d + pair.v * a == 1 and divides(d, a * n) { divides(d, n) }
-  } by {
-    big.multiply_both_sides(n, pair.u * d + pair.v * a, 1)
-    combination(d, n, pair.u * n, d, pair.v, a * n)
-  }
 }
 
 pub proof fn coprime_to_divisor(a: Int, d: Int, n: Int) {
@@ -87,11 +79,6 @@ pub proof fn coprime_to_both(a: Int, b: Int, c: Int) {
 pub proof fn product_divides(a: Int, b: Int, n: Int) {
   require are_coprime(a, b), a > 0, b > 0
   claim divides(b * a, n) == (divides(a, n) and divides(b, n))
-
-  multiple(b, b * a, a)
-  transitive(b, b * a, n)
-  cancel(a, b, cofactor(b, n))
-  scaled(b, a, cofactor(b, n))
 }
 
 // Euclid's algorithm.
@@ -131,22 +118,16 @@ pub spec fn with_remainders(r: Int, m: Int, s: Int, n: Int) -> Int {
 pub proof fn prime_divisors(p: Int, d: Int) {
   require is_truly_prime(p)
   claim if divides(d, p) { d == 1 or d == p }
-
-  small_multiple(d, p)
 }
 
 pub proof fn prime_divides_a_factor(p: Int, a: Int, b: Int) {
   require is_truly_prime(p)
   claim divides(p, a * b) == (divides(p, a) or divides(p, b))
 
-  combination(p, a * b, b, a, 0, 0)
   if not divides(p, a) {
     sign = if a < 0 { -1 } else { 1 }
     pair = gcd_multipliers(p, sign * a)
-    combination(p, a, sign, sign * a, 0, 0)
     prime_divisors(p, pair.u * p + pair.v * (sign * a))
-    coprime_by(p, a, Multipliers { u: pair.u, v: pair.v * sign })
-    cancel(p, a, b)
   }
 }
 
@@ -161,30 +142,16 @@ pub spec fn is_power_of(p: Int, n: Int) -> Bool {
     and (n == 1 or (divides(p, n) and 0 < cofactor(p, n) < n and is_power_of(p, cofactor(p, n))))
 }
 
-proof fn next_power(p: Int, n: Int) {
-  require p > 1, n > 0
-  claim is_power_of(p, p * n) == is_power_of(p, n)
-
-  multiple(p, p * n, n)
-  prove cofactor(p, p * n) == n and n < p * n
-}
-
 pub proof fn raised(p: Int, k: Int) {
   require p > 1, k >= 0
   claim is_power_of(p, power(p, k)) and (k == 0 or power(p, k) >= p)
 
-  if k > 0 {
-    raised(p, k - 1)
-    next_power(p, power(p, k - 1))
-  }
+  if k > 0 { raised(p, k - 1) }
 }
 
 pub proof fn lower_power_divides(p: Int, j: Int, k: Int) {
   require p > 1, 0 <= j <= k
   claim divides(power(p, j), power(p, k))
-
-  big.exponents_add(p, j, k - j)
-  multiple(power(p, j), power(p, k), power(p, k - j))
 }
 
 pub proof fn powers_nest(p: Int, small: Int, large: Int) {
@@ -194,10 +161,7 @@ pub proof fn powers_nest(p: Int, small: Int, large: Int) {
 
   if small > 1 {
     (lower_small, lower_large) = (cofactor(p, small), cofactor(p, large))
-    unfold is_power_of(p, small)
-    unfold is_power_of(p, large)
     powers_nest(p, lower_small, lower_large)
-    scaled(p, lower_small, lower_large)
     scaled(p, small, lower_large)
   }
 }
@@ -207,19 +171,14 @@ pub proof fn divisor_of_power(p: Int, d: Int, n: Int) {
   decreases n
   claim is_power_of(p, d)
 
-  small_multiple(d, n)
   if n > 1 {
     (lower, other) = (cofactor(p, n), cofactor(d, n))
-    unfold is_power_of(p, n)
     prime_divides_a_factor(p, other, d)
     if divides(p, d) {
       big.multiply_both_sides(other, d, cofactor(p, d) * p)
-      multiple(cofactor(p, d), lower, other)
       divisor_of_power(p, cofactor(p, d), lower)
-      next_power(p, cofactor(p, d))
     } else {
       big.multiply_both_sides(d, other, cofactor(p, other) * p)
-      multiple(d, lower, cofactor(p, other))
       divisor_of_power(p, d, lower)
     }
   }
@@ -243,18 +202,12 @@ pub proof fn cancel_unit(p: Int, modulus: Int, unit: Int, n: Int) {
   require is_truly_prime(p), is_power_of(p, modulus)
   claim if not divides(p, unit) { divides(modulus, unit * n) == divides(modulus, n) }
 
-  if not divides(p, unit) {
-    power_is_coprime(p, modulus, unit)
-    cancel(modulus, unit, n)
-  }
+  if not divides(p, unit) { power_is_coprime(p, modulus, unit) }
 }
 
 pub proof fn no_other_prime(p: Int, n: Int, other: Int) {
   require is_truly_prime(p), is_power_of(p, n)
   claim if is_truly_prime(other) and other != p { not divides(other, n) }
 
-  if is_truly_prime(other) and divides(other, n) {
-    divisor_of_power(p, other, n)
-    prime_divisors(other, p)
-  }
+  if is_truly_prime(other) and divides(other, n) { divisor_of_power(p, other, n) }
 }

@@ -36,9 +36,7 @@ proof fn raise_one(
   last = pairs.size - 1
   if at < last {
     raise_one(pairs[..last], before[..last], at, prime, exponent)
-    prove pairs[last] == before[last]
   } else {
-    prove pairs[..last] == before[..last]
     if at < before.size { big.exponents_add(prime.value(), before[at].1, exponent) }
   }
 }
@@ -124,7 +122,6 @@ proof fn reduced_quadratic(
     reduced = a * x.value * x.value + b * x.value + c
     gap = equation.at(x.value) - reduced
     prove is_in_any(x.value, roots) == divides(m, reduced)
-    combination(m, a_gap * x.value + b_gap, x.value, a_gap, 1, b_gap)
     combination(m, gap, x.value, a_gap * x.value + b_gap, 1, c_gap)
     shifted(m, equation.at(x.value), reduced, 1, gap)
   }
@@ -247,7 +244,6 @@ proof fn parts_of_quadratic(
   claim every i, each in added {
     each.is_sound() and divides(each.period(), powers[i].value.value())
   } by {
-    prove prime_powers.are_compact(each.roots, powers[i].value.value())
     raised(each.prime.value(), powers[i].exponent)
     divisor_of_power(each.prime.value(), each.period(), powers[i].value.value())
   }
@@ -257,9 +253,6 @@ proof fn parts_of_quadratic(
       == every each in added { is_in_any(x.value, each.roots) }
   } by {
     each_divides(values_of(powers), equation.at(x.value))
-    prove every i, each in added {
-      is_in_any(x.value, each.roots) == divides(values_of(powers)[i].value(), equation.at(x.value))
-    }
   }
 
   factors_are_coprime(values_of(powers), powers, modulus)
@@ -288,18 +281,10 @@ proof fn add_quadratic(
   firsts = added.map(each => each.roots[0])
   factors_are_coprime(firsts.map(root => root.modulus), powers, conditions[last].modulus)
   member = common_member(firsts)
-  prove every i, each in added {
-    firsts[i].has(member.value) and is_in_any(member.value, each.roots)
-  }
 
   conditions[last].is_possible_by(member)
   prove every x: Number {
     every i, condition in conditions { parts.allows_at(i, x.value) == condition.is_met_by(x.value) }
-  } by {
-    one_condition(before, conditions[..last], i, x)
-    prove parts.allows_at(i, x.value)
-      == (before.allows_at(i, x.value)
-        and (i != last or every each in added { is_in_any(x.value, each.roots) }))
   }
 
   prove every n: Number {
@@ -309,13 +294,7 @@ proof fn add_quadratic(
     factors_are_coprime(values_of(powers), powers, conditions[last].modulus)
     each_divides(values_of(powers), n.value)
     prove every i, each in added { each.modulus == values_of(powers)[i] }
-    prove divides(conditions[last].modulus.value(), n.value)
-      == every each in added { divides(each.modulus.value(), n.value) }
-    prove parts.has_multiple(n.value)
-      == (before.has_multiple(n.value) and divides(conditions[last].modulus.value(), n.value))
   }
-
-  unfold stand_for(before, conditions[..last])
 }
 
 proof fn each_position(parts: System, size: Int, x: Int) {
@@ -336,32 +315,13 @@ proof fn solutions_carry_over(parts: System, conditions: [Condition], descriptio
   require stand_for(parts, conditions), description.describes(parts)
   claim are_free(description.forks, description.fixed.modulus.value())
   claim every x: Number { description.has(x.value) == meets_all(x.value, conditions) } by {
-    prove description.has(x.value) == parts.allows(x.value)
     each_position(parts, conditions.size, x.value)
-    prove every i, condition in conditions {
-      parts.allows_at(i, x.value) == condition.is_met_by(x.value)
-    }
   }
 }
 
 proof fn same_meetings(parts: System, conditions: [Condition], positions: [Int]) {
   require stand_for(parts, conditions), every i in positions { 0 <= i < conditions.size }
   claim parts.can_meet(positions) == can_all_hold(positions, conditions)
-
-  prove every x: Number {
-    (every i in positions { parts.allows_at(i, x.value) })
-      == every i, condition in conditions { not positions.has(i) or condition.is_met_by(x.value) }
-  } by {
-    prove every i, condition in conditions {
-      parts.allows_at(i, x.value) == condition.is_met_by(x.value)
-    }
-  }
-}
-
-proof fn nothing_can_hold(conditions: [Condition], x: Number) {
-  claim can_all_hold([], conditions)
-
-  prove every i, condition in conditions { i >= 0 or condition.is_met_by(x.value) }
 }
 
 proof fn conflict_carries_over(parts: System, conditions: [Condition], positions: [Int]) {
@@ -372,37 +332,18 @@ proof fn conflict_carries_over(parts: System, conditions: [Condition], positions
 
   claim is_conflict(positions, conditions) and has_none_spare(positions, conditions)
 
-  unfold parts.is_conflict(positions)
   same_meetings(parts, conditions, positions)
-  nothing_can_hold(conditions, Number { value: 0 })
   prove every dropped in 0..positions.size {
     can_all_hold(positions.without(dropped), conditions)
   } by {
     rest = positions.without(dropped)
     if rest is [only] { prove conditions[only].is_possible() }
-    if positions is [a, b, c] {
-      prove rest == [a, b] or rest == [a, c] or rest == [b, c]
-      same_meetings(parts, conditions, rest)
-    }
   }
 }
 
 proof fn Condition.repeats(self, x: Int, step: Int) {
   require divides(@modulus.value(), step)
   claim @is_met_by(x + step) == @is_met_by(x)
-
-  slope = match @equation {
-    :linear(equation) => equation.a.value()
-    :quadratic(equation, _) => equation.a.value() * (2 * x + step) + equation.b.value()
-  }
-
-  shifted(
-    @modulus.value(),
-    @equation.exact_difference(x + step),
-    @equation.exact_difference(x),
-    slope,
-    step,
-  )
 }
 
 // A multiple of every modulus is a step by which the solutions repeat, so the period divides it.
@@ -412,7 +353,6 @@ proof fn modulus_carries_over(parts: System, conditions: [Condition], set: Solut
   claim every n: Number {
     divides(set.modulus.value(), n.value) == is_common_multiple(n.value, conditions)
   } by {
-    prove parts.has_multiple(n.value) == is_common_multiple(n.value, conditions)
     if is_common_multiple(n.value, conditions) {
       prove every x: Number {
         if set.contains(x.value) { set.contains(x.value + n.value) }

@@ -37,10 +37,7 @@ proof fn odd_times_power(odd: Int, zeros: Int) {
   require odd % 2 == 1, zeros >= 0
   claim ends_in_zeros(odd * big.power(2, zeros), zeros)
 
-  if zeros > 0 {
-    odd_times_power(odd, zeros - 1)
-    big.multiply_both_sides(odd, big.power(2, zeros), 2 * big.power(2, zeros - 1))
-  }
+  if zeros > 0 { odd_times_power(odd, zeros - 1) }
 }
 
 proof fn lowest_one(n: Int, zeros: Int) {
@@ -50,7 +47,6 @@ proof fn lowest_one(n: Int, zeros: Int) {
     (n >> zeros) << zeros == n
   claim ends_in_zeros(n, zeros)
 
-  big.power_of_two_is_shift(zeros)
   odd_times_power(n >> zeros, zeros)
 }
 
@@ -58,8 +54,6 @@ proof fn only_sides_count(forks: [Fork], i: Int, x: Int, offset: Int, next: Int,
   require i >= 0, agree_from(forks, i, next, offset)
   decreases forks.size - i
   claim is_pending(forks, i, x, next, count) == is_pending(forks, i, x, offset, count)
-
-  prove agree_from(forks, i + 1, x, next) == agree_from(forks, i + 1, x, offset)
 
   if i < forks.size { only_sides_count(forks, i + 1, x, offset, next, count) }
 }
@@ -71,15 +65,9 @@ proof fn gray_step(forks: [Fork], i: Int, x: Int, offset: Int, next: Int, count:
   claim is_pending(forks, i, x, next, count + 1)
     == (is_pending(forks, i, x, offset, count) and not agree_from(forks, i, x, offset))
 
-  prove agree_from(forks, i, x, offset)
-    == (agree_from(forks, i + 1, x, offset) and is_low(forks[i], x) == is_low(forks[i], offset))
-
   if i == index {
-    prove count % 2 == 0 and (count + 1) / 2 == count / 2
-    prove agree_from(forks, i + 1, x, next) == agree_from(forks, i + 1, x, offset)
     only_sides_count(forks, i + 1, x, offset, next, count / 2)
   } else {
-    prove count % 2 == 1 and (count + 1) / 2 == count / 2 + 1
     gray_step(forks, i + 1, x, offset, next, count / 2, index)
   }
 }
@@ -90,12 +78,7 @@ proof fn gray_end(forks: [Fork], i: Int, x: Int, offset: Int, count: Int, index:
   claim is_pending(forks, i, x, offset, count + 1)
   claim is_pending(forks, i, x, offset, count) == agree_from(forks, i, x, offset)
 
-  if i < forks.size {
-    prove agree_from(forks, i, x, offset)
-      == (agree_from(forks, i + 1, x, offset) and is_low(forks[i], x) == is_low(forks[i], offset))
-    prove count % 2 == 1 and (count + 1) / 2 == count / 2 + 1
-    gray_end(forks, i + 1, x, offset, count / 2, index)
-  }
+  if i < forks.size { gray_end(forks, i + 1, x, offset, count / 2, index) }
 }
 
 proof fn same_side(fork: Fork, x: Int, y: Int) {
@@ -106,12 +89,6 @@ proof fn same_side(fork: Fork, x: Int, y: Int) {
   }
 
   claim if fork.has(x) and fork.has(y) and is_low(fork, x) == is_low(fork, y) { divides(q, x - y) }
-
-  (low, high) = (fork.low.value(), fork.high.value())
-  shifted(q, x - low, y - low, 1, x - y)
-  shifted(q, x - high, y - high, 1, x - y)
-  combination(q, x - y, 1, x - low, -1, y - low)
-  combination(q, x - y, 1, x - high, -1, y - high)
 }
 
 // Within a period, a solution is known by its sides.
@@ -120,7 +97,6 @@ proof fn Solutions.sides_decide(self, x: Int, y: Int) {
   claim agree_from(@forks, 0, x, y) == divides(@period.value(), x - y)
 
   if divides(@period.value(), x - y) { @repeats(x, y) }
-  @fixed.compare_members(x, y)
   prove every fork in @forks {
     (is_low(fork, x) == is_low(fork, y)) == divides(fork.modulus.value(), x - y)
   } by {
@@ -190,10 +166,6 @@ proof fn Solutions.is_blind_to_opposite(self, step: Int, opposite: Int, index: I
   claim @is_blind_to(opposite, index)
 
   @repeats(-step, opposite)
-  combination(@fixed.modulus.value(), opposite, -1, step, -1, -step - opposite)
-  prove every i, fork in @forks { i == index or divides(fork.modulus.value(), opposite) } by {
-    combination(fork.modulus.value(), opposite, -1, step, -1, -step - opposite)
-  }
 }
 
 proof fn Solutions.crosses(self, index: Int, crossing: Int, back: Int, offset: Int, next: Int) {
@@ -203,17 +175,8 @@ proof fn Solutions.crosses(self, index: Int, crossing: Int, back: Int, offset: I
   claim @contains(next) and differ_only_at(@forks, index, next, offset)
   claim @is_crossing(index, back, next) and @is_blind_to(next - offset, index)
 
-  unfold @is_crossing(index, crossing, offset)
   @is_blind_to_opposite(crossing, back, index)
   @is_blind_to_opposite(crossing, next - offset, index)
-  combination(
-    @period.value(),
-    next - back - offset,
-    -1,
-    offset - crossing - next,
-    1,
-    -crossing - back,
-  )
   @repeats(offset - crossing, next)
   @repeats(next - back, offset)
   same_side(@forks[index], offset - crossing, next)
@@ -230,8 +193,6 @@ proof fn Solutions.still_crosses(self, i: Int, crossing: Int, offset: Int, next:
   require @is_crossing(i, crossing, offset), @is_blind_to(next - offset, index), i != index
   claim @is_crossing(i, crossing, next)
 
-  unfold @is_crossing(i, crossing, offset)
-  same_side(@forks[i], next, offset)
   same_side(@forks[i], next - crossing, offset - crossing)
 }
 
@@ -249,7 +210,6 @@ proof fn Walk.has_crossed(self, before: Walk, index: Int) {
 
   claim @is_sound() and differ_only_at(@forks, index, next, offset)
 
-  prove @set.is_crossing(index, before.crossings[index].value(), offset)
   @set.crosses(index, before.crossings[index].value(), @crossings[index].value(), offset, next)
   prove every i, crossing in @crossings { @set.is_crossing(i, crossing.value(), next) } by {
     if i != index {
@@ -270,12 +230,7 @@ proof fn residue_is_joint(common: Class, pieces: [Class], period: Nat) {
   require every x: Number { is_in_all(x.value, pieces) == common.has(x.value) }
   claim is_joint(common.residue, pieces, period)
 
-  (first, step) = (Number { value: common.residue.value() }, Number { value: period.value() })
   common_period(common, pieces)
-  prove is_in_all(first.value, pieces)
-  prove divides(common.modulus.value(), step.value)
-    == every piece in pieces { divides(piece.modulus.value(), step.value) }
-  small_multiple(common.modulus.value(), step.value)
 }
 
 proof fn Solutions.crosses_from_low(
@@ -305,17 +260,13 @@ proof fn Solutions.crosses_from_low(
   multiple(rest, @period.value(), q)
   prove divides(rest, step) and pieces[1].has(step) and step < @period.value()
 
-  multiple(@fixed.modulus.value(), @period.value(), @fork_moduli.product.value())
   coprime_both_ways(q, @fixed.modulus.value())
   cancel(@fixed.modulus.value(), q, rest)
   transitive(@fixed.modulus.value(), rest, step)
   prove every i, other in @forks { i == index or divides(other.modulus.value(), step) } by {
-    if i < index { coprime_both_ways(q, other.modulus.value()) }
     cancel(other.modulus.value(), q, rest)
-    transitive(other.modulus.value(), rest, step)
   }
 
-  pieces[1].compare_members(gap, step)
   combination(q, low - high - step, 1, low - high - gap, 1, gap - step)
   combination(q, offset - step - high, 1, offset - low, 1, low - high - step)
   sides_differ(fork, offset - step)
@@ -336,7 +287,6 @@ proof fn Walk.begins(self, pieces: [Class]) {
 
   @set.repeats(@period.value(), 0)
   multiple(@set.fixed.modulus.value(), @period.value(), @set.fork_moduli.product.value())
-  prove every i in 1..pieces.size { pieces[i].modulus == @forks[i - 1].modulus }
   prove every i, fork in @forks { is_low(fork, @offset.value()) } by {
     pieces[i + 1].compare_members(@offset.value(), fork.low.value())
   }

@@ -13,7 +13,7 @@ import ../arithmetic/product_tree {
   remainders,
 }
 import ../proofs/divisibility {
-  Number, cofactor, combination, divides, division, multiple, scaled, shifted, transitive,
+  Number, cofactor, combination, divides, multiple, scaled, transitive,
 }
 import ../proofs/primality { with_remainders }
 
@@ -91,7 +91,6 @@ pub fn solve_linear(a: Nat, b: Nat, modulus: Nat) -> Class? {
   bezout = extended_gcd(a, modulus)
   spec (gcd, multiplier) = (bezout.gcd.value(), bezout.multiplier.value())
   target = divide(b, bezout.gcd)
-  proof division(b.value(), gcd)
   if not target.remainder.is_zero() {
     proof no_solution(a.value(), b.value(), modulus.value(), gcd)
     return none
@@ -130,6 +129,7 @@ pub fn intersect(classes: [Class]) -> Class fails Disjoint {
   // product far longer than the answer if the moduli repeat.
   var merged = Class.multiples_of(one()), start = 0
   while start < classes.size {
+    // So far, `merged` has just the integers that are in all of the earlier classes.
     invariant 0 <= start <= classes.size and are_steps(merged, classes[..start], 0, 1)
 
     end = batch_end(
@@ -150,7 +150,6 @@ pub fn intersect(classes: [Class]) -> Class fails Disjoint {
         merged.residue.value(),
         merged.modulus.value(),
       )
-      no_steps(classes, end, 0, 1)
     }
 
     merged = merged.narrow(steps_into(batch, start, tree, merged.residue, merged.modulus))

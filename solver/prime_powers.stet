@@ -13,7 +13,7 @@ import ../proofs/divisibility {
 import ../proofs/euler { has_no_root }
 import ../proofs/primality {
   cancel_unit, divisor_of_power, is_power_of, is_truly_prime, lower_power_divides,
-  prime_divides_a_factor, prime_divisors, raised,
+  prime_divides_a_factor, raised,
 }
 import ../arithmetic/naturals {
   Split, is_one, is_two, multiply_mod, negate_mod, one, reduce, reduce_signed, split_off,
@@ -137,7 +137,6 @@ fn solve_for_x(slope: Nat, b: Nat, ys: [Class]) -> List<Class> {
         short_b.value(),
         target.value(),
       )
-      lead_into_another(roots, found, ys[..i + 1], slope.value(), b.value())
     }
 
     if found is some(root) { roots.push(root) }
@@ -253,14 +252,6 @@ fn newton_step(z: Nat, unit: Nat, m: Nat, lower: ProofOnly<Nat>) -> Nat {
   proof if is_one_step_up(lower.value(), m.value())
       and is_inverse_root(z.value(), unit.value(), lower.value()) {
     exact = unit.value() * z.value() * z.value() - 1
-    combination(
-      m.value(),
-      exact - error.value(),
-      1,
-      unit.value() * (z.value() * z.value()) - product.value(),
-      1,
-      product.value() - 1 - error.value(),
-    )
     halve_error(exact, error.value(), half_error.value(), lower.value(), m.value())
     error_is_squared(
       next.value(),

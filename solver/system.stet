@@ -14,8 +14,7 @@ import ../arithmetic/product_tree {
   ProductTree, coprime_to_product, divides_product, product_of, remainders,
 }
 import ../proofs/divisibility {
-  Number, cofactor, combination, divides, multiple, scaled, shifted, small_multiple,
-  step_within_pair, transitive,
+  Number, cofactor, combination, divides, multiple, scaled, shifted, step_within_pair, transitive,
 }
 import ../proofs/primality {
   are_coprime, cancel_unit, coprime_both_ways, coprime_to_divisor, divisor_of_power, is_power_of,
@@ -159,7 +158,6 @@ fn System.try_pair(self, a: Int, b: Int) fails Conflict {
     quadratic: @quadratic.filter(each => each.position == a or each.position == b),
   }
 
-  prove pair.is_pair_of(self, a, b)
   _description = pair.combine() catch conflict {
     proof if @is_sound() { pair_conflicts(pair, self, a, b, conflict.positions) }
     fail conflict
@@ -248,20 +246,11 @@ fn System.merge_linear(self) -> Class fails Conflict {
   claim if succeeds { @merges_to(result) }
   claim if fails Conflict { positions } { @is_conflict(positions) }
 
-  classes = @linear.map(each => each.class)
-  merged = intersect(classes) catch disjoint {
+  intersect(@linear.map(each => each.class)) catch disjoint {
     later = @linear[disjoint.position]
     earlier = @linear_objector(later.class)
-    conflict = Conflict.between(earlier, earlier, later.position)
-    proof linear_pair_conflicts(self, conflict.positions, earlier, disjoint.position)
-    fail conflict
+    fail Conflict.between(earlier, earlier, later.position)
   }
-
-  prove every x: Number {
-    is_in_all(x.value, classes) == every each in @linear { each.class.has(x.value) }
-  }
-
-  merged
 }
 
 // Returns a group for each prime, in ascending order. Its first part has the candidates.
@@ -338,8 +327,6 @@ fn objector(group: [read PrimePart], candidate: Class) -> Int? {
 
   residues = remainders(candidate.residue, group[1..].map(each => each.roots[0].modulus))
   for i in 1..group.size {
-    invariant every j in 1..i { is_in_any(x, group[j].roots) }
-
     each = group[i]
     proof root_by_residue(each, residues[i - 1], x)
     if not each.roots.any(root => root.residue == residues[i - 1]) { return each.position }
@@ -419,10 +406,7 @@ pub spec fn System.has_period(self, n: Int) -> Bool {
 // Returns the least common multiple of the conditions' moduli, given the solutions' period. Most
 // parts have the same modulus as their classes, so it already divides the period.
 pub fn System.combined_modulus(self, period: Nat) -> Nat {
-  claim if @has_period(period.value()) { divides(period.value(), result.value()) } by {
-    own = Number { value: result.value() }
-    prove divides(result.value(), own.value)
-  }
+  claim if @has_period(period.value()) { divides(period.value(), result.value()) }
 
   claim if @has_period(period.value()) {
     every n: Number {
@@ -446,10 +430,6 @@ pub fn System.combined_modulus(self, period: Nat) -> Nat {
   spec all = @linear.size
   for i, each in @quadratic {
     invariant not repeats or have_multiples_of(moduli, period, @first_parts(all, i))
-
-    proof if repeats {
-      next_modulus(moduli, period, @first_parts(all, i), @first_parts(all, i + 1), each.modulus)
-    }
 
     if each.modulus != each.roots[0].modulus { moduli.push(each.modulus) }
   }

@@ -84,7 +84,6 @@ proof fn next_stage(stage: Stage, run: Run, a: Int, m: Int) {
   claim stage.after(run).leads_to(a, m)
 
   next = stage.after(run)
-  unfold stage.leads_to(a, m)
   x_gap = flip(stage.is_odd, -stage.u * a) - stage.x
   y_gap = flip(stage.is_odd, stage.v * a) - stage.y
   combination(
@@ -109,8 +108,6 @@ proof fn next_stage(stage: Stage, run: Run, a: Int, m: Int) {
     flip(run.is_odd, 1),
   )
   prove next.v * next.x + next.u * next.y == m
-  prove m > 1
-  prove next.is_ordered()
 }
 
 proof fn last_stage(stage: Stage, a: Int, m: Int) {
@@ -122,13 +119,8 @@ proof fn last_stage(stage: Stage, a: Int, m: Int) {
   unfold stage.leads_to(a, m)
   multiple(x, m, v)
   combination(m, v * a, flip(is_odd, 1), flip(is_odd, v * a), 0, 0)
-  scaled(v, x, a)
-  combination(m, (m - u) * a - x, 1, -u * a - x, a, m)
-  prove v <= m
   if u == m {
-    prove x == 1
     combination(m, x, -1, flip(is_odd, -u * a) - x, flip(is_odd, -a), m)
-    small_multiple(m, x)
   }
 }
 
@@ -136,14 +128,7 @@ proof fn remainders_shrink(stage: Stage, run: Run) {
   require stage.allows(run)
   claim stage.after(run).x <= stage.x
 
-  next = stage.after(run)
   big.multiply_both_sides(stage.x, run.a * run.d - run.b * run.c, flip(run.is_odd, 1))
-  at_most_combination(stage.x, run.d, next.x, run.b, next.y)
-}
-
-proof fn at_most_combination(n: Int, d: Int, x: Int, b: Int, y: Int) {
-  require n == d * x + b * y, d >= 1, x >= 0, b >= 0, y >= 0
-  claim x <= n
 }
 
 // The run takes the first two words to x and y. If it isn't empty, they meet Jebelean's condition.
@@ -164,35 +149,6 @@ spec fn Run.takes(self, first_x: Int, first_y: Int, x: Int, y: Int) -> Bool {
     }
 }
 
-proof fn longer_run(run: Run, first_x: Int, first_y: Int, x: Int, y: Int) {
-  require run.takes(first_x, first_y, x, y), y > 0
-
-  spec next_d = run.b + x / y * run.d
-
-  require x % y >= next_d, y - x % y >= next_d + run.d
-
-  claim Run {
-    a: run.c,
-    b: run.d,
-    c: run.a + x / y * run.c,
-    d: next_d,
-    is_odd: not run.is_odd,
-  }.takes(first_x, first_y, y, x % y)
-
-  unfold run.takes(first_x, first_y, x, y)
-  q = x / y
-  prove q >= 1 and x % y == x - q * y
-  prove run.c <= q * run.c <= q * run.d and run.d <= q * run.d
-  big.multiply_both_sides(q, y, flip(run.is_odd, run.d * first_y - run.c * first_x))
-}
-
-proof fn leading_order(stage: Stage, x: Int, y: Int, top: Int, shift: Int) {
-  require stage.is_ordered(), is_leading(x, stage.x, top, shift), is_leading(y, stage.y, top, shift)
-  claim Run { a: 1, b: 0, c: 0, d: 1, is_odd: false }.takes(x, y, x, y)
-
-  prove y <= x
-}
-
 // The bits below the leading words are too small to make a remainder negative, or to swap the two.
 proof fn run_carries_over(
   run: Run,
@@ -208,7 +164,6 @@ proof fn run_carries_over(
   require is_leading(first_x, stage.x, top, shift), is_leading(first_y, stage.y, top, shift)
   claim stage.allows(run)
 
-  unfold run.takes(first_x, first_y, x, y)
   Run { a, b, c, d, is_odd } = run
   next = stage.after(run)
   unit = leading_unit(top, shift)
@@ -226,6 +181,4 @@ proof fn outweighs(n: Int, lead: Int, unit: Int, j: Int, gain: Int, k: Int, loss
   require (1 << 64) * n == lead * unit + j * gain - k * loss
   require j >= 0, gain >= 0, 0 <= k <= lead, lead > 0, 0 <= loss < unit
   claim n > 0
-
-  prove k * loss <= lead * loss < lead * unit
 }

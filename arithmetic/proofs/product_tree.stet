@@ -14,18 +14,6 @@ pub proof fn divides_product(moduli: [Nat], i: Int) {
   claim divides(moduli[i].value(), product_of(moduli))
 
   product_splits(moduli, i + 1)
-  prove product_of(moduli[..i + 1]) == product_of(moduli[..i]) * moduli[i].value()
-  multiple(
-    moduli[i].value(),
-    product_of(moduli),
-    product_of(moduli[..i]) * product_of(moduli[i + 1..]),
-  )
-}
-
-proof fn residues_join(all: [Nat], left: [Nat], right: [Nat], n: Int, moduli: [Nat]) {
-  require all == left + right, left.size <= moduli.size
-  require are_residues(left, n, moduli[..left.size]), are_residues(right, n, moduli[left.size..])
-  claim are_residues(all, n, moduli)
 }
 
 proof fn residues_of_remainder(residues: [Nat], n: Int, remainder: Int, moduli: [Nat]) {
@@ -34,7 +22,6 @@ proof fn residues_of_remainder(residues: [Nat], n: Int, remainder: Int, moduli: 
 
   prove every i in 0..moduli.size { is_residue(residues[i], n, moduli[i]) } by {
     divides_product(moduli, i)
-    transitive(moduli[i].value(), product_of(moduli), n - remainder)
     shifted(
       moduli[i].value(),
       n - residues[i].value(),

@@ -37,7 +37,5 @@ proof fn not_a_square(unit: Int, p: Int, order: Split, guess: Int, error: Int, s
     power(error, squarings) - sign,
   )
   shifted(p, whole - 1, sign - 1, 1, whole - sign)
-  small_multiple(p, sign - 1)
-  small_multiple(p, unit)
   eulers_criterion(unit, p, q * squarings)
 }

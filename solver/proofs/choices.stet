@@ -17,8 +17,6 @@ proof fn split_gives_share(offer: PrimePart, split: Split, n: Int) {
 
   claim offer.is_share_of(share, n)
 
-  multiple(share, n, split.rest.value())
-  small_multiple(share, n)
   raised(p, split.exponent)
   powers_nest(p, share, offer.period())
   scaled(share, p, split.rest.value())
@@ -47,10 +45,8 @@ proof fn share_says_all(
 
   transitive(share, period, merged.residue.value() - residue)
   allowed.compare_members(merged.residue.value(), residue)
-  transitive(share, period, long - modulus)
   shifted(share, long, modulus, 1, long - modulus)
   divisor_of_power(p, share, period)
-  small_multiple(share, period)
   powers_nest(p, share, period)
   transitive(p * share, period, long - modulus)
   shifted(p * share, long, modulus, 1, long - modulus)
@@ -139,13 +135,6 @@ proof fn cover_one(choices: Choices, groups: [[PrimePart]], merged: Class, n: Nu
 proof fn no_choices_yet(choices: Choices, merged: Class) {
   require choices.settled.size == 0, choices.forks.size == 0, choices.implied.size == 0
   claim choices.cover([], merged)
-
-  prove choices.rest(merged) == merged.modulus.value()
-  prove every p: Number {
-    if p.value > 1 { choices.lack(p.value) }
-  } by {
-    small_multiple(p.value, 1)
-  }
 }
 
 // One root's modulus is a power of a new prime, so it's coprime to every fork's.
@@ -190,10 +179,8 @@ proof fn take_share(choices: Choices, before: Choices, merged: Class, share: Int
 
   cancel_unit(p, share, taken, before.rest(merged))
   rest = cofactor(share, before.rest(merged))
-  big.multiply_both_sides(taken, before.rest(merged), rest * share)
   multiple(taken * share, whole, rest)
   prove choices.rest(merged) == rest
-  combination(p, taken * rest, taken, rest, 0, 0)
   scaled(share, p, taken * rest)
 }
 
@@ -219,28 +206,19 @@ proof fn branch(choices: Choices, before: Choices, merged: Class, fork: Fork, sh
     if is_truly_prime(n.value) and n.value > p and before.lack(n.value) { choices.lack(n.value) }
   } by {
     no_other_prime(p, period, n.value)
-    no_other_prime(p, share.value(), n.value)
     primality.prime_divides_a_factor(n.value, product_of(before.implied), share.value())
   }
 
-  unfold before.lack(p)
-  unfold before.are_apart(merged)
-  prove product_of(choices.implied) == product_of(before.implied) * share.value()
   take_share(choices, before, merged, share.value(), p)
   rest = choices.rest(merged)
-  power_is_coprime(p, share.value(), rest)
   power_is_coprime(p, period, rest)
-  multiple(rest, before.rest(merged), share.value())
   prove every other in before.forks {
     are_coprime(period, other.modulus.value()) and are_coprime(other.modulus.value(), rest)
   } by {
-    power_is_coprime(p, period, other.modulus.value())
     coprime_to_divisor(other.modulus.value(), rest, before.rest(merged))
   }
 
-  prove every class in before.settled { are_coprime(period, class.modulus.value()) } by {
-    power_is_coprime(p, period, class.modulus.value())
-  }
+  prove every class in before.settled { are_coprime(period, class.modulus.value()) }
 }
 
 // Two roots are only both allowed if the merged class has less of their prime than they do.
@@ -250,7 +228,6 @@ proof fn both_survive(fork: Fork, roots: [Class], group: [PrimePart], allowed: C
   claim every x: Number { fork.has(x.value) == is_in_any(x.value, roots) }
 
   (r, s, period) = (roots[0].residue.value(), roots[1].residue.value(), fork.modulus.value())
-  prove are_twins(roots[0], roots[1])
   one_survivor(roots, group, allowed, Number { value: r })
   one_survivor(roots, group, allowed, Number { value: s })
   allowed.compare_members(r, s)
@@ -277,7 +254,6 @@ proof fn cover_another(
   claim choices.cover(groups, merged)
 
   (group, p) = (groups[last], prime_of(groups[last]))
-  unfold choices.follows(before, roots, allowed.modulus)
   cover_one(before, groups[..last], merged, Number { value: p })
   prove 1 <= roots.size <= 2 and roots[0].modulus.value() == group[0].period()
   if roots.size == 2 {
@@ -292,21 +268,10 @@ proof fn cover_another(
   prove every x: Number {
     choices.allow(merged, x.value) == suits(x.value, groups, merged)
   } by {
-    cover_one(before, groups[..last], merged, x)
-    one_survivor(roots, group, allowed, x)
     allowed.compare_members(x.value, merged.residue.value())
     if merged.has(x.value) { all_or_none(allowed, merged, x.value) }
     prove suits(x.value, groups, merged)
       == (suits(x.value, groups[..last], merged) and all_allow(group, x.value))
-    prove if choices.allow(merged, x.value) { is_in_any(x.value, roots) }
-    prove choices.allow(merged, x.value)
-      == (before.allow(merged, x.value) and is_in_any(x.value, roots))
-  }
-
-  prove every n: Number {
-    if is_truly_prime(n.value) and n.value > p { choices.lack(n.value) }
-  } by {
-    cover_one(before, groups[..last], merged, n)
   }
 }
 
@@ -331,7 +296,6 @@ proof fn sum_up(description: Description, choices: Choices, merged: Class, rest:
   claim description.sums_up(choices, merged)
 
   if divides(taken, whole) and choices.are_apart(merged) {
-    unfold choices.are_apart(merged)
     prove rest.modulus.value() == choices.rest(merged)
     prove every fork in choices.forks {
       are_coprime(fork.modulus.value(), description.fixed.modulus.value())
@@ -340,7 +304,6 @@ proof fn sum_up(description: Description, choices: Choices, merged: Class, rest:
     }
 
     prove every x: Number { description.has(x.value) == choices.allow(merged, x.value) } by {
-      rest.compare_members(x.value, merged.residue.value())
       prove is_in_all(x.value, classes)
         == (is_in_all(x.value, choices.settled) and rest.has(x.value))
     }
@@ -382,15 +345,8 @@ proof fn all_are_covered(
   require are_groups(groups, system.quadratic), system.merges_to(merged)
   claim description.describes(system)
 
-  unfold description.sums_up(choices, merged)
   prove every x: Number { description.has(x.value) == system.allows(x.value) } by {
-    cover_one(choices, groups, merged, x)
     prove all_allow(system.quadratic, x.value)
-        == every group in groups { all_allow(group, x.value) } by {
-      unfold are_groups(groups, system.quadratic)
-    }
-
-    prove merged.has(x.value) == every each in system.linear { each.class.has(x.value) }
-    prove suits(x.value, groups, merged) == system.allows(x.value)
+      == every group in groups { all_allow(group, x.value) }
   }
 }

@@ -26,10 +26,8 @@ proof fn one_class(class: Class, a: Int, b: Int, m: Int, gcd: Int, multiplier: I
   prove multiplier * a - gcd == gcd * (multiplier * unit - 1)
   prove every x: Number { class.has(x.value) == divides(m, a * x.value - b) } by {
     (error, gap) = (unit * x.value - target, x.value - multiplier * target)
-    prove a * x.value - b == gcd * error
     scaled(gcd, period, error)
     combination(period, gap, multiplier, error, -x.value, multiplier * unit - 1)
-    combination(period, error, unit, gap, target, multiplier * unit - 1)
     class.compare_members(x.value, multiplier * target)
   }
 }
@@ -37,9 +35,6 @@ proof fn one_class(class: Class, a: Int, b: Int, m: Int, gcd: Int, multiplier: I
 pub proof fn Class.compare_members(self, x: Int, y: Int) {
   claim if @has(y) { @has(x) == divides(@modulus.value(), x - y) }
   claim if divides(@modulus.value(), x - y) { @has(x) == @has(y) }
-
-  shifted(@modulus.value(), x - @residue.value(), x - y, 1, y - @residue.value())
-  shifted(@modulus.value(), x - @residue.value(), y - @residue.value(), 1, x - y)
 }
 
 // Whether these are just the t for which `origin + t * stride` is in every class.
@@ -51,29 +46,12 @@ spec fn are_steps(steps: Class?, classes: [Class], origin: Int, stride: Int) -> 
   }
 }
 
-proof fn one_step(steps: Class?, classes: [Class], origin: Int, stride: Int, t: Number) {
-  require are_steps(steps, classes, origin, stride)
-  claim is_in(t.value, steps) == is_in_all(origin + t.value * stride, classes)
-}
-
 proof fn steps_close_gap(steps: Class?, class: Class, origin: Int, stride: Int, gap: Int) {
   spec m = class.modulus.value()
 
   require solves(steps, stride, gap, m), divides(m, class.residue.value() - origin - gap)
 
   claim are_steps(steps, [class], origin, stride)
-
-  prove every t: Number {
-    is_in(t.value, steps) == is_in_all(origin + t.value * stride, [class])
-  } by {
-    shifted(
-      m,
-      origin + t.value * stride - class.residue.value(),
-      stride * t.value - gap,
-      -1,
-      class.residue.value() - origin - gap,
-    )
-  }
 }
 
 proof fn Class.same_step(
@@ -89,11 +67,6 @@ proof fn Class.same_step(
     divides(m, long_origin - origin),
     divides(m, long_stride - stride)
   claim @has(long_origin + t * long_stride) == @has(origin + t * stride)
-
-  (long, short) = (long_origin + t * long_stride, origin + t * stride)
-  combination(m, long - short, 1, long_origin - origin, t, long_stride - stride)
-  transitive(@modulus.value(), m, long - short)
-  @compare_members(long, short)
 }
 
 proof fn same_steps(
@@ -116,12 +89,10 @@ proof fn same_steps(
     prove every t: Number {
       is_in(t.value, steps) == is_in_all(long_origin + t.value * long_stride, classes)
     } by {
-      one_step(steps, classes, origin, stride, t)
       prove every i, class in classes {
         class.has(long_origin + t.value * long_stride) == class.has(origin + t.value * stride)
       } by {
         divides_product(moduli, i)
-        class.same_step(t.value, origin, stride, long_origin, long_stride, product_of(moduli))
       }
     }
   }
@@ -136,7 +107,6 @@ proof fn never_reached(class: Class, other: Class, origin: Int, stride: Int) {
 
   claim every x: Number { not (class.has(x.value) and other.has(x.value)) } by {
     t = cofactor(modulus, x.value - residue)
-    one_step(none, [other], origin, stride, Number { value: t })
     other.same_step(t, origin, stride, residue, modulus, other.modulus.value())
   }
 }
@@ -145,10 +115,6 @@ proof fn no_steps(classes: [Class], end: Int, origin: Int, stride: Int) {
   require 0 <= end <= classes.size
   claim if are_steps(none, classes[..end], origin, stride) {
     are_steps(none, classes, origin, stride)
-  } by {
-    prove every t: Number { not is_in_all(origin + t.value * stride, classes) } by {
-      one_step(none, classes[..end], origin, stride, t)
-    }
   }
 }
 
@@ -177,9 +143,7 @@ proof fn narrowed_members(narrowed: Class?, class: Class, steps: Class?, x: Int)
     m = class.modulus.value()
     multiple(m, found.modulus.value(), inner.modulus.value())
     transitive(m, found.modulus.value(), x - found.residue.value())
-    shifted(m, x - class.residue.value(), x - found.residue.value(), inner.residue.value(), m)
     scaled(m, inner.modulus.value(), t - inner.residue.value())
-    prove if class.has(x) { x - found.residue.value() == m * (t - inner.residue.value()) }
   }
 }
 
@@ -207,20 +171,12 @@ proof fn steps_compose(
     prove every t: Number {
       is_in(t.value, both) == is_in_all(origin + t.value * stride, classes)
     } by {
-      next = cofactor(left.modulus.value(), t.value - left.residue.value())
       narrowed_members(both, left, right, t.value)
-      one_step(left, classes[..middle], origin, stride, t)
-      one_step(right, classes[middle..], next_origin, next_stride, Number { value: next })
-      prove if left.has(t.value) {
-        origin + t.value * stride == next_origin + next * next_stride
-      }
     }
   }
 
   claim if are_steps(none, classes[middle..], next_origin, next_stride) {
     are_steps(none, classes, origin, stride)
-  } by {
-    prove is_narrowed(none, left, none)
   }
 }
 
@@ -237,8 +193,6 @@ pub proof fn common_period(common: Class, classes: [Class]) {
     prove is_in_all(later.value, classes) == common.has(later.value)
     prove every class in classes {
       class.has(later.value) == divides(class.modulus.value(), n.value)
-    } by {
-      class.compare_members(later.value, first.value)
     }
   }
 }

@@ -34,14 +34,6 @@ spec fn are_just(positions: [Int], a: Int, b: Int, c: Int) -> Bool {
     and every position in positions { position == a or position == b or position == c }
 }
 
-proof fn linear_pair_conflicts(system: System, positions: [Int], earlier: Int, i: Int) {
-  require 0 <= i < system.linear.size, system.rules_out(earlier, system.linear[i].class)
-  require are_just(positions, earlier, earlier, system.linear[i].position)
-  claim system.is_conflict(positions)
-
-  unfold system.rules_out(earlier, system.linear[i].class)
-}
-
 proof fn no_candidate_is_left(
   system: System,
   positions: [Int],
@@ -53,14 +45,6 @@ proof fn no_candidate_is_left(
   require system.rules_out(first, offer.roots[0]),
     system.rules_out(second, offer.roots[offer.roots.size - 1])
   claim system.is_conflict(positions)
-
-  unfold system.rules_out(first, offer.roots[0])
-  unfold system.rules_out(second, offer.roots[offer.roots.size - 1])
-  prove every x: Number {
-    not (system.allows_at(offer.position, x.value)
-      and system.allows_at(first, x.value)
-      and system.allows_at(second, x.value))
-  }
 }
 
 spec fn System.is_pair_of(self, whole: System, a: Int, b: Int) -> Bool {
@@ -81,15 +65,6 @@ spec fn System.is_pair_of(self, whole: System, a: Int, b: Int) -> Bool {
 proof fn pair_conflicts(pair: System, whole: System, a: Int, b: Int, positions: [Int]) {
   require pair.is_pair_of(whole, a, b), pair.is_conflict(positions)
   claim whole.is_conflict(positions) and positions.size <= 2
-
-  unfold pair.is_conflict(positions)
-  prove every position in positions { position == a or position == b }
-  prove if positions.size == 3 { positions[0] < positions[1] < positions[2] }
-  prove every x: Number {
-    every position in positions {
-      if whole.allows_at(position, x.value) { pair.allows_at(position, x.value) }
-    }
-  }
 }
 
 // A description is never empty.

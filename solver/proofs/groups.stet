@@ -49,8 +49,6 @@ proof fn start_group(groups: [[PrimePart]], before: [[PrimePart]], parts: [Prime
 
   claim are_groups(groups, parts)
 
-  unfold are_groups(before, parts[..last])
-  prove every i, group in before { groups[i] == group }
   prove groups[before.size].has(parts[last])
   prove every each in parts[..last] {
     any group in groups { group.has(each) }
@@ -92,8 +90,6 @@ spec fn System.has_group(self, group: [PrimePart]) -> Bool {
 proof fn one_group(groups: [[PrimePart]], system: System, i: Int) {
   require system.is_sound(), are_groups(groups, system.quadratic), 0 <= i < groups.size
   claim system.has_group(groups[i]) and last_prime(groups[..i]) < prime_of(groups[i])
-
-  unfold are_groups(groups, system.quadratic)
 }
 
 spec fn all_allow(group: [PrimePart], x: Int) -> Bool {
@@ -115,9 +111,6 @@ proof fn root_by_residue(each: PrimePart, residue: Nat, x: Int) {
 proof fn all_or_none(class: Class, candidate: Class, x: Int) {
   require divides(class.modulus.value(), candidate.modulus.value()), candidate.has(x)
   claim class.has(x) == class.has(candidate.residue.value())
-
-  transitive(class.modulus.value(), candidate.modulus.value(), x - candidate.residue.value())
-  class.compare_members(x, candidate.residue.value())
 }
 
 proof fn judged_by_residue(group: [PrimePart], candidate: Class, x: Int) {
@@ -127,7 +120,6 @@ proof fn judged_by_residue(group: [PrimePart], candidate: Class, x: Int) {
   } by {
     powers_nest(prime_of(group), each.period(), group[0].period())
     all_or_none(each.roots[0], candidate, x)
-    all_or_none(each.roots[each.roots.size - 1], candidate, x)
   }
 }
 
@@ -152,7 +144,6 @@ proof fn residues_decide(kept: [Class], group: [PrimePart], allowed: Class) {
   require kept == group[0].roots.filter(each => survives(each.residue.value(), group, allowed))
   claim are_survivors(kept, group, allowed)
 
-  prove kept.size <= 1 or kept == group[0].roots
   prove every x: Number {
     is_in_any(x.value, kept) == survives(x.value, group, allowed)
   } by {

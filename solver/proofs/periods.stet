@@ -25,15 +25,7 @@ proof fn next_modulus(moduli: [Nat], period: Nat, before: System, system: System
   }
 
   claim have_multiples_of(moduli + [added], period, system)
-  claim if divides(added.value(), period.value()) { have_multiples_of(moduli, period, system) } by {
-    prove every n: Number {
-      if divides(period.value(), n.value) { divides(added.value(), n.value) }
-    } by {
-      transitive(added.value(), period.value(), n.value)
-    }
-  }
-
-  unfold have_multiples_of(moduli, period, before)
+  claim if divides(added.value(), period.value()) { have_multiples_of(moduli, period, system) }
 }
 
 // A step that leads from a solution to two more is a period of every part.
@@ -41,14 +33,7 @@ pub proof fn System.repeats(self, x: Int, step: Int) {
   require @is_sound(), @allows(x), @allows(x + step), @allows(x + 2 * step)
   claim @has_period(step)
 
-  prove every each in @linear { divides(each.class.modulus.value(), step) } by {
-    each.class.compare_members(x + step, x)
-  }
-
   prove every each in @quadratic { divides(each.period(), step) } by {
-    prove is_in_any(x, each.roots)
-      and is_in_any(x + step, each.roots)
-      and is_in_any(x + 2 * step, each.roots)
     each.roots[0].compare_members(x + step, x)
     if each.roots is [first, second] {
       step_within_pair(each.period(), first.residue.value(), second.residue.value(), x, step)

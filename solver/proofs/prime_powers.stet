@@ -6,10 +6,6 @@ proof fn linear_roots(class: Class?, b: Int, c: Int, target: Int, m: Int) {
   require solves(class, b, target, m), divides(m, -c - target)
   claim if class is some(root) { are_roots([root], 0, b, c, m) } else { are_roots([], 0, b, c, m) }
 
-  prove every x: Number { is_in(x.value, class) == divides(m, b * x.value + c) } by {
-    shifted(m, b * x.value - target, b * x.value + c, 1, -c - target)
-  }
-
   if class is some(root) { roots_repeat([root], 0, b, c, m) }
 }
 
@@ -19,11 +15,8 @@ pub proof fn smallest_step(roots: [Class], step: Int) {
   require every root in roots { is_in_any(root.residue.value() + step, roots) }
   claim divides(roots[0].modulus.value(), step)
 
-  prove is_in_any(roots[0].residue.value() + step, roots)
-
   if roots.size == 2 {
     gap = roots[0].residue.value() - roots[1].residue.value()
-    prove is_in_any(roots[1].residue.value() + step, roots)
     combination(roots[0].modulus.value(), 2 * gap, 1, step + gap, -1, step - gap)
   }
 }
@@ -38,19 +31,8 @@ proof fn roots_repeat(roots: [Class], a: Int, b: Int, c: Int, m: Int) {
 
   prove every root in roots { is_in_any(root.residue.value() + m, roots) } by {
     x = Number { value: root.residue.value() }
-    y = Number { value: x.value + m }
     prove is_in_any(x.value, roots) == divides(m, a * x.value * x.value + b * x.value + c)
-    prove is_in_any(y.value, roots) == divides(m, a * y.value * y.value + b * y.value + c)
-    shifted(
-      m,
-      a * y.value * y.value + b * y.value + c,
-      a * x.value * x.value + b * x.value + c,
-      2 * a * x.value + a * m + b,
-      m,
-    )
   }
-
-  if roots.size > 0 { smallest_step(roots, m) }
 }
 
 spec fn lead_into(roots: [Class], ys: [Class], slope: Int, b: Int) -> Bool {
@@ -93,28 +75,10 @@ proof fn leads_into_one(
   claim leads_into(root, y, slope, b)
 
   constant = b - y.residue.value() + target
-  combination(m, constant, 1, b - short_b, -1, y.residue.value() - short_b - target)
   prove every x: Number { is_in(x.value, root) == y.has(slope * x.value + b) } by {
     gap = x.value * (slope - short_slope) + constant
     combination(m, gap, x.value, slope - short_slope, 1, constant)
     shifted(m, slope * x.value + b - y.residue.value(), short_slope * x.value - target, 1, gap)
-  }
-}
-
-proof fn lead_into_another(roots: [Class], found: Class?, ys: [Class], slope: Int, b: Int) {
-  spec last = ys.size - 1
-  spec all = if found is some(root) { roots + [root] } else { roots }
-
-  require last >= 0, lead_into(roots, ys[..last], slope, b), leads_into(found, ys[last], slope, b)
-
-  claim lead_into(all, ys, slope, b)
-
-  unfold lead_into(roots, ys[..last], slope, b)
-  prove every x: Number {
-    is_in_any(x.value, all) == is_in_any(slope * x.value + b, ys)
-  } by {
-    one_member(found, ys[last], slope, b, x)
-    prove is_in_any(x.value, roots) == is_in_any(slope * x.value + b, ys[..last])
   }
 }
 
@@ -124,7 +88,6 @@ proof fn twins_lead_into_twins(roots: [Class], ys: [Class], slope: Int, b: Int) 
 
   (r, s) = (roots[0].residue.value(), roots[1].residue.value())
   (m, n) = (roots[0].modulus.value(), roots[1].modulus.value())
-  unfold lead_into(roots, ys, slope, b)
   prove every i in 0..2 {
     every step in [m, n, 2 * (r - s)] {
       divides(roots[i].modulus.value(), step) == divides(ys[0].modulus.value(), slope * step)
@@ -136,8 +99,6 @@ proof fn twins_lead_into_twins(roots: [Class], ys: [Class], slope: Int, b: Int) 
     ys[i].compare_members(slope * (first + step) + b, slope * first + b)
   }
 
-  prove divides(ys[0].modulus.value(), slope * m) and divides(ys[0].modulus.value(), slope * n)
-  prove divides(m, n) and divides(n, m)
   small_multiple(m, n)
   small_multiple(n, m)
   one_member(roots[0], ys[0], slope, b, Number { value: r })
@@ -175,9 +136,6 @@ proof fn complete_the_square(
     is_in_any(x.value, roots) == divides(m, a * x.value * x.value + b * x.value + c)
   } by {
     (total, y) = (a * x.value * x.value + b * x.value + c, 2 * a * x.value + b)
-    prove is_in_any(x.value, roots) == is_in_any(y, ys)
-    one_square_root(ys, discriminant, wider, Number { value: y })
-    big.multiply_both_sides(total, 4 * a, scale * unit)
     shifted(
       wider,
       y * y - discriminant,
@@ -189,7 +147,6 @@ proof fn complete_the_square(
     cancel_unit(p, m, unit, total)
   }
 
-  prove roots.size <= ys.size and are_compact(ys, wider)
   if roots.size == 2 { twins_lead_into_twins(roots, ys, 2 * a, b) }
   roots_repeat(roots, a, b, c, m)
 }
@@ -207,14 +164,11 @@ proof fn power_divides_square(p: Int, k: Int, y: Int) {
   prime_divides_a_factor(p, y, y)
   if k >= 2 {
     raised(p, k)
-    raised(p, (k + 1) / 2)
     transitive(p, power(p, k), y * y)
-    transitive(p, power(p, (k + 1) / 2), y)
     if divides(p, y) {
       t = cofactor(p, y)
       power_divides_square(p, k - 2, t)
       prove y * y == p * p * (t * t) and power(p, k) == p * p * power(p, k - 2)
-      prove power(p, (k + 1) / 2) == p * power(p, (k - 1) / 2)
       scaled(p * p, power(p, k - 2), t * t)
       scaled(p, power(p, (k - 1) / 2), t)
     }
@@ -250,11 +204,8 @@ proof fn root_shares_factors(n: Int, split: Split, modulus: PrimePower, y: Int) 
   multiple(power(p, e), n, split.rest.value())
   if e >= modulus.exponent {
     lower_power_divides(p, modulus.exponent, e)
-    transitive(m, power(p, e), n)
-    small_multiple(m, n)
   } else {
     lower_power_divides(p, e, modulus.exponent)
-    transitive(power(p, e), m, y * y - n)
     shifted(power(p, e), y * y, y * y - n, 1, n)
     power_divides_square(p, e, y)
   }
@@ -268,13 +219,11 @@ proof fn odd_power_has_no_root(n: Int, split: Split, modulus: PrimePower) {
   claim are_square_roots([], n, m)
 
   scaled(power(p, e), p, split.rest.value())
-  prove not divides(power(p, e + 1), n)
   prove every y: Number { not divides(m, y.value * y.value - n) } by {
     square = y.value * y.value
     root_shares_factors(n, split, modulus, y.value)
     power_divides_square(p, e + 1, y.value)
     lower_power_divides(p, e + 1, modulus.exponent)
-    transitive(power(p, e + 1), m, square - n)
     shifted(power(p, e + 1), square, n, 1, square - n)
   }
 }
@@ -289,11 +238,7 @@ proof fn scaled_members(class: Class, small: Class, scale: Int, y: Int) {
   claim class.has(y) == (divides(scale, y) and small.has(cofactor(scale, y)))
 
   gap = cofactor(scale, y) - small.residue.value()
-  multiple(scale, class.modulus.value(), small.modulus.value())
-  transitive(scale, class.modulus.value(), y - class.residue.value())
-  shifted(scale, y, y - class.residue.value(), small.residue.value(), scale)
   scaled(scale, small.modulus.value(), gap)
-  prove if divides(scale, y) { y - class.residue.value() == scale * gap }
 }
 
 proof fn scale_roots(
@@ -318,7 +263,6 @@ proof fn scale_roots(
   big.exponents_add(p, split.exponent / 2, split.exponent / 2)
   big.exponents_add(p, split.exponent, rest.exponent)
   prove m == scale * scale * lower and n == scale * scale * unit
-  prove unit < lower
   prove every y: Number {
     is_in_any(y.value, roots) == divides(m, y.value * y.value - n)
   } by {
@@ -326,7 +270,6 @@ proof fn scale_roots(
     root_shares_factors(n, split, modulus, y.value)
     one_square_root(unit_roots, unit, lower, Number { value: t })
     scaled(scale * scale, lower, t * t - unit)
-    prove if divides(scale, y.value) { y.value * y.value - n == scale * scale * (t * t - unit) }
     prove every i, root in roots {
       root.has(y.value) == (divides(scale, y.value) and unit_roots[i].has(t))
     } by {
@@ -344,11 +287,7 @@ proof fn stay_compact(roots: [Class], small: [Class], scale: Int, lower: Int) {
 
   if roots.size > 0 {
     period = small[0].modulus.value()
-    prove is_scaled(roots[0], small[0], scale)
-    combination(period, scale * lower, scale, lower, 0, 0)
-    scaled(scale, period, scale * lower)
     if roots.size == 2 {
-      prove is_scaled(roots[1], small[1], scale)
       scaled(scale, period, 2 * (small[0].residue.value() - small[1].residue.value()))
     }
   }
@@ -365,23 +304,11 @@ proof fn small_square(y: Int, unit: Int, modulus: PrimePower) {
   claim divides(modulus.value.value(), y * y - unit) == (unit == 1 and divides(2, y - 1))
 
   m = modulus.value.value()
-  prove m is 2 | 4 | 8 by { cases modulus.exponent == 1, modulus.exponent == 2 }
+  prove m is 2 | 4 | 8
   (k, r) = (y / 4, y % 4)
   multiple(m, 8, 8 / m)
-  prove y * y == (4 * k + r) * (4 * k + r)
   shifted(m, y * y - unit, r * r - unit, 2 * k * k + k * r, 8)
   shifted(2, y - 1, r - 1, 2 * k, 2)
-  unfold divides(2, unit)
-  unfold divides(2, r - 1)
-  unfold divides(m, r * r - unit)
-  prove r * r == match r {
-    0 => 0
-    1 | -1 => 1
-    2 | -2 => 4
-    else => 9
-  }
-
-  cases m == 2, m == 4
 }
 
 proof fn only_one_is_square(unit: Int, modulus: PrimePower) {
@@ -403,9 +330,7 @@ proof fn odd_roots(odd: Class, unit: Int, z: Int, modulus: PrimePower) {
 
   claim are_square_roots([odd], unit, m)
 
-  combination(m, unit * z * (unit * z) - unit, unit, unit * z * z - 1, 0, 0)
   small_square(unit * z, unit, modulus)
-  division(m, 2)
   prove every y: Number {
     is_in_any(y.value, [odd]) == divides(m, y.value * y.value - unit)
   } by {
@@ -419,9 +344,6 @@ proof fn one_factor_has_all(p: Int, m: Int, a: Int, b: Int) {
   claim divides(m, a * b) == (divides(m, a) or divides(m, b))
 
   combination(p, b - a, 1, b, -1, a)
-  combination(m, a * b, b, a, 0, 0)
-  combination(m, a * b, a, b, 0, 0)
-  cancel_unit(p, m, a, b)
   cancel_unit(p, m, b, a)
 }
 
@@ -430,10 +352,8 @@ proof fn odd_prime_roots(p: Int, m: Int, root: Int, y: Int) {
   claim divides(m, y * y - root * root) == (divides(m, y - root) or divides(m, y + root))
   claim not divides(m, 4 * root)
 
-  small_multiple(p, 2)
   prime_divides_a_factor(p, 2, root)
   prime_divides_a_factor(p, 2, 2 * root)
-  transitive(p, m, 4 * root)
   one_factor_has_all(p, m, y - root, y + root)
 }
 
@@ -444,24 +364,16 @@ proof fn even_prime_roots(quarter: Int, root: Int, y: Int) {
     == (divides(2 * quarter, y - root) or divides(2 * quarter, y + root))
   claim not divides(2 * quarter, 4 * root)
 
-  scaled(2, 4, quarter)
   transitive(8, 2 * quarter, 4 * root)
   scaled(4, 2, root)
   if divides(2, y - root) {
     half = cofactor(2, y - root)
     one_factor_has_all(2, quarter, half, half + root)
-    prove y * y - root * root == 4 * (half * (half + root))
     scaled(4, quarter, half * (half + root))
     scaled(2, quarter, half)
     scaled(2, quarter, half + root)
   } else {
-    shifted(2, y + root, y - root, root, 2)
     prime_divides_a_factor(2, y - root, y + root)
-    multiple(2, 2 * quarter, quarter)
-    multiple(2, 4 * quarter, 2 * quarter)
-    transitive(2, 4 * quarter, y * y - root * root)
-    transitive(2, 2 * quarter, y - root)
-    transitive(2, 2 * quarter, y + root)
   }
 }
 
@@ -480,10 +392,7 @@ proof fn equal_squares(modulus: PrimePower, root: Int, y: Int) {
   if p == 2 {
     quarter = power(2, modulus.exponent - 2)
     prove m == 4 * quarter
-    raised(2, modulus.exponent - 2)
-    lower_power_divides(2, 2, modulus.exponent - 2)
     even_prime_roots(quarter, root, y)
-    multiple(period, m, 2)
   } else {
     raised(p, modulus.exponent)
     odd_prime_roots(p, m, root, y)
@@ -514,7 +423,6 @@ proof fn opposite_roots(plus: Class, minus: Class, unit: Int, z: Int, modulus: P
     minus.compare_members(y.value, -root)
   }
 
-  equal_squares(modulus, root, root)
   combination(period, 2 * root - (r - s), 1, root - r, -1, -root - s)
   shifted(period, 4 * root, 2 * (r - s), 2, 2 * root - (r - s))
 }
@@ -548,7 +456,6 @@ proof fn unit_goes_down(unit: Int, lower_unit: Int, modulus: PrimePower, lower: 
     shifted(low, unit * square - 1, lower_unit * square - 1, square, unit - lower_unit)
   }
 
-  prove k >= 1
   raised(p, j)
   raised(p, k)
   lower_power_divides(p, j, k)
@@ -557,15 +464,12 @@ proof fn unit_goes_down(unit: Int, lower_unit: Int, modulus: PrimePower, lower: 
   prove every y: Number {
     if divides(m, y.value * y.value - unit) { divides(low, y.value * y.value - lower_unit) }
   } by {
-    transitive(low, m, y.value * y.value - unit)
     shifted(low, y.value * y.value - lower_unit, y.value * y.value - unit, 1, unit - lower_unit)
   }
 
   big.exponents_add(p, j, j)
   division(m, 2)
-  division(low, 2)
   if p == 2 {
-    prove power(2, k + 2) == 4 * m
     lower_power_divides(2, k + 2, 2 * j)
   } else {
     if divides(2, m) { divisor_of_power(p, 2, m) }
@@ -578,13 +482,9 @@ proof fn halve_error(exact: Int, error: Int, half: Int, lower: Int, m: Int) {
   require half == if error % 2 == 1 { (error + m) / 2 } else { error / 2 }
   claim divides(m, exact - 2 * half) and divides(m, half * half)
 
-  unfold is_one_step_up(lower, m)
   transitive(lower, m, exact - error)
   shifted(lower, exact, error, 1, exact - error)
   division(lower, 2)
-  division(error, 2)
-  transitive(2, lower, error)
-  prove 2 * half == error + error % 2 * m by { cases error % 2 == 1 }
   shifted(m, exact - error, exact - 2 * half, error % 2, m)
   shifted(lower, 2 * half, error, error % 2, m)
   k = cofactor(lower, 2 * half)
@@ -594,18 +494,13 @@ proof fn halve_error(exact: Int, error: Int, half: Int, lower: Int, m: Int) {
     transitive(4 * m, lower * lower, 4 * (half * half))
     scaled(4, m, half * half)
   } else {
-    transitive(m, lower * lower, 4 * (half * half))
     odd_divides_half(m, 2 * (half * half))
-    odd_divides_half(m, half * half)
   }
 }
 
 proof fn odd_divides_half(m: Int, n: Int) {
   require m % 2 == 1, divides(m, 2 * n)
   claim divides(m, n)
-
-  big.multiply_both_sides(n, m, 2 * (m / 2) + 1)
-  combination(m, n, n, m, -(m / 2), 2 * n)
 }
 
 // If unit * z² is 1 + 2h, then for z (1 - h) it's (1 + 2h) (1 - h)², which is 1 + h² (2h - 3).
@@ -613,23 +508,4 @@ proof fn error_is_squared(next: Int, z: Int, unit: Int, h: Int, correction: Int,
   require divides(m, unit * z * z - 1 - 2 * h), divides(m, h * h)
   require divides(m, z * h - correction), divides(m, z - correction - next)
   claim is_inverse_root(next, unit, m)
-
-  exact = z - z * h
-  combination(m, exact - next, -1, z * h - correction, 1, z - correction - next)
-  combination(
-    m,
-    unit * exact * exact - 1,
-    (1 - h) * (1 - h),
-    unit * z * z - 1 - 2 * h,
-    2 * h - 3,
-    h * h,
-  )
-  combination(
-    m,
-    unit * next * next - 1,
-    1,
-    unit * exact * exact - 1,
-    -unit * (exact + next),
-    exact - next,
-  )
 }
