@@ -32,6 +32,20 @@ test "composites that pass to base 2 are refused" {
   for n in [mersenne(67), mersenne(101), proth(1, 64), proth(1, 128)] { expect not is_prime(n) }
 }
 
+test "long composites that pass the Lucas test are refused" {
+  p = each(8_589_935_411, 8_589_936_203, 8_589_936_863)
+  n = nat(p).mul(nat(2 * p - 3))
+  var ring = LongRing(n)
+  expect passes_lucas(edit ring, n)
+  expect not is_prime(n)
+}
+
+test "the Lucas test refuses composites for which V is -2 but U isn't 0" {
+  n = each(154_697, 233_659, 472_453, 629_693, 1_091_093)
+  var ring = WordRing(u64(n))
+  expect not passes_lucas(edit ring, nat(n))
+}
+
 test "large primes are accepted, and their products refused" {
   for p in large_primes() {
     expect is_prime(p)
