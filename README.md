@@ -58,14 +58,30 @@ These are from bench/main.stet, on one x86-64 core. Each time to solve includes 
 | Find all 2^10000 square roots of 1 modulo 10,000 primes | 23 ms, and 0.4 ms for each `has` |
 | One step of a walk through 2^40 roots | 34 ns |
 
+One long number among many short conditions costs a few times what they do apart. But Euclid's algorithm takes time in proportion to the square of the length, so a x ≡ b with a long a, or merging two long moduli, grows faster than the rest.
+
 ## What's proved and what's tested
-**Proved:** `holds` is true for exactly the integers that satisfy a condition's congruence, for all four kinds (proved.stet, which states it for `big.Integer` arguments). `linear` refuses a modulus exactly when it isn't positive.
+**Proved,** for integers of any size, provided that the factors given to `factored` really are prime. Linear conditions have no factors, so for them there's no proviso.
+- The set that `solve` gives has every integer that satisfies all of the conditions, and no other. `has` tells which those are.
+- `modulus` is the least common multiple of the conditions' moduli, and `period` is the smallest step by which the solutions repeat.
+- `count` is the number of solutions below the modulus. A walk gives each of those once and nothing else, and only ends when it has given them all.
+- No integer satisfies all of the conditions that a conflict names, and without any one of them, some integer satisfies the rest. There are one to three, in ascending order. If any conditions are impossible by themselves, the first of those is named, alone.
+- `holds` is true for exactly the integers that satisfy a condition's congruence, for all four kinds (proved.stet, which states it for `big.Integer` arguments). `linear` refuses a modulus exactly when it isn't positive.
+- `factored` gives the product of its prime powers, and refuses them exactly when one of the factors is negative or fails the prime test.
 
-**Only tested:** all of the solver, which is `solve`, `factored`, conflicts, counts, `has` and walks.
-- Small systems are compared with a search of every integer, which also confirms that each conflict is real and has nothing to spare. So is every quadratic modulo some small prime powers, up to 2^5.
-- Long systems have planted solutions and are judged by `holds`, and a few are compared with SymPy's answers. test/large.stet goes up to a million bits.
+These are about calls that return, and they rest on the claims of Stet's `big` package. `stet prove --list-claims` lists them.
 
-**Checked as it runs:** each factor passes the Baillie–PSW prime test. That's known to be exact below 2^64. Above it, no composite is known to pass, but that isn't a proof.
+**Checked as it runs:**
+- Each factor passes the Baillie–PSW prime test. That's known to be exact below 2^64. Above it, no composite is known to pass, but that isn't a proof.
+- The Tonelli–Shanks search and its Montgomery arithmetic aren't proved, so each of its answers is checked, and a wrong one would panic. A root is multiplied back, and "there's no root" is confirmed by Euler's criterion. It's proved that an answer which passes is right.
+
+**Only tested:**
+- That the calls end, and don't panic. Small systems are compared with a search of every integer. Long ones are compared with a model that counts their solutions from planted roots, and a few with SymPy's answers. test/large.stet goes up to a million bits.
+- That the prime test's code is Baillie–PSW. It's compared with trial division, and tried on composites that pass either half of it.
+- The order of a walk, how things print, and which number a refusal names.
+- The cost. test/cost.stet times long numbers and many short ones, together and apart.
 
 ## Layout
 congruence.stet and its parts, conditions.stet and solutions.stet, are what callers see. solver/ merges residue classes, lifts roots to prime powers and finds conflicts. arithmetic/ has Euclid's algorithm, the prime test and Tonelli–Shanks.
+
+Each function's claims are at its top, and its lemmas are in the proofs/ folder beside it. The top one also has the number theory that they share. proved.stet has the laws that span several calls.
