@@ -51,14 +51,14 @@ These are from bench/main.stet, on one x86-64 core. Each time to solve includes 
 |-|-:|
 | Solve 3 small remainders | 1.2 µs |
 | Solve 10,000 remainders with 64-bit moduli | 52 ms |
-| Solve a x ≡ b with 100,000 bits | 18 ms |
+| Solve a x ≡ b with 100,000 bits | 16 ms |
 | Square root modulo the P-224 prime | 39 µs |
 | Square root modulo 2^2203 − 1 | 3 ms, and 4.5 ms to check the prime |
 | Square root modulo 2^1000000, or 7^356000 | 13 ms, or 120 ms |
 | Find all 2^10000 square roots of 1 modulo 10,000 primes | 23 ms, and 0.4 ms for each `has` |
 | One step of a walk through 2^40 roots | 34 ns |
 
-One long number among many short conditions costs a few times what they do apart. But Euclid's algorithm takes time in proportion to the square of the length, so a x ≡ b with a long a, or merging two long moduli, grows faster than the rest.
+One long number among many short conditions costs a few times what they do apart. From 125,000 bits to four million, the time grows about 100 times. The exception is a long prime: checking one, or taking a root modulo it, takes time in proportion to about the cube of its length.
 
 ## What's proved and what's tested
 **Proved,** for integers of any size, provided that the factors given to `factored` really are prime. Linear conditions have no factors, so for them there's no proviso.
@@ -79,7 +79,7 @@ These are about calls that return, and they rest on the claims of Stet's `big` p
 - That the calls end, and don't panic. Small systems are compared with a search of every integer. Long ones are compared with a model that counts their solutions from planted roots, and a few with SymPy's answers. test/large.stet goes up to a million bits.
 - That the prime test's code is Baillie–PSW. It's compared with trial division, and tried on composites that pass either half of it.
 - The order of a walk, how things print, and which number a refusal names.
-- The cost. test/cost.stet times long numbers and many short ones, together and apart.
+- The cost. test/cost.stet times long numbers and many short ones, together and apart. test/growth.stet compares two lengths.
 
 ## Layout
 congruence.stet and its parts, conditions.stet and solutions.stet, are what callers see. solver/ merges residue classes, lifts roots to prime powers and finds conflicts. arithmetic/ has Euclid's algorithm, the prime test and Tonelli–Shanks.

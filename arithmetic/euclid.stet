@@ -1,7 +1,8 @@
 // The extended Euclidean algorithm, by Lehmer's method: a run of steps is worked out from the
-// leading 64 bits alone, and then applied to the long numbers in one pass.
+// leading 64 bits alone, and then applied to the long numbers in one pass. half_gcd.stet takes
+// longer runs, for very long numbers.
 
-part proofs/euclid
+part half_gcd, proofs/euclid, proofs/half_gcd
 
 import big { Nat, limbs_value }
 import ../proofs/divisibility { combination, divides, multiple }
@@ -9,7 +10,10 @@ import ../proofs/limb_values {
   combine_limb, fits, is_combined_below, is_leading, is_trimmed, leading_unit,
   leading_zeros_add_nothing, no_carry_left, no_longer, one_more_limb, trimmed_size, two_limbs_lead,
 }
-import ./naturals { divide, negate_mod }
+import ./naturals { divide, negate_mod, one, subtract }
+
+// Above this many limbs, the half-gcd is quicker than a pass for each word.
+const many_limbs = 500
 
 // For a number `a` and a modulus, `multiplier * a` is congruent to `gcd`.
 pub data Bezout { gcd: Nat, multiplier: Nat }
@@ -38,7 +42,11 @@ pub fn extended_gcd(a: Nat, modulus: Nat) -> Bezout {
 
     spec before = state.stage()
     proof trimmed_size(state.smaller)
-    if state.leading_steps() is some(steps) {
+    if state.smaller.size > many_limbs {
+      steps = state.pair().next_steps(0)
+      state.apply_long(steps)
+      proof next_stage(before, steps.run(), a.value(), modulus.value())
+    } else if state.leading_steps() is some(steps) {
       state.apply(steps)
       proof next_stage(before, steps.run(), a.value(), modulus.value())
     } else {
@@ -117,14 +125,22 @@ fn Euclid.leading_steps(self) -> Steps? {
   }
 
   if b == 0 { return none }
-  proof run_carries_over(Run { a, b, c, d, is_odd }, @stage(), first_x, first_y, x, y, top, shift)
+  proof run_carries_over(
+    Run { a, b, c, d, is_odd },
+    @stage(),
+    first_x,
+    first_y,
+    x,
+    y,
+    leading_unit(top, shift),
+  )
   Steps { a: u32(a), b: u32(b), c: u32(c), d: u32(d), is_odd }
 }
 
 // Returns what limb `top` would be if the number were shifted left.
 fn leading_word(limbs: [u64], top: Int, shift: Int) -> u64 {
   proved require 0 <= top and limbs.size <= top + 1 and 0 <= shift < 64
-  claim is_leading(result, limbs_value(limbs), top, shift)
+  claim is_leading(result, limbs_value(limbs), leading_unit(top, shift))
 
   high = if top < limbs.size { limbs[top] } else { 0 }
   low = if 0 < top <= limbs.size { limbs[top - 1] } else { 0 }

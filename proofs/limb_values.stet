@@ -106,15 +106,19 @@ pub spec fn leading_unit(top: Int, shift: Int) -> Int {
   weight(top) * big.power(2, 64 - shift)
 }
 
-// Whether the word is limb `top` of n once that's been shifted left.
-pub spec fn is_leading(word: Int, n: Int, top: Int, shift: Int) -> Bool {
-  0 <= (1 << 64) * n - word * leading_unit(top, shift) < leading_unit(top, shift)
+// Whether these are n's leading bits, when the lowest of them is worth this many 2^-64ths.
+pub spec fn is_leading(bits: Int, n: Int, unit: Int) -> Bool {
+  0 <= (1 << 64) * n - bits * unit < unit
 }
 
 pub proof fn two_limbs_lead(limbs: [u64], top: Int, shift: Int, high: Int, low: Int) {
   require 0 <= top, limbs.size <= top + 1, 0 <= shift < 64
   require high == (limbs.get(top) else 0), low == (limbs.get(top - 1) else 0)
-  claim is_leading((high << shift) + (low >> (64 - shift)), limbs_value(limbs), top, shift)
+  claim is_leading(
+    (high << shift) + (low >> (64 - shift)),
+    limbs_value(limbs),
+    leading_unit(top, shift),
+  )
 
   rest = (1 << 64) * limbs_value(limbs) - weight(top) * (low + (1 << 64) * high)
   prove 0 <= rest < weight(top) by {

@@ -131,7 +131,7 @@ proof fn remainders_shrink(stage: Stage, run: Run) {
   big.multiply_both_sides(stage.x, run.a * run.d - run.b * run.c, flip(run.is_odd, 1))
 }
 
-// The run takes the first two words to x and y. If it isn't empty, they meet Jebelean's condition.
+// The run takes the leading bits to x and y. If it isn't empty, they meet Jebelean's condition.
 spec fn Run.takes(self, first_x: Int, first_y: Int, x: Int, y: Int) -> Bool {
   opaque
 
@@ -149,7 +149,7 @@ spec fn Run.takes(self, first_x: Int, first_y: Int, x: Int, y: Int) -> Bool {
     }
 }
 
-// The bits below the leading words are too small to make a remainder negative, or to swap the two.
+// The bits below the leading ones are too small to make a remainder negative, or to swap the two.
 proof fn run_carries_over(
   run: Run,
   stage: Stage,
@@ -157,16 +157,14 @@ proof fn run_carries_over(
   first_y: Int,
   x: Int,
   y: Int,
-  top: Int,
-  shift: Int,
+  unit: Int,
 ) {
   require run.takes(first_x, first_y, x, y), run.b != 0
-  require is_leading(first_x, stage.x, top, shift), is_leading(first_y, stage.y, top, shift)
+  require is_leading(first_x, stage.x, unit), is_leading(first_y, stage.y, unit)
   claim stage.allows(run)
 
   Run { a, b, c, d, is_odd } = run
   next = stage.after(run)
-  unit = leading_unit(top, shift)
   (low_x, low_y) = ((1 << 64) * stage.x - first_x * unit, (1 << 64) * stage.y - first_y * unit)
   if is_odd {
     outweighs(next.y, y, unit, c, low_x, d, low_y)
