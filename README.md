@@ -66,10 +66,10 @@ One long number among many short conditions costs a few times what they do apart
 - `modulus` is the least common multiple of the conditions' moduli, and `period` is the smallest step by which the solutions repeat.
 - `count` is the number of solutions below the modulus. A walk gives each of those once and nothing else, and only ends when it has given them all.
 - No integer satisfies all of the conditions that a conflict names, and without any one of them, some integer satisfies the rest. There are one to three, in ascending order. If any conditions are impossible by themselves, the first of those is named, alone.
-- `holds` is true for exactly the integers that satisfy a condition's congruence, for all four kinds (proved.stet, which states it for `big.Integer` arguments). `linear` refuses a modulus exactly when it isn't positive.
+- Each of the four kinds of condition has the congruence and the modulus that it was given, and `holds` is true for exactly the integers that satisfy it. `remainder` and `linear` refuse a modulus exactly when it isn't positive.
 - `factored` gives the product of its prime powers, and refuses them exactly when one of the factors is negative or fails the prime test.
 
-These are about calls that return, and they rest on the claims of Stet's `big` package. `stet prove --list-claims` lists them.
+These are about calls that return, and they rest on the claims of Stet's `big` package. A call that takes any kind of number is proved for the kinds that this project passes it, which always include `big.Integer`, and each kind is proved to keep its value. `stet prove --list-claims` lists them.
 
 **Checked as it runs:**
 - Each factor passes the Baillie–PSW prime test. That's known to be exact below 2^64. Above it, no composite is known to pass, but that isn't a proof.

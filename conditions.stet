@@ -89,6 +89,13 @@ pub spec fn Condition.is_met_by(self, x: Int) -> Bool {
   divides(@modulus.value(), @equation.exact_difference(x))
 }
 
+// Whether it's met by just the x for which a x² + b x + c is a multiple of its modulus.
+pub spec fn Condition.means(self, a: Int, b: Int, c: Int) -> Bool {
+  every x: Number {
+    @is_met_by(x.value) == divides(@modulus.value(), a * x.value * x.value + b * x.value + c)
+  }
+}
+
 // A linear condition has no primes, so this is true of it.
 pub spec fn Condition.has_true_primes(self) -> Bool {
   :quadratic(_, powers) = @equation else return true
@@ -105,6 +112,13 @@ type Quadratic { a: Integer, b: Integer, c: Integer }
 
 // The condition x ≡ residue (mod modulus).
 pub fn remainder(residue: any Whole, modulus: any Whole) -> Condition fails BadModulus {
+  claim fails == (modulus.as_integer().value() <= 0)
+  claim if succeeds {
+    result.modulus.value() == modulus.as_integer().value() and result.has_true_primes()
+  }
+
+  claim if succeeds { result.means(0, 1, -residue.as_integer().value()) }
+
   linear(1, residue, modulus)
 }
 
@@ -113,6 +127,10 @@ pub fn linear(a: any Whole, b: any Whole, modulus: any Whole) -> Condition fails
   claim fails == (modulus.as_integer().value() <= 0)
   claim if succeeds {
     result.modulus.value() == modulus.as_integer().value() and result.has_true_primes()
+  }
+
+  claim if succeeds {
+    result.means(0, a.as_integer().value(), -b.as_integer().value())
   }
 
   signed = modulus.as_integer()
@@ -124,6 +142,9 @@ pub fn linear(a: any Whole, b: any Whole, modulus: any Whole) -> Condition fails
 
 // The condition x² ≡ residue (mod modulus).
 pub fn square(residue: any Whole, modulus: Factored) -> Condition {
+  claim result.modulus == modulus.value and result.has_true_primes() == modulus.has_true_primes()
+  claim result.means(1, 0, -residue.as_integer().value())
+
   quadratic(1, 0, residue.as_integer().neg(), modulus)
 }
 
@@ -131,6 +152,7 @@ pub fn square(residue: any Whole, modulus: Factored) -> Condition {
 // modulus, or be 0.
 pub fn quadratic(a: any Whole, b: any Whole, c: any Whole, modulus: Factored) -> Condition {
   claim result.modulus == modulus.value and result.has_true_primes() == modulus.has_true_primes()
+  claim result.means(a.as_integer().value(), b.as_integer().value(), c.as_integer().value())
 
   polynomial = Quadratic { a: a.as_integer(), b: b.as_integer(), c: c.as_integer() }
   Condition { equation: :quadratic(polynomial, modulus.powers), modulus: modulus.value }

@@ -2,9 +2,11 @@
 
 import big { Integer, Nat }
 import ./congruence {
-  Condition, Factored, Solutions, Whole, linear, quadratic, remainder, solve, square,
+  BadModulus, Condition, Factored, Solutions, Whole, factored, linear, quadratic, remainder, solve,
+  square,
 }
 import ./proofs/divisibility { Number }
+import ./proofs/primality { is_truly_prime }
 
 // Each kind of number is read as the integer that it is.
 pub proof fn numbers_keep_their_values(small: Int, signed: Integer, natural: Nat) {
@@ -44,6 +46,24 @@ pub fn is_solution(conditions: [Condition], x: Integer) -> Bool {
   claim result == every condition in conditions { condition.is_met_by(x.value()) }
 
   solve(conditions) is :solutions(set) and set.has(x)
+}
+
+// The proviso of that law is met by conditions that a caller makes, if the factors really are
+// prime.
+pub fn one_of_each_kind(
+  a: Integer,
+  b: Integer,
+  c: Integer,
+  modulus: Integer,
+  factors: [(Integer, Size)],
+) -> List<Condition> fails BadModulus {
+  proved require every (factor, _) in factors { is_truly_prime(factor.value()) }
+  claim if succeeds {
+    every condition in result { condition.has_true_primes() }
+  }
+
+  product = factored(factors)
+  [remainder(a, modulus), linear(a, b, modulus), square(a, product), quadratic(a, b, c, product)]
 }
 
 // A whole walk lists the solutions below the modulus, with none missing and none repeated.
