@@ -64,7 +64,7 @@ One long number among many short conditions costs a few times what they do apart
 **Proved,** for integers of any size, provided that the factors given to `factored` really are prime. Linear conditions have no factors, so for them there's no proviso.
 - The set that `solve` gives has every integer that satisfies all of the conditions, and no other. `has` tells which those are.
 - `modulus` is the least common multiple of the conditions' moduli, and `period` is the smallest step by which the solutions repeat.
-- `count` is the number of solutions below the modulus. A walk gives each of those once and nothing else, and only ends when it has given them all.
+- `count` is the number of solutions below the modulus. A walk gives each of those once and nothing else, and only ends when it has given them all. Its periods ascend, and so do its solutions if all the conditions are linear.
 - No integer satisfies all of the conditions that a conflict names, and without any one of them, some integer satisfies the rest. There are one to three, in ascending order. If any conditions are impossible by themselves, the first of those is named, alone.
 - Each of the four kinds of condition has the congruence and the modulus that it was given, and `holds` is true for exactly the integers that satisfy it. `remainder` and `linear` refuse a modulus exactly when it isn't positive.
 - `factored` gives the product of its prime powers, and refuses them exactly when one of the factors is negative or fails the prime test.
@@ -78,7 +78,7 @@ These are about calls that return, and they rest on the claims of Stet's `big` p
 **Only tested:**
 - That the calls end, and don't panic. Small systems are compared with a search of every integer. Long ones are compared with a model that counts their solutions from planted roots, and a few with SymPy's answers. test/large.stet goes up to a million bits.
 - That the prime test's code is Baillie–PSW. It's compared with trial division, and tried on composites that pass either half of it.
-- The order of a walk, how things print, and which number a refusal names.
+- The order within one period of a walk, how things print, and which number a refusal names.
 - The cost. test/cost.stet times long numbers and many short ones, together and apart. test/growth.stet compares two lengths.
 
 ## Layout

@@ -102,6 +102,8 @@ pub spec fn Condition.has_true_primes(self) -> Bool {
   every power in powers { power.is_genuine() }
 }
 
+pub spec fn Condition.is_linear(self) -> Bool { @equation is :linear(_) }
+
 type Equation = linear(Linear) | quadratic(Quadratic, List<PrimePower>)
 
 // a x = b
@@ -117,7 +119,9 @@ pub fn remainder(residue: any Whole, modulus: any Whole) -> Condition fails BadM
     result.modulus.value() == modulus.as_integer().value() and result.has_true_primes()
   }
 
-  claim if succeeds { result.means(0, 1, -residue.as_integer().value()) }
+  claim if succeeds {
+    result.is_linear() and result.means(0, 1, -residue.as_integer().value())
+  }
 
   linear(1, residue, modulus)
 }

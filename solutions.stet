@@ -179,6 +179,13 @@ pub Walk is Iterator {
       }
     }
 
+    // None of those that are left is in an earlier period.
+    claim if (old self).is_sound() and result is some(given) {
+      every x: Number {
+        if @has_ahead(x.value) { x.value / @period.value() >= given.value() / @period.value() }
+      }
+    }
+
     // It only ends when there are none.
     claim if result is none {
       every x: Number {
@@ -199,6 +206,7 @@ pub Walk is Iterator {
     proof if (old self).is_sound() {
       lowest_one(@visited, fork)
       @has_stepped(old self, fork)
+      periods_ascend((old @start).value(), solution.value(), @period.value())
     }
 
     solution
