@@ -77,7 +77,7 @@ These are about calls that return, and they rest on the claims of Stet's `big` p
 
 **Only tested:**
 - That the calls end, and don't panic. Small systems are compared with a search of every integer. Long ones are compared with a model that counts their solutions from planted roots, and a few with SymPy's answers. test/large.stet goes up to a million bits.
-- That the prime test's code is Baillie–PSW. It's compared with trial division, and tried on composites that pass either half of it.
+- That the prime test's code is Baillie–PSW. It's compared with trial division, and tried on composites of many lengths that pass either half of it.
 - The order within one period of a walk, how things print, and which number a refusal names.
 - The cost. test/cost.stet times long numbers and many short ones, together and apart. test/growth.stet compares two lengths.
 

@@ -40,6 +40,33 @@ test "long composites that pass the Lucas test are refused" {
   expect not is_prime(n)
 }
 
+// Returns a product of two primes, p and 2p - gap, that passes. Such products often do.
+fn first_impostor(bits: Size, gap: Int, passes: fn(Nat) -> Bool) -> Nat {
+  for i in 0..1_000_000 {
+    p = proth(1, bits).add(nat(2 * i))
+    q = subtract(p.shl(1), nat(gap))
+    if is_prime(p) and is_prime(q) and passes(p.mul(q)) { return p.mul(q) }
+  }
+
+  panic("there's one long before this")
+}
+
+test "at each length, composites that pass either half of the test are refused" {
+  bits = each(8..=72)
+  to_base_two = first_impostor(bits, 1, n => {
+    var ring = LongRing(n)
+    passes_miller_rabin(edit ring, n)
+  })
+
+  to_lucas = first_impostor(bits, 3, n => {
+    var ring = LongRing(n)
+    passes_lucas(edit ring, n)
+  })
+
+  expect not is_prime(to_base_two)
+  expect not is_prime(to_lucas)
+}
+
 test "the Lucas test refuses composites for which V is -2 but U isn't 0" {
   n = each(154_697, 233_659, 472_453, 629_693, 1_091_093)
   var ring = WordRing(u64(n))
