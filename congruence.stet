@@ -23,8 +23,7 @@ import ./arithmetic/product_tree {
   product_of, remainders,
 }
 import ./proofs/divisibility {
-  Number, cofactor, combination, divides, multiple, shifted, small_multiple, step_within_pair,
-  transitive,
+  Number, combination, divides, multiple, shifted, small_multiple, step_within_pair, transitive,
 }
 import ./proofs/primality {
   are_coprime, cancel, coprime_both_ways, coprime_to_both, divisor_of_power, is_power_of,

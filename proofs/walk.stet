@@ -295,23 +295,11 @@ proof fn Walk.begins(self, pieces: [Class]) {
 proof fn periods_ascend(start: Int, given: Int, period: Int) {
   require divides(period, start), 0 <= start <= given < start + period
   claim every x: Number { x.value < start or x.value / period >= given / period }
-
-  big.division_is_unique(given, period, cofactor(period, start), given - start)
 }
 
 proof fn Condition.steps_alike(self, x: Int, y: Int, z: Int) {
   require @is_linear(), @is_met_by(x), @is_met_by(y), @is_met_by(z)
   claim @is_met_by(z + x - y)
-
-  (at_x, at_y) = (@equation.exact_difference(x), @equation.exact_difference(y))
-  combination(@modulus.value(), at_x - at_y, 1, at_x, -1, at_y)
-  shifted(
-    @modulus.value(),
-    @equation.exact_difference(z + x - y),
-    @equation.exact_difference(z),
-    1,
-    at_x - at_y,
-  )
 }
 
 // Linear conditions have one solution in each period. A walk's periods ascend, so these do too.
@@ -321,9 +309,6 @@ pub proof fn Solutions.linear_ones_ascend(self, conditions: [Condition], given: 
   require @contains(given.value()), @contains(later.value())
   require later.value() / @period.value() >= given.value() / @period.value()
   claim later.value() >= given.value()
-
-  prove meets_all(Number { value: given.value() }.value, conditions)
-  prove meets_all(Number { value: later.value() }.value, conditions)
 
   step = given.value() - later.value()
   prove every x: Number {

@@ -38,15 +38,15 @@ proof fn runs_join(run: Run, more: Run, first_x: Int, first_y: Int, stage: Stage
 
   claim both.takes(first_x, first_y, next.x, next.y)
 
-  unfold run.takes(first_x, first_y, stage.x, stage.y)
   rows_ascend(more, stage)
+
+  // Determinants multiply, so the joined run's is ±1 too.
   prove both.a * both.d - both.b * both.c
     == (run.a * run.d - run.b * run.c) * (more.a * more.d - more.b * more.c)
   prove both.can_be_undone()
   prove next.x == flip(both.is_odd, both.a * first_x - both.b * first_y)
   prove next.y == flip(both.is_odd, both.d * first_y - both.c * first_x)
   prove 0 <= both.a <= both.b and both.a <= both.c
-  prove 0 < both.b <= both.d and both.c <= both.d
 }
 
 proof fn leading_pair_decides(run: Run, pair: Pair, leading: Pair, shift: Size) {
