@@ -1,8 +1,10 @@
 # Notes
 
 ## Open questions
-- The spec allows linear conditions "any moduli". That's taken to mean any positive ones, factored or not. A modulus of 0 or less is refused.
+- The spec allows linear conditions "any moduli". That's taken to mean any positive ones, factored or not. A modulus of 0 or less is refused. Should a negative one mean its absolute value instead?
 - The spec doesn't say in which order a set is walked. Ascending order isn't promised once a quadratic leaves a choice of roots, because finding even the smallest solution is then NP-hard.
+- Is the Baillie–PSW test enough for rule 5? Above 2^64 no composite is known to pass it, but one that did could give an incomplete set, a false conflict or a panic. To be certain, callers would have to give a certificate with each long prime.
+- Should `factored` refuse a modulus that's too large to hold? The spec gives no limit, so there's none, and an exponent such as 2^40 stops the caller's program for lack of memory.
 
 ## Rules that must always hold
 1. Every solution that I'm given satisfies all of my conditions.
