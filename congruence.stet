@@ -11,11 +11,11 @@
 
 pub module
 
-part conditions, solutions, proofs/solve, proofs/count, proofs/walk
+part conditions, solutions, by_size, proofs/solve, proofs/count, proofs/walk
 
 import big { Integer, Nat }
 import ./arithmetic/naturals {
-  is_residue, negate_mod, one_residue, quotient, reduce_signed, subtract_mod,
+  divide, is_residue, negate_mod, one, one_residue, quotient, reduce_signed, subtract_mod,
 }
 import ./arithmetic/primes { is_prime }
 import ./arithmetic/product_tree {
@@ -32,6 +32,7 @@ import ./proofs/primality {
 import ./solver/classes {
   Class, common_member, common_period, intersect, is_in, is_in_all, is_in_any, solve_linear, solves,
 }
+import ./solver/grid { Grid }
 import ./solver/prime_powers { PrimePower, are_roots, quadratic_roots }
 import ./solver/system {
   Conflict, Description, Fork, LinearPart, PrimePart, System, are_free, ascend,

@@ -67,6 +67,24 @@ fn expect_solutions(rules: [Rule], solutions: Solutions) {
   while not expected.all(x => rules.all(rule => rule.holds(x + period))) { period += 1 }
   expect solutions.period.to_u64() == u64(period)
   expect walked.map(x => x / period).is_sorted()
+  expect_by_size(rules, solutions, period)
+}
+
+// Asks about a few ranges that begin below 0 or beyond a period, at a solution or beside one.
+fn expect_by_size(rules: [Rule], solutions: Solutions, period: Int) {
+  var near = List<Int>()
+  for x in -3 * period - 1..=4 * period + 1 {
+    if rules.all(rule => rule.holds(x)) { near.push(x) }
+  }
+
+  member = near[near.size / 3]
+  for low in [member - 1, member, member + 1, period] {
+    later = near.filter(x => x >= low)
+    for high in [low - 1, low, later[0], later[0] + 1, low + period, low + 5 * period / 2] {
+      expected = later.filter(x => x < high)
+      expect solutions.range_count(low, high).to_u64() == u64(expected.size)
+    }
+  }
 }
 
 fn expect_conflict(rules: [Rule], positions: [Int]) {
