@@ -15,6 +15,37 @@ TooManySolutions is Shown {
   }
 }
 
+pub data NegativePlace { place: Integer }
+
+NegativePlace is Shown {
+  fn text(self) -> Text { "a place can't be negative, and {@place} is" }
+}
+
+// Returns the smallest solution that's at or above the bound.
+pub fn Solutions.next(self, bound: any Whole) -> Integer fails TooManySolutions {
+  @check_limit()
+  @find(bound.as_integer(), Nat.zero())
+}
+
+// Returns the largest solution that's at or below the bound.
+pub fn Solutions.previous(self, bound: any Whole) -> Integer fails TooManySolutions {
+  @check_limit()
+
+  // It's the last one in the period that ends at the bound.
+  start = bound.as_integer().add_int(1).sub(@period.to_integer())
+  @find(start, subtract(@count_per_period(), one()))
+}
+
+// Returns the solution at or above the bound that has n solutions before it, counting from the
+// bound. Place 0 is `next`.
+pub fn Solutions.place(self, bound: any Whole, n: any Whole) -> Integer
+    fails TooManySolutions | NegativePlace {
+  @check_limit()
+  place = n.as_integer()
+  if place.negative { fail NegativePlace { place } }
+  @find(bound.as_integer(), place.magnitude)
+}
+
 // Returns how many solutions have low <= x < high.
 pub fn Solutions.range_count(self, low: any Whole, high: any Whole) -> Nat fails TooManySolutions {
   @check_limit()
@@ -29,8 +60,17 @@ pub fn Solutions.range_count(self, low: any Whole, high: any Whole) -> Nat fails
 
 fn Solutions.check_limit(self) fails TooManySolutions {
   if @forks.size > max_forks {
-    fail TooManySolutions { count: one().shl(@forks.size), limit: one().shl(max_forks) }
+    fail TooManySolutions { count: @count_per_period(), limit: one().shl(max_forks) }
   }
+}
+
+fn Solutions.count_per_period(self) -> Nat { one().shl(@forks.size) }
+
+fn Solutions.find(self, start: Integer, place: Nat) -> Integer {
+  periods = divide(place, @count_per_period())
+  rest = periods.remainder.to_integer().to_int() else panic("the set is within the limit")
+  distance = periods.quotient.mul(@period).add(@grid_from(start).cell_at(rest))
+  start.add(distance.to_integer())
 }
 
 // Returns a grid of how far each solution is from `start`, for the period that begins there.

@@ -15,7 +15,7 @@ part conditions, solutions, by_size, proofs/solve, proofs/count, proofs/walk
 
 import big { Integer, Nat }
 import ./arithmetic/naturals {
-  divide, is_residue, negate_mod, one, one_residue, quotient, reduce_signed, subtract_mod,
+  divide, is_residue, negate_mod, one, one_residue, quotient, reduce_signed, subtract, subtract_mod,
 }
 import ./arithmetic/primes { is_prime }
 import ./arithmetic/product_tree {

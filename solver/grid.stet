@@ -5,7 +5,8 @@
 // over them tells where every row reaches a given size.
 
 import big { Nat }
-import ../arithmetic/naturals { negate_mod }
+import random
+import ../arithmetic/naturals { negate_mod, subtract }
 import ./subset_sums { subtract_subsets }
 
 // A cell is a column minus a row, and those in 0..period are the solutions, each once. The rows are
@@ -35,4 +36,43 @@ fn Grid.cut(self, bound: Nat) -> List<Int> {
   }
 
   counts
+}
+
+// Returns the cell that has n cells before it, counting from 0. It has to be below the period.
+pub fn Grid.cell_at(self, n: Int) -> Nat {
+  // This is quickselect. Halving the range of values would take a pass for each bit of the period
+  // if the cells are bunched together. The seed only affects the time.
+  var rng = random.new(1), low = @cut(Nat.zero()), high = @cut(@period)
+  rank = low.sum() + n
+  loop {
+    guess = @guess(low, high, rank - low.sum(), edit rng)
+    cut = @cut(guess)
+    below = cut.sum()
+    if below == rank { return guess }
+    if below < rank { low = cut } else { high = cut }
+  }
+}
+
+// Of the cells between two cuts, returns one that has about n before it, by sorting a sample. It's
+// exact if the sample has them all. It's never the smallest unless n is 0, so it always rules some
+// cells out.
+fn Grid.guess(self, low: [Int], high: [Int], n: Int, edit rng: random.Rng) -> Nat {
+  cells = high.sum() - low.sum()
+
+  // At this size, sorting the sample costs a little less than a cut.
+  size = min(cells, 16 + @rows.size / 32)
+  var sample = List<Nat>(), row = 0, passed = 0
+  for i in 0..size {
+    // Take one at random from each stretch, since even steps could keep landing in one column.
+    at = rng.between(i * cells / size, (i + 1) * cells / size - 1)
+    while at >= passed + high[row] - low[row] {
+      passed += high[row] - low[row]
+      row += 1
+    }
+
+    sample.push(subtract(@columns[low[row] + at - passed], @rows[row]))
+  }
+
+  sample.sort_with((a, b) => a.compare(b) < 0)
+  sample[min((n * size).ceil_div(cells), size - 1)]
 }

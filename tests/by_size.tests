@@ -1,11 +1,15 @@
 // Finding, counting and walking solutions by size. model.tests also asks these of every small set.
 
 import big { Integer, Nat }
-import congruence { Condition, TooManySolutions, factored, quadratic, remainder, square }
+import congruence {
+  Condition, NegativePlace, TooManySolutions, factored, quadratic, remainder, square,
+}
 import ../arithmetic/samples { is_prime_by_trial, nat }
 import ./model { solved }
 
-fn power(base: Int, exponent: Size) -> Integer { Integer.from_int(base).pow(exponent) }
+fn int(n: Int) -> Integer { Integer.from_int(n) }
+
+fn power(base: Int, exponent: Size) -> Integer { int(base).pow(exponent) }
 
 // x² ≡ 1 modulo the product of the odd primes up to this one.
 fn roots_of_one(last_prime: Int) -> Condition {
@@ -21,12 +25,19 @@ test "a square and a remainder, on both sides of 0" {
   set = solved([square(9, factored([(2, 3), (5, 1)])), remainder(1, 6)])
   expect set.range_count(-23, 43) == nat(5)
   expect set.range_count(7, 7) == nat(0) and set.range_count(43, -23) == nat(0)
+  expect set.next(13) == int(13) and set.next(14) == int(37)
+  expect set.previous(13) == int(13) and set.previous(6) == int(-17)
+  expect set.place(8, 0) == int(13) and set.place(8, 9) == int(157)
+  expect set.place(8, -1) fails NegativePlace { place: int(-1) }
   expect "{set.walk().list()}" == "[7, 13, 43, 37, 67, 73, 103, 97]"
 }
 
 test "Sunzi's puzzle, far from 0" {
   set = solved([remainder(2, 3), remainder(3, 5), remainder(2, 7)])
   expect "{set.range_count(0, power(10, 30))}" == "9523809523809523809523809524"
+  expect set.next(power(10, 30)) == power(10, 30).add_int(43)
+  expect set.previous(-1) == int(-82)
+  expect "{set.place(0, power(10, 20))}" == "10500000000000000000023"
 }
 
 test "numbers whose squares end in the same ten digits" {
@@ -37,22 +48,42 @@ test "numbers whose squares end in the same ten digits" {
 test "a huge count with one solution in each period isn't refused" {
   set = solved([square(0, factored([(2, 1000)]))])
   expect set.range_count(power(2, 1000).neg(), power(2, 1000)) == nat(1).shl(501)
+  expect set.next(nat(1)) == power(2, 500)
+  expect set.place(0, nat(1).shl(600)) == power(2, 1100)
 }
 
 test "with no conditions, every integer is a solution" {
   set = solved([])
   expect set.range_count(Int.min_value(), Int.max_value()) == Nat.from_u64(u64.max_value())
+  expect set.next(-5) == int(-5) and set.previous(-5) == int(-5)
 }
 
 test "a set with 2^41 solutions in a period is refused, whatever is asked" {
   set = solved([roots_of_one(181)])
-  refusal = TooManySolutions { count: nat(2_199_023_255_552), limit: nat(1_099_511_627_776) }
+  (count, limit) = (nat(2_199_023_255_552), nat(1_099_511_627_776))
   n = each(-1, 0, 2)
-  expect set.range_count(0, n) fails refusal
-  expect set.count() == refusal.count and set.has(-1) and set.walk().first() == nat(1)
+  expect set.range_count(0, n) fails TooManySolutions { count, limit }
+  expect set.next(n) fails TooManySolutions { count, limit }
+  expect set.previous(n) fails TooManySolutions { count, limit }
+  expect set.place(0, n) fails TooManySolutions { count, limit }
+  expect set.count() == count and set.has(-1) and set.walk().first() == nat(1)
 }
 
 test "a refusal prints its numbers" {
   expect "{TooManySolutions { count: nat(8), limit: nat(4) }}"
     == "a set can't be searched by size with 8 solutions in a period, as the limit is 4"
+  expect "{NegativePlace { place: int(-3) }}" == "a place can't be negative, and -3 is"
+}
+
+test "a caller can tell the two refusals apart" {
+  (last_prime, expected) = each((7, "place -4"), (181, "count 2199023255552"))
+  set = solved([roots_of_one(last_prime)])
+  said = "{set.place(0, -4)}" catch refusal {
+    match refusal {
+      TooManySolutions(too_many) => "count {too_many.count}"
+      NegativePlace(negative) => "place {negative.place}"
+    }
+  }
+
+  expect said == expected
 }

@@ -80,6 +80,12 @@ fn expect_by_size(rules: [Rule], solutions: Solutions, period: Int) {
   member = near[near.size / 3]
   for low in [member - 1, member, member + 1, period] {
     later = near.filter(x => x >= low)
+    expect solutions.next(low).to_int() == later[0]
+    expect solutions.previous(low).to_int() == near.last_where(x => x <= low)
+    for n in [0, 1, later.size / 2, later.size - 1] {
+      expect solutions.place(low, n).to_int() == later[n]
+    }
+
     for high in [low - 1, low, later[0], later[0] + 1, low + period, low + 5 * period / 2] {
       expected = later.filter(x => x < high)
       expect solutions.range_count(low, high).to_u64() == u64(expected.size)
