@@ -58,6 +58,37 @@ pub fn Solutions.range_count(self, low: any Whole, high: any Whole) -> Nat fails
   periods.quotient.shl(@forks.size).add(Nat.from_u64(u64(rest)))
 }
 
+// Goes through the solutions that have low <= x < high, in ascending order.
+pub fn Solutions.range_walk(self, low: any Whole, high: any Whole) -> RangeWalk
+    fails TooManySolutions {
+  @check_limit()
+  start = low.as_integer()
+  RangeWalk { cells: Cells(@grid_from(start)), start, high: high.as_integer() }
+}
+
+// An iterator that works out each solution in a range as it's asked for.
+pub type RangeWalk {
+  // How far the solutions that are left in the current period are from its start.
+  cells: Cells,
+  start: Integer,
+  high: Integer,
+}
+
+pub RangeWalk is Iterator {
+  fn next(edit self) -> Integer? {
+    cell = @cells.pop() else @enter_next_period()
+    solution = @start.add(cell.to_integer())
+    if solution.compare(@high) < 0 { solution } else { none }
+  }
+}
+
+// Returns the first cell of that period.
+fn RangeWalk.enter_next_period(edit self) -> Nat {
+  @start = @start.add(@cells.grid.period.to_integer())
+  @cells.restart()
+  @cells.pop() else panic("every period has a solution")
+}
+
 fn Solutions.check_limit(self) fails TooManySolutions {
   if @forks.size > max_forks {
     fail TooManySolutions { count: @count_per_period(), limit: one().shl(max_forks) }

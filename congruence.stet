@@ -32,7 +32,7 @@ import ./proofs/primality {
 import ./solver/classes {
   Class, common_member, common_period, intersect, is_in, is_in_all, is_in_any, solve_linear, solves,
 }
-import ./solver/grid { Grid }
+import ./solver/grid { Cells, Grid }
 import ./solver/prime_powers { PrimePower, are_roots, quadratic_roots }
 import ./solver/system {
   Conflict, Description, Fork, LinearPart, PrimePart, System, are_free, ascend,

@@ -4,6 +4,8 @@
 // half make its columns, so that a solution is a column minus a row. Both are sorted, so one pass
 // over them tells where every row reaches a given size.
 
+part cells
+
 import big { Nat }
 import random
 import ../arithmetic/naturals { negate_mod, subtract }

@@ -25,6 +25,8 @@ test "a square and a remainder, on both sides of 0" {
   set = solved([square(9, factored([(2, 3), (5, 1)])), remainder(1, 6)])
   expect set.range_count(-23, 43) == nat(5)
   expect set.range_count(7, 7) == nat(0) and set.range_count(43, -23) == nat(0)
+  expect "{set.range_walk(-23, 43).list()}" == "[-23, -17, 7, 13, 37]"
+  expect set.range_walk(7, 7).list() == [] and set.range_walk(43, -23).list() == []
   expect set.next(13) == int(13) and set.next(14) == int(37)
   expect set.previous(13) == int(13) and set.previous(6) == int(-17)
   expect set.place(8, 0) == int(13) and set.place(8, 9) == int(157)
@@ -43,6 +45,8 @@ test "Sunzi's puzzle, far from 0" {
 test "numbers whose squares end in the same ten digits" {
   set = solved([quadratic(1, -1, 0, factored([(2, 10), (5, 10)]))])
   expect set.range_count(power(10, 9), power(10, 10)) == nat(2)
+  expect "{set.range_walk(0, power(10, 10).add_int(2)).list()}"
+    == "[0, 1, 1787109376, 8212890625, 10000000000, 10000000001]"
 }
 
 test "a huge count with one solution in each period isn't refused" {
@@ -56,6 +60,10 @@ test "with no conditions, every integer is a solution" {
   set = solved([])
   expect set.range_count(Int.min_value(), Int.max_value()) == Nat.from_u64(u64.max_value())
   expect set.next(-5) == int(-5) and set.previous(-5) == int(-5)
+  expect "{set.range_walk(-2, 2).list()}" == "[-2, -1, 0, 1]"
+
+  var walk = set.range_walk(0, power(10, 100))
+  for x in 0..3 { expect walk.next() == int(x) }
 }
 
 test "a set with 2^41 solutions in a period is refused, whatever is asked" {
@@ -63,6 +71,7 @@ test "a set with 2^41 solutions in a period is refused, whatever is asked" {
   (count, limit) = (nat(2_199_023_255_552), nat(1_099_511_627_776))
   n = each(-1, 0, 2)
   expect set.range_count(0, n) fails TooManySolutions { count, limit }
+  expect set.range_walk(0, n) fails TooManySolutions { count, limit }
   expect set.next(n) fails TooManySolutions { count, limit }
   expect set.previous(n) fails TooManySolutions { count, limit }
   expect set.place(0, n) fails TooManySolutions { count, limit }
@@ -86,4 +95,16 @@ test "a caller can tell the two refusals apart" {
   }
 
   expect said == expected
+}
+
+test "walks don't disturb each other, and one that has ended stays ended" {
+  set = solved([roots_of_one(5)])
+  var first = set.range_walk(0, 20), second = set.range_walk(3, 17)
+  var pairs = List<Text>()
+  for _ in 0..9 {
+    pairs.push("{first.next() else int(0)} {second.next() else int(0)}")
+    expect set.next(2) == int(4)
+  }
+
+  expect pairs == ["1 4", "4 11", "11 14", "14 16", "16 0", "19 0", "0 0", "0 0", "0 0"]
 }

@@ -56,5 +56,6 @@ test "answers by size agree with a sorted walk" (seed: Int) {
     expect set.next(low) == sorted[i] and set.previous(last) == sorted[j]
     expect set.place(low, j - i) == sorted[j]
     expect set.range_count(low, last.add_int(1)) == nat(j + 1 - i)
+    expect set.range_walk(low, last.add_int(1)).list() == sorted[i..j + 1]
   }
 }

@@ -89,6 +89,7 @@ fn expect_by_size(rules: [Rule], solutions: Solutions, period: Int) {
     for high in [low - 1, low, later[0], later[0] + 1, low + period, low + 5 * period / 2] {
       expected = later.filter(x => x < high)
       expect solutions.range_count(low, high).to_u64() == u64(expected.size)
+      expect solutions.range_walk(low, high).map(x => "{x}") == expected.map(x => "{x}")
     }
   }
 }
