@@ -1,7 +1,7 @@
 # Notes
 
 ## Open questions
-None.
+- The ticket "Find, count and walk solutions by size" says in case 6 that 8 times the modulus "gives the same answers". Did it only mean that the set isn't refused? x² ≡ 1 (mod 8) rules out the even roots, so the period doubles, and the same count and place would break rules 1 and 7. The rules are kept: the range from 0 to 10^70 counts 368721211148 and not 737442414258, and place 10^12 is 27120761625948135491140554477402023685369829238494128960674576110521479. Next, Previous and the walk's first three are the same, since they happen to be odd.
 
 ## Rules that must always hold
 1. Every solution that I'm given satisfies all of my conditions.

@@ -1,0 +1,127 @@
+// Asks each question by size of sets that have 2^40 solutions in a period, which is the limit.
+
+import big { Integer }
+import congruence {
+  Condition, NegativePlace, Solutions, TooManySolutions, factored, quadratic, remainder, solve,
+  square,
+}
+
+// Each question takes about a second. This leaves room for a slow or busy machine.
+const time_allowed = 30s
+
+fn check(is_right: Bool, what: Str) {
+  if not is_right { panic("wrong: {what}") }
+}
+
+fn timed<T: Owned>(what: Str, ask: fn() -> T fails TooManySolutions | NegativePlace) -> T {
+  start = Clock.monotonic()
+  answer = ask()
+  elapsed = Clock.monotonic() - start
+  Console.print("{what}: {elapsed.ms()} ms")
+  if elapsed > time_allowed { panic("too slow: {what}") }
+  answer
+}
+
+fn solved(conditions: [Condition]) -> Solutions {
+  :solutions(set) = solve(conditions) else panic("every system here has solutions")
+  set
+}
+
+fn ten_to(exponent: Size) -> Integer { Integer.from_int(10).pow(exponent) }
+
+fn primes_from(first: Int, count: Int) -> List<(Int, Size)> {
+  var primes = List<(Int, Size)>(), n = first
+  while primes.size < count {
+    if every divisor in 2..n.isqrt() + 1 { n % divisor != 0 } { primes.push((n, 1)) }
+    n += 1
+  }
+
+  primes
+}
+
+// Returns the first 100,000 solutions of a range, having checked that they ascend.
+fn begin_walk(set: Solutions, low: Int, high: Integer) -> List<Integer> {
+  var walk = set.range_walk(low, high), found = List<Integer>()
+  for _ in 0..100_000 { found.push(walk.next() else panic("the walk ended early")) }
+  check(every i in 1..found.size { found[i - 1].compare(found[i]) < 0 }, "the order of a walk")
+  found
+}
+
+// The square roots of 1 modulo the product of the first 40 odd primes and a power of 2.
+fn check_roots_of_one(twos: Size, count_below: Str, trillionth: Str) {
+  name = "2^{twos} times 40 primes"
+  condition = square(1, factored([(2, twos)] + primes_from(3, 40)))
+  set = solved([condition])
+  check(set.count().to_u64() == u64(if twos == 3 { 1 << 42 } else { 1 << 40 }), "the total count")
+
+  found = timed("{name}, walk", () => begin_walk(set, 2, ten_to(70)))
+  check(found.all(x => condition.holds(x)), "what a walk gives")
+  check(
+    found[..3].map(x => "{x}") == [
+      "8587032927750078871075113803838679121583471808375715349401",
+      "21548393446284866207660406703954522909211188906451479737211",
+      "32680400736818126156236525806348862357718744889245889620579",
+    ],
+    "the start of a walk",
+  )
+
+  check(timed("{name}, next", () => set.next(2)) == found[0], "next")
+  check(timed("{name}, previous", () => set.previous(-2)) == found[0].neg(), "previous")
+  count = timed("{name}, count", () => set.range_count(0, ten_to(70)))
+  check("{count}" == count_below, "a count")
+  placed = timed("{name}, place", () => set.place(0, ten_to(12)))
+  check("{placed}" == trillionth, "a place")
+}
+
+fn check_a_root_ruled_out() {
+  set = solved([square(1, factored(primes_from(3, 41))), remainder(1, 181)])
+  next = timed("a root ruled out, next", () => set.next(2))
+  check("{next}" == "2061431918560963204839638923215858911895093206796531240249196", "next")
+}
+
+// A prime's share is the product of the others, and the solutions are the sums of any of those. The
+// shares are nearly equal, so all the sums of k of them are bunched together.
+fn check_bunched() {
+  primes = primes_from(30_000, 40)
+  modulus = factored(primes)
+  product = modulus.value.to_integer()
+  shares = primes.map(((prime, _)) => {
+    product.div_rem_floor(Integer.from_int(prime))?.quotient else panic("a prime isn't 0")
+  })
+
+  var total = Integer.from_int(0)
+  for share in shares { total = total.add(share) }
+  set = solved([quadratic(1, total.neg(), 0, modulus)])
+
+  found = timed("bunched, walk", () => begin_walk(set, 1, total))
+  check(found[..40] == shares.reversed(), "the sums of one")
+
+  // Taking a sum from the total gives that of the other shares, which reverses the order.
+  n = 300_000_000_000
+  early = timed("bunched, place", () => set.place(0, n))
+  check(set.place(0, (1 << 40) - 1 - n) == total.sub(early), "places from either end")
+  check(timed("bunched, count", () => set.range_count(0, early)).to_u64() == u64(n), "a count")
+
+  // A far bound only costs its digits.
+  far = product.mul(ten_to(300_000))
+  last = timed("bunched, far previous", () => set.previous(far.sub_int(1)))
+  check(last == far.sub(product).add(total), "the last before a far period")
+}
+
+fn main() {
+  check_roots_of_one(
+    0,
+    "737442414258",
+    "13560380758906030744712782775604672689628683939139231951903559302098039",
+  )
+
+  // Only the odd roots are left modulo 8, so there are as many in a period that's twice as long.
+  check_roots_of_one(
+    3,
+    "368721211148",
+    "27120761625948135491140554477402023685369829238494128960674576110521479",
+  )
+
+  check_a_root_ruled_out()
+  check_bunched()
+}
