@@ -36,6 +36,7 @@ fn main() {
   p224 = one.shl(224).to_integer().sub(one.shl(96).to_integer()).add_int(1).magnitude
   mersenne = one.shl(2203).to_integer().sub_int(1).magnitude
   proth = Nat.from_u64(2247).shl(4000).add(one)
+  far = Nat.from_u64(10).pow(70)
   squared = x.mul(x)
   many_primes = [square(1, factored(odd_primes(10_000)))]
 
@@ -70,6 +71,7 @@ fn main() {
   huge = solved(many_primes)
   members = timing.inputs([one, huge.walk().first() else panic("there's a solution")])
   moderate = timing.inputs([solved([square(1, factored(odd_primes(40)))])])
+  handful = timing.inputs([solved([square(1, factored(odd_primes(3)))])])
 
   report = timing.run(timing.Options { rounds: 5 }, (edit bench) => {
     for (name, system) in systems {
@@ -79,6 +81,19 @@ fn main() {
     bench.time("check that 2^2203 - 1 is prime", primes, prime => factored([(prime, 1)]).value)
     bench.time("test one of 2^10000 roots", members, member => huge.has(member))
     bench.time("walk a million of 2^40 roots", moderate, set => set.walk().get(999_999))
+    for (name, sets) in [("8 roots", handful), ("2^40 roots", moderate)] {
+      bench.time("next of {name}", sets, set => set.next(2))
+      bench.time("previous of {name}", sets, set => set.previous(-2))
+      bench.time("place among {name}", sets, set => set.place(0, 1_000_000_000_003))
+      bench.time("range count of {name}", sets, set => set.range_count(2, far))
+      bench.time("begin a range walk of {name}", sets, set => set.range_walk(2, far).first())
+    }
+
+    bench.time(
+      "range walk 100,000 of 2^40 roots",
+      moderate,
+      set => set.range_walk(2, far).get(99_999),
+    )
   })
 
   Console.print(report.text())
