@@ -1,4 +1,4 @@
-// Four puzzles that use the package.
+// Five puzzles that use the package.
 
 import big { Nat }
 import congruence { Condition, factored, linear, quadratic, remainder, solve, square }
@@ -23,6 +23,16 @@ fn show(title: Str, conditions: [Condition]) {
   }
 }
 
+// The plain walk would give these in no useful order, so ask by size.
+fn show_first_from_a_billion() {
+  Console.print("The first number from a billion on whose square ends in the same 10 digits")
+  :solutions(solutions) =
+    solve([quadratic(1, -1, 0, factored([(2, 10), (5, 10)]))]) else panic("0 is a solution")
+  (billion, trillion) = (1_000_000_000, 1_000_000_000_000)
+  Console.print("  {solutions.next(billion)}")
+  Console.print("  It's one of {solutions.range_count(billion, trillion)} from there to a trillion")
+}
+
 fn main() {
   // The moduli of linear conditions can share factors, and don't have to be factored.
   var eggs = [2, 3, 4, 5, 6].map(group => remainder(1, group))
@@ -32,6 +42,7 @@ fn main() {
   // A quadratic's modulus is given by its factors. This one is 10^20.
   last_twenty_digits = factored([(2, 20), (5, 20)])
   show("Numbers whose squares end in the same 20 digits", [quadratic(1, -1, 0, last_twenty_digits)])
+  show_first_from_a_billion()
 
   zeros = [square(0, factored([(2, 40), (5, 40)])), linear(3, 1, Nat.from_u64(7).pow(2))]
   show("Numbers whose squares end in 40 zeros, and whose triples leave 1 by 49", zeros)
