@@ -4,36 +4,90 @@
 // half make its columns, so that a solution is a column minus a row. Both are sorted, so one pass
 // over them tells where every row reaches a given size.
 
-part cells
+part cells, proofs/grid
 
 import big { Nat }
 import random
-import ../arithmetic/naturals { negate_mod, subtract }
-import ./subset_sums { subtract_subsets }
+import ../arithmetic/naturals { is_residue, negate_mod, subtract }
+import ../proofs/divisibility { Number, combination, divides, shifted, small_multiple }
+import ./subset_sums { are_below, are_differences, are_sorted, matches, subtract_subsets, ways }
 
 // A cell is a column minus a row, and those in 0..period are the solutions, each once. The rows are
 // below the period. The columns run through two periods, so that no row has to wrap around.
 pub type Grid { pub readonly period: Nat, rows: List<Nat>, columns: List<Nat> }
+  claim are_sorted(@rows) and are_sorted(@columns)
 
-// `first` and the steps are below the period.
+// How many cells are equal to x.
+pub spec fn Grid.cells_at(self, x: Int) -> Int {
+  @rows.sum(row => copies(@columns, row.value() + x))
+}
+
+// How many cells are below x, including the negative ones.
+pub spec fn Grid.cells_below(self, x: Int) -> Int {
+  @rows.sum(row => rank(@columns, row.value() + x))
+}
+
+spec fn copies(numbers: [Nat], y: Int) -> Int { numbers.count(n => n.value() == y) }
+
+spec fn rank(numbers: [Nat], y: Int) -> Int { numbers.count(n => n.value() < y) }
+
 pub fn Grid.new(first: Nat, steps: [Nat], period: Nat) -> Grid {
+  require first.compare(period) < 0, every step in steps { step.compare(period) < 0 }
+  claim result.period == period
+  claim every x: Number {
+    if 0 <= x.value < period.value() {
+      result.cells_at(x.value) == ways(x.value - first.value(), steps, period.value())
+    }
+  }
+
   half = steps.size / 2
   negated = steps[..half].map(step => negate_mod(step, period))
   rows = subtract_subsets(Nat.zero(), negated, period)
   var columns = subtract_subsets(first, steps[half..], period)
+  spec lower = columns
   columns.append(columns.map(column => column.add(period)))
-  Grid { period, rows, columns }
+  grid = Grid { period, rows, columns }
+  prove every x: Number {
+    if 0 <= x.value < period.value() {
+      grid.cells_at(x.value) == ways(x.value - first.value(), steps, period.value())
+    }
+  } by {
+    grid.has_cells_of(first.value(), steps, negated, lower, x.value)
+  }
+
+  grid
 }
 
 // Returns how many cells are in 0..end.
-pub fn Grid.count_below(self, end: Nat) -> Int { @cut(end).sum() - @cut(Nat.zero()).sum() }
+pub fn Grid.count_below(self, end: Nat) -> Int {
+  claim result == @cells_below(end.value()) - @cells_below(0)
+
+  @cut(end).sum() - @cut(Nat.zero()).sum()
+}
 
 // Returns how many of each row's cells are below the bound, including the negative ones.
 fn Grid.cut(self, bound: Nat) -> List<Int> {
+  claim result.size == @rows.size and result.sum() == @cells_below(bound.value())
+  claim every i, row in @rows { splits_at(@columns, result[i], row.value() + bound.value()) }
+
   var counts = List<Int>(), column = 0
-  for row in @rows {
+  for i, row in @rows {
+    invariant counts.size == i and column == if i == 0 { 0 } else { counts[i - 1] }
+    invariant every j in 0..i {
+      splits_at(@columns, counts[j], @rows[j].value() + bound.value())
+    }
+
+    invariant counts.sum() == @rows[..i].sum(each => rank(@columns, each.value() + bound.value()))
+
     end = row.add(bound)
-    while column < @columns.size and @columns[column].compare(end) < 0 { column += 1 }
+    while column < @columns.size and @columns[column].compare(end) < 0 {
+      invariant 0 <= column <= @columns.size
+        and (column == 0 or @columns[column - 1].value() < end.value())
+
+      column += 1
+    }
+
+    proof split_is_rank(@columns, column, end.value())
     counts.push(column)
   }
 
@@ -42,16 +96,18 @@ fn Grid.cut(self, bound: Nat) -> List<Int> {
 
 // Returns the cell that has n cells before it, counting from 0. It has to be below the period.
 pub fn Grid.cell_at(self, n: Int) -> Nat {
+  claim @cells_at(result.value()) > 0 and @cells_below(result.value()) - @cells_below(0) == n
+
   // This is quickselect. Halving the range of values would take a pass for each bit of the period
   // if the cells are bunched together. The seed only affects the time.
   var rng = random.new(1), low = @cut(Nat.zero()), high = @cut(@period)
-  rank = low.sum() + n
+  wanted = low.sum() + n
   loop {
-    guess = @guess(low, high, rank - low.sum(), edit rng)
+    guess = @guess(low, high, wanted - low.sum(), edit rng)
     cut = @cut(guess)
     below = cut.sum()
-    if below == rank { return guess }
-    if below < rank { low = cut } else { high = cut }
+    if below == wanted { return guess }
+    if below < wanted { low = cut } else { high = cut }
   }
 }
 
@@ -59,12 +115,16 @@ pub fn Grid.cell_at(self, n: Int) -> Nat {
 // exact if the sample has them all. It's never the smallest unless n is 0, so it always rules some
 // cells out.
 fn Grid.guess(self, low: [Int], high: [Int], n: Int, edit rng: random.Rng) -> Nat {
+  claim @cells_at(result.value()) > 0
+
   cells = high.sum() - low.sum()
 
   // At this size, sorting the sample costs a little less than a cut.
   size = min(cells, 16 + @rows.size / 32)
   var sample = List<Nat>(), row = 0, passed = 0
   for i in 0..size {
+    invariant every cell in sample { @cells_at(cell.value()) > 0 }
+
     // Take one at random from each stretch, since even steps could keep landing in one column.
     at = rng.between(i * cells / size, (i + 1) * cells / size - 1)
     while at >= passed + high[row] - low[row] {
@@ -72,9 +132,17 @@ fn Grid.guess(self, low: [Int], high: [Int], n: Int, edit rng: random.Rng) -> Na
       row += 1
     }
 
-    sample.push(subtract(@columns[low[row] + at - passed], @rows[row]))
+    sample.push(@cell(row, low[row] + at - passed))
   }
 
   sample.sort_with((a, b) => a.compare(b) < 0)
   sample[min((n * size).ceil_div(cells), size - 1)]
+}
+
+fn Grid.cell(self, row: Int, column: Int) -> Nat {
+  claim @cells_at(result.value()) > 0
+
+  cell = subtract(@columns[column], @rows[row])
+  prove copies(@columns, @rows[row].value() + cell.value()) > 0
+  cell
 }

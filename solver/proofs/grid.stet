@@ -1,0 +1,157 @@
+// Why a grid's cells are the differences that it's made from, and why a cut counts them.
+
+part of grid
+
+proof fn ways_repeat(x: Int, y: Int, steps: [Nat], period: Int) {
+  require divides(period, x - y)
+  decreases steps.size
+  claim ways(x, steps, period) == ways(y, steps, period)
+
+  if steps.last() is some(step) {
+    ways_repeat(x, y, steps[..steps.size - 1], period)
+    ways_repeat(x + step.value(), y + step.value(), steps[..steps.size - 1], period)
+  } else {
+    shifted(period, x, y, 1, x - y)
+  }
+}
+
+spec fn are_negated(negated: [Nat], steps: [Nat], period: Nat) -> Bool {
+  negated.size == steps.size
+    and every i, step in steps { is_residue(negated[i], -step.value(), period) }
+}
+
+proof fn ways_mirror(x: Int, negated: [Nat], steps: [Nat], period: Nat) {
+  require are_negated(negated, steps, period)
+  decreases steps.size
+  claim ways(-x, negated, period.value()) == ways(x, steps, period.value())
+
+  if steps.last() is some(step) {
+    last = steps.size - 1
+    ways_mirror(x, negated[..last], steps[..last], period)
+    ways_mirror(x + step.value(), negated[..last], steps[..last], period)
+    ways_repeat(-x - step.value(), -x + negated[last].value(), negated[..last], period.value())
+  } else {
+    combination(period.value(), x, -1, -x, 0, 0)
+    combination(period.value(), -x, -1, x, 0, 0)
+  }
+}
+
+spec fn ways_in_rows(rows: [Nat], x: Int, steps: [Nat], period: Int) -> Int {
+  rows.sum(row => ways(row.value() + x, steps, period))
+}
+
+proof fn rows_split(rows: [Nat], x: Int, steps: [Nat], period: Int) {
+  decreases rows.size
+  claim ways_in_rows(rows, x, steps, period) == match steps.last() {
+    some(step) => ways_in_rows(rows, x, steps[..steps.size - 1], period)
+      + ways_in_rows(rows, x + step.value(), steps[..steps.size - 1], period)
+    none => matches(rows, -x, period)
+  }
+
+  if rows.last() is some(row) {
+    rows_split(rows[..rows.size - 1], x, steps, period)
+    combination(period, row.value() + x, -1, -x - row.value(), 0, 0)
+    combination(period, -x - row.value(), -1, row.value() + x, 0, 0)
+  }
+}
+
+// A subset of the steps is a subset of the first half, which is a row, and one of the second.
+proof fn halves_combine(rows: [Nat], x: Int, negated: [Nat], steps: [Nat], period: Nat) {
+  spec half = negated.size
+
+  require half <= steps.size, are_negated(negated, steps[..half], period)
+  require are_differences(rows, 0, negated, period.value())
+  decreases steps.size
+
+  claim ways_in_rows(rows, x, steps[half..], period.value()) == ways(x, steps, period.value())
+
+  rows_split(rows, x, steps[half..], period.value())
+  if half < steps.size {
+    others = steps[..steps.size - 1]
+    prove others[..half] == steps[..half] and others[half..] == steps[half..][..others.size - half]
+    halves_combine(rows, x, negated, others, period)
+    halves_combine(rows, x + steps[others.size].value(), negated, others, period)
+  } else {
+    opposite = Number { value: -x }
+    prove matches(rows, opposite.value, period.value())
+      == ways(opposite.value, negated, period.value())
+    prove steps[..half] == steps
+    ways_mirror(x, negated, steps, period)
+  }
+}
+
+spec fn are_raised(raised: [Nat], numbers: [Nat], period: Nat) -> Bool {
+  raised.size == numbers.size
+    and every i, n in numbers { raised[i].value() == n.value() + period.value() }
+}
+
+// Two periods hold each match of y once.
+proof fn matches_are_copies(numbers: [Nat], raised: [Nat], y: Int, period: Nat) {
+  require are_below(numbers, period),
+    are_raised(raised, numbers, period),
+    0 <= y < 2 * period.value()
+  decreases numbers.size
+  claim copies(numbers, y) + copies(raised, y) == matches(numbers, y, period.value())
+
+  if numbers.last() is some(n) {
+    last = numbers.size - 1
+    matches_are_copies(numbers[..last], raised[..last], y, period)
+    small_multiple(period.value(), y - n.value())
+    small_multiple(period.value(), y - n.value() - period.value())
+    shifted(period.value(), y - n.value(), y - n.value() - period.value(), 1, period.value())
+  }
+}
+
+proof fn Grid.has_cells_of(self, first: Int, steps: [Nat], negated: [Nat], lower: [Nat], x: Int) {
+  spec (half, period) = (negated.size, @period.value())
+
+  require half <= steps.size, are_negated(negated, steps[..half], @period)
+  require are_differences(@rows, 0, negated, period), are_below(@rows, @period)
+  require are_differences(lower, first, steps[half..], period), are_below(lower, @period)
+  require lower.is_prefix_of(@columns), are_raised(@columns[lower.size..], lower, @period)
+  require 0 <= x < period
+
+  claim @cells_at(x) == ways(x - first, steps, period)
+
+  prove @columns == lower + @columns[lower.size..]
+  prove every row in @rows {
+    copies(@columns, row.value() + x) == ways(row.value() + (x - first), steps[half..], period)
+  } by {
+    y = Number { value: row.value() + x }
+    matches_are_copies(lower, @columns[lower.size..], y.value, @period)
+    prove matches(lower, y.value, period) == ways(y.value - first, steps[half..], period)
+  }
+
+  prove @cells_at(x) == ways_in_rows(@rows, x - first, steps[half..], period)
+  halves_combine(@rows, x - first, negated, steps, @period)
+}
+
+// Whether the first `count` numbers are those below y.
+spec fn splits_at(numbers: [Nat], count: Int, y: Int) -> Bool {
+  0 <= count <= numbers.size and every i, n in numbers { (n.value() < y) == (i < count) }
+}
+
+proof fn split_is_rank(numbers: [Nat], count: Int, y: Int) {
+  require splits_at(numbers, count, y)
+  decreases numbers.size
+  claim rank(numbers, y) == count
+
+  if numbers.size > 0 {
+    split_is_rank(numbers[..numbers.size - 1], min(count, numbers.size - 1), y)
+  }
+}
+
+proof fn rank_steps(numbers: [Nat], y: Int) {
+  claim rank(numbers, y + 1) == rank(numbers, y) + copies(numbers, y)
+}
+
+pub proof fn Grid.counts_each_cell(self, x: Int) {
+  claim @cells_below(x + 1) == @cells_below(x) + @cells_at(x)
+
+  prove every row in @rows {
+    rank(@columns, row.value() + (x + 1))
+      == rank(@columns, row.value() + x) + copies(@columns, row.value() + x)
+  } by {
+    rank_steps(@columns, row.value() + x)
+  }
+}
