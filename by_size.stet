@@ -21,40 +21,109 @@ NegativePlace is Shown {
   fn text(self) -> Text { "a place can't be negative, and {@place} is" }
 }
 
+// Whether one of the set's smallest periods has more than 2^40 solutions.
+pub spec fn Solutions.is_over_limit(self) -> Bool { @count_below(@period.value()) > 1 << 40 }
+
+pub spec fn TooManySolutions.is_about(self, set: Solutions) -> Bool {
+  @count.value() == set.count_below(set.period.value()) and @limit.value() == 1 << 40
+}
+
+// How many solutions there are in low..high, found by trying each.
+pub spec fn Solutions.count_in(self, low: Int, high: Int) -> Int {
+  decreases high - low
+  claim result >= 0
+
+  if high <= low { 0 } else { @count_in(low, high - 1) + Int(@contains(high - 1)) }
+}
+
+pub spec fn Solutions.has_none_in(self, low: Int, high: Int) -> Bool {
+  every x: Number { not (low <= x.value < high and @contains(x.value)) }
+}
+
 // Returns the smallest solution that's at or above the bound.
 pub fn Solutions.next(self, bound: any Whole) -> Integer fails TooManySolutions {
+  spec from = bound.as_integer().value()
+
+  claim if @is_sound() { fails == @is_over_limit() }
+  claim if @is_sound() and fails TooManySolutions(refusal) { refusal.is_about(self) }
+  claim if @is_sound() and succeeds {
+    @contains(result.value()) and result.value() >= from and @has_none_in(from, result.value())
+  }
+
   @check_limit()
-  @find(bound.as_integer(), Nat.zero())
+  found = @find(bound.as_integer(), Nat.zero())
+  proof if @is_sound() { @none_counted(from, found.value()) }
+  found
 }
 
 // Returns the largest solution that's at or below the bound.
 pub fn Solutions.previous(self, bound: any Whole) -> Integer fails TooManySolutions {
+  spec to = bound.as_integer().value()
+
+  claim if @is_sound() { fails == @is_over_limit() }
+  claim if @is_sound() and fails TooManySolutions(refusal) { refusal.is_about(self) }
+  claim if @is_sound() and succeeds {
+    @contains(result.value()) and result.value() <= to and @has_none_in(result.value() + 1, to + 1)
+  }
+
   @check_limit()
 
   // It's the last one in the period that ends at the bound.
   start = bound.as_integer().add_int(1).sub(@period.to_integer())
-  @find(start, subtract(@count_per_period(), one()))
+  found = @find(start, subtract(@count_per_period(), one()))
+  proof if @is_sound() { @ends_period(start.value(), found.value()) }
+  found
 }
 
 // Returns the solution at or above the bound that has n solutions before it, counting from the
 // bound. Place 0 is `next`.
 pub fn Solutions.place(self, bound: any Whole, n: any Whole) -> Integer
     fails TooManySolutions | NegativePlace {
+  spec from = bound.as_integer().value()
+  spec wanted = n.as_integer().value()
+
+  claim if @is_sound() { fails == (@is_over_limit() or wanted < 0) }
+  claim if @is_sound() and fails TooManySolutions(refusal) {
+    @is_over_limit() and refusal.is_about(self)
+  }
+
+  claim if @is_sound() and fails NegativePlace(refusal) {
+    not @is_over_limit() and refusal.place.value() == wanted
+  }
+
+  claim if @is_sound() and succeeds { @is_at_place(result.value(), from, wanted) }
+
   @check_limit()
   place = n.as_integer()
-  if place.negative { fail NegativePlace { place } }
+  if place.sign() < 0 { fail NegativePlace { place } }
   @find(bound.as_integer(), place.magnitude)
+}
+
+pub spec fn Solutions.is_at_place(self, x: Int, bound: Int, n: Int) -> Bool {
+  @contains(x) and x >= bound and @count_in(bound, x) == n
 }
 
 // Returns how many solutions have low <= x < high.
 pub fn Solutions.range_count(self, low: any Whole, high: any Whole) -> Nat fails TooManySolutions {
+  claim if @is_sound() { fails == @is_over_limit() }
+  claim if @is_sound() and fails TooManySolutions(refusal) { refusal.is_about(self) }
+  claim if @is_sound() and succeeds {
+    result.value() == @count_in(low.as_integer().value(), high.as_integer().value())
+  }
+
   @check_limit()
   start = low.as_integer()
   width = high.as_integer().sub(start)
   if width.sign() <= 0 { return Nat.zero() }
 
   periods = divide(width.magnitude, @period)
-  rest = @grid_from(start).count_below(periods.remainder)
+  grid = @grid_from(start)
+  rest = grid.count_below(periods.remainder)
+  proof if @is_sound() {
+    @grid_counts(grid, start.value(), Number { value: periods.remainder.value() })
+    @whole_periods(start.value(), periods.remainder.value(), periods.quotient.value())
+  }
+
   periods.quotient.shl(@forks.size).add(Nat.from_u64(u64(rest)))
 }
 
@@ -90,6 +159,10 @@ fn RangeWalk.enter_next_period(edit self) -> Nat {
 }
 
 fn Solutions.check_limit(self) fails TooManySolutions {
+  claim if @is_sound() { fails == @is_over_limit() }
+  claim if @is_sound() and fails TooManySolutions(refusal) { refusal.is_about(self) }
+
+  proof if @is_sound() { @forks_decide_limit() }
   if @forks.size > max_forks {
     fail TooManySolutions { count: @count_per_period(), limit: one().shl(max_forks) }
   }
@@ -98,15 +171,31 @@ fn Solutions.check_limit(self) fails TooManySolutions {
 fn Solutions.count_per_period(self) -> Nat { one().shl(@forks.size) }
 
 fn Solutions.find(self, start: Integer, place: Nat) -> Integer {
+  claim if @is_sound() { @is_at_place(result.value(), start.value(), place.value()) }
+
   periods = divide(place, @count_per_period())
-  rest = periods.remainder.to_integer().to_int() else panic("the set is within the limit")
-  distance = periods.quotient.mul(@period).add(@grid_from(start).cell_at(rest))
-  start.add(distance.to_integer())
+  rest = Int(periods.remainder.to_u64() else panic("the set is within the limit"))
+  grid = @grid_from(start)
+  cell = grid.cell_at(rest)
+  proof if @is_sound() {
+    @grid_places(grid, start.value(), Number { value: cell.value() }, rest)
+    @whole_periods(start.value(), cell.value(), periods.quotient.value())
+  }
+
+  start.add(periods.quotient.mul(@period).add(cell).to_integer())
 }
 
 // Returns a grid of how far each solution is from `start`, for the period that begins there.
 fn Solutions.grid_from(self, start: Integer) -> Grid {
+  claim if @is_sound() { @fills(result, start.value()) }
+
   walk = @walk()
   first = reduce_signed(walk.offset.to_integer().sub(start), @period)
-  Grid(first, List.filled_by(@forks.size, i => walk.first_crossing(i)), @period)
+  crossings = List.filled_by(@forks.size, i => walk.first_crossing(i))
+  grid = Grid(first, crossings, @period)
+  proof if @is_sound() {
+    @crossings_fill(grid, start.value(), walk.offset.value(), first.value(), crossings)
+  }
+
+  grid
 }

@@ -11,7 +11,7 @@
 
 pub module
 
-part conditions, solutions, by_size, proofs/solve, proofs/count, proofs/walk
+part conditions, solutions, by_size, proofs/solve, proofs/count, proofs/walk, proofs/by_size
 
 import big { Integer, Nat }
 import ./arithmetic/naturals {
@@ -32,8 +32,9 @@ import ./proofs/primality {
 import ./solver/classes {
   Class, common_member, common_period, intersect, is_in, is_in_all, is_in_any, solve_linear, solves,
 }
-import ./solver/grid { Cells, Grid }
+import ./solver/grid { Cells, Grid, ways_repeat }
 import ./solver/prime_powers { PrimePower, are_roots, quadratic_roots }
+import ./solver/subset_sums { ways }
 import ./solver/system {
   Conflict, Description, Fork, LinearPart, PrimePart, System, are_free, ascend,
 }

@@ -229,7 +229,7 @@ fn Walk.cross(edit self, index: Int) {
 
 // A walk begins on each fork's low side.
 fn Walk.first_crossing(self, index: Int) -> Nat {
-  claim if @is_sound() and index == @crossings.size {
+  claim if @is_sound() and index >= @crossings.size {
     @set.is_crossing(index, result.value(), @offset.value())
   }
 
@@ -238,7 +238,7 @@ fn Walk.first_crossing(self, index: Int) -> Nat {
   gap = subtract_mod(fork.low, fork.high, fork.modulus)
   pieces = [others, Class.around(gap, fork.modulus)]
   crossing = join(pieces, proof_only(@period))
-  proof if @is_sound() and index == @crossings.size {
+  proof if @is_sound() and index >= @crossings.size {
     @set.crosses_from_low(index, crossing, @offset.value(), pieces, gap.value())
   }
 

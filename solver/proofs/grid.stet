@@ -2,7 +2,7 @@
 
 part of grid
 
-proof fn ways_repeat(x: Int, y: Int, steps: [Nat], period: Int) {
+pub proof fn ways_repeat(x: Int, y: Int, steps: [Nat], period: Int) {
   require divides(period, x - y)
   decreases steps.size
   claim ways(x, steps, period) == ways(y, steps, period)
@@ -153,5 +153,16 @@ pub proof fn Grid.counts_each_cell(self, x: Int) {
       == rank(@columns, row.value() + x) + copies(@columns, row.value() + x)
   } by {
     rank_steps(@columns, row.value() + x)
+  }
+}
+
+pub proof fn Grid.counts_ascend(self, x: Int, y: Int) {
+  require x <= y
+  decreases y - x
+  claim @cells_below(x) <= @cells_below(y)
+
+  if x < y {
+    @counts_ascend(x, y - 1)
+    @counts_each_cell(y - 1)
   }
 }

@@ -1,0 +1,224 @@
+// Why a set's grid has just its solutions, and why one period tells about all of them.
+
+part of congruence
+
+proof fn Solutions.counts_from_zero(self, n: Int) {
+  decreases n
+  claim @count_in(0, n) == @count_below(n)
+
+  if n > 0 { @counts_from_zero(n - 1) }
+}
+
+proof fn Solutions.counts_add(self, low: Int, middle: Int, high: Int) {
+  require low <= middle <= high
+  decreases high - middle
+  claim @count_in(low, high) == @count_in(low, middle) + @count_in(middle, high)
+
+  if middle < high { @counts_add(low, middle, high - 1) }
+}
+
+proof fn Solutions.counts_member(self, low: Int, x: Int, high: Int) {
+  require low <= x < high, @contains(x)
+  claim @count_in(low, high) > @count_in(low, x)
+
+  @counts_add(low, x + 1, high)
+}
+
+proof fn Solutions.period_slides(self, start: Int) {
+  spec period = @period.value()
+
+  require @is_sound()
+
+  claim @count_in(start + 1, start + 1 + period) == @count_in(start, start + period)
+
+  @counts_add(start, start + 1, start + 1 + period)
+  @repeats(start + period, start)
+  prove @count_in(start, start + 1) == Int(@contains(start))
+}
+
+// A period has as many solutions wherever it begins.
+proof fn Solutions.each_period(self, start: Int) {
+  require @is_sound()
+  decreases start.abs()
+  claim @count_in(start, start + @period.value()) == big.power(2, @forks.size)
+
+  if start == 0 {
+    forks_double(@fixed.residue.value(), @fixed.modulus.value(), @forks, 1, @period.value())
+    @is_tallied(@period.value())
+    @counts_from_zero(@period.value())
+  } else if start > 0 {
+    @each_period(start - 1)
+    @period_slides(start - 1)
+  } else {
+    @each_period(start + 1)
+    @period_slides(start)
+  }
+}
+
+proof fn Solutions.whole_periods(self, start: Int, rest: Int, periods: Int) {
+  spec end = start + rest + periods * @period.value()
+
+  require @is_sound(), rest >= 0, periods >= 0
+  decreases periods
+
+  claim @count_in(start, end)
+    == @count_in(start, start + rest) + periods * big.power(2, @forks.size)
+  claim @contains(end) == @contains(start + rest)
+
+  if periods > 0 {
+    @whole_periods(start, rest, periods - 1)
+    @each_period(end - @period.value())
+    @counts_add(start, end - @period.value(), end)
+    @repeats(end, end - @period.value())
+  }
+}
+
+proof fn powers_of_two_ascend(small: Int, large: Int) {
+  require 0 <= small <= large
+  decreases large
+  claim big.power(2, small) <= big.power(2, large)
+
+  if small < large { powers_of_two_ascend(small, large - 1) }
+}
+
+proof fn Solutions.forks_decide_limit(self) {
+  require @is_sound()
+  claim @count_below(@period.value()) == big.power(2, @forks.size)
+  claim @is_over_limit() == (@forks.size > 40) and big.power(2, 40) == 1 << 40
+
+  @each_period(0)
+  @counts_from_zero(@period.value())
+  prove big.power(2, 40) == 1 << 40 by { unfold big.power(2, 40) 41 }
+  if @forks.size > 40 {
+    powers_of_two_ascend(41, @forks.size)
+  } else {
+    powers_of_two_ascend(@forks.size, 40)
+  }
+}
+
+// Whether x is a solution that's on the low side of each fork from this one on.
+spec fn Solutions.is_low_from(self, index: Int, x: Int) -> Bool {
+  @contains(x) and every i, fork in @forks { i < index or is_low(fork, x) }
+}
+
+// Adding a fork's crossing takes its high side to its low one, and changes nothing else.
+proof fn Solutions.crossing_splits(self, index: Int, crossing: Int, first: Int, x: Int) {
+  require @is_sound(), @is_low_from(0, first), @is_crossing(index, crossing, first)
+  claim Int(@is_low_from(index + 1, x))
+    == Int(@is_low_from(index, x)) + Int(@is_low_from(index, x + crossing))
+
+  fork = @forks[index]
+  (q, low, high) = (fork.modulus.value(), fork.low.value(), fork.high.value())
+  prove divides(q, first - crossing - high) and divides(q, first - low)
+  combination(q, crossing + high - low, 1, first - low, -1, first - crossing - high)
+  shifted(q, x + crossing - low, x - high, 1, crossing + high - low)
+  sides_differ(fork, x)
+  @fixed.compare_members(x + crossing, x)
+  prove every i, other in @forks {
+    i == index
+      or (other.has(x + crossing) == other.has(x)
+        and is_low(other, x + crossing) == is_low(other, x))
+  } by {
+    same_side(other, x + crossing, x)
+  }
+}
+
+// Each solution is the first one minus just one subset of the crossings.
+proof fn Solutions.one_way_each(self, first: Int, crossings: [Nat], x: Int) {
+  require @is_sound(), @is_low_from(0, first)
+  require every i, crossing in crossings { @is_crossing(i, crossing.value(), first) }
+  decreases crossings.size
+  claim ways(x - first, crossings, @period.value()) == Int(@is_low_from(crossings.size, x))
+
+  if crossings.last() is some(crossing) {
+    others = crossings[..crossings.size - 1]
+    @one_way_each(first, others, x)
+    @one_way_each(first, others, x + crossing.value())
+    @crossing_splits(others.size, crossing.value(), first, x)
+  } else {
+    if divides(@period.value(), x - first) { @repeats(x, first) }
+    if @contains(x) { @sides_decide(x, first) }
+  }
+}
+
+// Whether the cells in 0..period are how far each solution is from `start`, once each.
+spec fn Solutions.fills(self, grid: Grid, start: Int) -> Bool {
+  grid.period == @period and every x: Number {
+    if 0 <= x.value < @period.value() { grid.cells_at(x.value) == Int(@contains(start + x.value)) }
+  }
+}
+
+proof fn Solutions.crossings_fill(
+  self,
+  grid: Grid,
+  start: Int,
+  offset: Int,
+  first: Int,
+  crossings: [Nat],
+) {
+  spec period = @period.value()
+
+  require @is_sound(), @is_low_from(0, offset), divides(period, offset - start - first)
+  require crossings.size == @forks.size, grid.period == @period
+  require every i, crossing in crossings { @is_crossing(i, crossing.value(), offset) }
+  require every x: Number {
+    if 0 <= x.value < period {
+      grid.cells_at(x.value) == ways(x.value - first, crossings, period)
+    }
+  }
+
+  claim @fills(grid, start)
+
+  prove every x: Number {
+    if 0 <= x.value < period { grid.cells_at(x.value) == Int(@contains(start + x.value)) }
+  } by {
+    ways_repeat(x.value - first, start + x.value - offset, crossings, period)
+    @one_way_each(offset, crossings, start + x.value)
+  }
+}
+
+proof fn Solutions.grid_counts(self, grid: Grid, start: Int, end: Number) {
+  require @fills(grid, start), 0 <= end.value <= @period.value()
+  decreases end.value
+  claim grid.cells_below(end.value) - grid.cells_below(0) == @count_in(start, start + end.value)
+
+  if end.value > 0 {
+    last = Number { value: end.value - 1 }
+    @grid_counts(grid, start, last)
+    grid.counts_each_cell(last.value)
+  }
+}
+
+proof fn Solutions.grid_places(self, grid: Grid, start: Int, cell: Number, n: Int) {
+  require @is_sound(), @fills(grid, start), cell.value >= 0, n < big.power(2, @forks.size)
+  require grid.cells_at(cell.value) > 0, grid.cells_below(cell.value) - grid.cells_below(0) == n
+  claim @contains(start + cell.value) and @count_in(start, start + cell.value) == n
+
+  @each_period(start)
+  @grid_counts(grid, start, Number { value: @period.value() })
+  if cell.value >= @period.value() { grid.counts_ascend(@period.value(), cell.value) }
+  @grid_counts(grid, start, cell)
+}
+
+proof fn Solutions.none_counted(self, low: Int, high: Int) {
+  require @count_in(low, high) == 0
+  claim @has_none_in(low, high)
+
+  prove every x: Number { not (low <= x.value < high and @contains(x.value)) } by {
+    if low <= x.value < high and @contains(x.value) { @counts_member(low, x.value, high) }
+  }
+}
+
+proof fn Solutions.ends_period(self, start: Int, last: Int) {
+  spec end = start + @period.value()
+
+  require @is_sound(), start <= last, @contains(last)
+  require @count_in(start, last) == big.power(2, @forks.size) - 1
+
+  claim last < end and @has_none_in(last + 1, end)
+
+  @each_period(start)
+  if last >= end { @counts_add(start, end, last) }
+  @counts_add(start, last + 1, end)
+  @none_counted(last + 1, end)
+}
