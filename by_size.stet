@@ -130,32 +130,93 @@ pub fn Solutions.range_count(self, low: any Whole, high: any Whole) -> Nat fails
 // Goes through the solutions that have low <= x < high, in ascending order.
 pub fn Solutions.range_walk(self, low: any Whole, high: any Whole) -> RangeWalk
     fails TooManySolutions {
+  spec from = low.as_integer().value()
+  spec to = high.as_integer().value()
+
+  claim if @is_sound() { fails == @is_over_limit() }
+  claim if @is_sound() and fails TooManySolutions(refusal) { refusal.is_about(self) }
+  claim if @is_sound() and succeeds {
+    result.is_sound() and every x: Number {
+      result.has_ahead(x.value) == (@contains(x.value) and from <= x.value < to)
+    }
+  }
+
   @check_limit()
   start = low.as_integer()
-  RangeWalk { cells: Cells(@grid_from(start)), start, high: high.as_integer() }
+  cells = Cells(@grid_from(start))
+  walk = RangeWalk { set: proof_only(self), cells, start, high: high.as_integer() }
+  proof if @is_sound() { walk.begins() }
+  walk
 }
 
 // An iterator that works out each solution in a range as it's asked for.
 pub type RangeWalk {
+  set: ProofOnly<Solutions>,
   // How far the solutions that are left in the current period are from its start.
   cells: Cells,
   start: Integer,
   high: Integer,
 }
 
+// Whether the walk has yet to give x.
+pub spec fn RangeWalk.has_ahead(self, x: Int) -> Bool {
+  @set.contains(x)
+    and @start.value() <= x < @high.value()
+    and (x >= @start.value() + @set.period.value() or @cells.left_at(x - @start.value()) > 0)
+}
+
+// What `next` relies on, and keeps true.
+pub spec fn RangeWalk.is_sound(self) -> Bool {
+  @set.is_sound() and @set.fills(@cells.grid, @start.value()) and every x: Number {
+    if 0 <= x.value < @set.period.value() {
+      @cells.left_at(x.value) <= @cells.grid.cells_at(x.value)
+    }
+  }
+}
+
 pub RangeWalk is Iterator {
   fn next(edit self) -> Integer? {
-    cell = @cells.pop() else @enter_next_period()
+    // It gives the smallest of the solutions that were ahead, and leaves just the others there.
+    claim if (old self).is_sound() and result is some(given) {
+      (old self).has_ahead(given.value()) and every x: Number {
+        @has_ahead(x.value) == ((old self).has_ahead(x.value) and x.value != given.value())
+          and (x.value > given.value() or not @has_ahead(x.value))
+      }
+    }
+
+    // It only ends when there are none.
+    claim if (old self).is_sound() and result is none {
+      every x: Number {
+        not (old self).has_ahead(x.value) and not @has_ahead(x.value)
+      }
+    }
+
+    claim if (old self).is_sound() { @is_sound() }
+
+    if @cells.is_empty() { @enter_next_period() }
+
+    spec before = self
+    cell = @cells.pop()
+    proof if (old self).is_sound() { @has_passed(before, Number { value: cell.value() }) }
     solution = @start.add(cell.to_integer())
     if solution.compare(@high) < 0 { solution } else { none }
   }
 }
 
-// Returns the first cell of that period.
-fn RangeWalk.enter_next_period(edit self) -> Nat {
+fn RangeWalk.enter_next_period(edit self) {
+  proved require every x: Number { @cells.left_at(x.value) == 0 }
+  claim if (old self).is_sound() {
+    @is_sound() and every x: Number { @has_ahead(x.value) == (old self).has_ahead(x.value) }
+  }
+
+  proof if @is_sound() {
+    @has_ended_period()
+    @set.fills_next(@cells.grid, @start.value())
+  }
+
   @start = @start.add(@cells.grid.period.to_integer())
   @cells.restart()
-  @cells.pop() else panic("every period has a solution")
+  proof if (old self).is_sound() { @begins() }
 }
 
 fn Solutions.check_limit(self) fails TooManySolutions {

@@ -2,8 +2,8 @@
 
 import big { Integer, Nat }
 import ./congruence {
-  BadModulus, Condition, Factored, Solutions, Whole, factored, linear, quadratic, remainder, solve,
-  square,
+  BadModulus, Condition, Factored, Solutions, TooManySolutions, Whole, factored, linear, quadratic,
+  remainder, solve, square,
 }
 import ./proofs/divisibility { Number }
 import ./proofs/primality { is_truly_prime }
@@ -90,5 +90,54 @@ pub fn walk_to_the_end(set: Solutions) -> List<Nat> {
 }
 
 pub spec fn is_listed(x: Int, list: [Nat]) -> Bool {
+  any n in list { n.value() == x }
+}
+
+// A whole range walk lists just the solutions in the range, strictly ascending, and has as many as
+// `range_count` is proved to count.
+pub fn walk_a_range(set: Solutions, low: Integer, high: Integer) -> List<Integer>
+    fails TooManySolutions {
+  proved require set.is_sound()
+  claim fails == set.is_over_limit()
+  claim if succeeds {
+    every x: Number {
+      is_among(x.value, result) == (set.contains(x.value) and low.value() <= x.value < high.value())
+    }
+  }
+
+  claim if succeeds {
+    every i in 1..result.size { result[i - 1].value() < result[i].value() }
+  }
+
+  claim if succeeds { result.size == set.count_in(low.value(), high.value()) }
+
+  var walk = set.range_walk(low, high), found = List<Integer>()
+  loop {
+    // The walk has given the solutions below `from`, and has the others ahead.
+    spec from = if found.size == 0 { low.value() } else { found[found.size - 1].value() + 1 }
+
+    invariant walk.is_sound()
+    invariant low.value() <= from <= max(low.value(), high.value())
+      and found.size == set.count_in(low.value(), from)
+    invariant every i in 1..found.size { found[i - 1].value() < found[i].value() }
+    invariant every x: Number {
+      is_among(x.value, found) == (set.contains(x.value) and low.value() <= x.value < from)
+    }
+
+    invariant every x: Number {
+      walk.has_ahead(x.value) == (set.contains(x.value) and from <= x.value < high.value())
+    }
+
+    next = walk.next() else {
+      proof if from <= high.value() { set.gap_adds_none(low.value(), from, high.value()) }
+      return found
+    }
+
+    proof set.gap_adds_none(low.value(), from, next.value())
+    found.push(next)
+  }
+}
+
+pub spec fn is_among(x: Int, list: [Integer]) -> Bool {
   any n in list { n.value() == x }
 }

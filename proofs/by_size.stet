@@ -222,3 +222,72 @@ proof fn Solutions.ends_period(self, start: Int, last: Int) {
   @counts_add(start, last + 1, end)
   @none_counted(last + 1, end)
 }
+
+proof fn Solutions.fills_next(self, grid: Grid, start: Int) {
+  spec next = start + @period.value()
+
+  require @is_sound(), @fills(grid, start)
+
+  claim @fills(grid, next)
+
+  prove every x: Number { @contains(next + x.value) == @contains(start + x.value) } by {
+    @repeats(next + x.value, start + x.value)
+  }
+}
+
+// A walk at the start of a period has every solution from there to its end ahead.
+proof fn RangeWalk.begins(self) {
+  require @set.is_sound(), @set.fills(@cells.grid, @start.value()), @cells.is_full()
+  claim @is_sound()
+  claim every x: Number {
+    @has_ahead(x.value) == (@set.contains(x.value) and @start.value() <= x.value < @high.value())
+  } by {
+    cell = Number { value: x.value - @start.value() }
+    prove if 0 <= cell.value < @set.period.value() {
+      @cells.left_at(cell.value) == Int(@set.contains(@start.value() + cell.value))
+    }
+  }
+}
+
+proof fn RangeWalk.has_ended_period(self) {
+  spec next = @start.value() + @set.period.value()
+
+  require every x: Number { @cells.left_at(x.value) == 0 }
+
+  claim every x: Number {
+    @has_ahead(x.value) == (@set.contains(x.value) and next <= x.value < @high.value())
+  } by {
+    cell = Number { value: x.value - @start.value() }
+    prove @cells.left_at(cell.value) == 0
+  }
+}
+
+proof fn RangeWalk.has_passed(self, before: RangeWalk, cell: Number) {
+  spec solution = @start.value() + cell.value
+
+  require before.is_sound(), @set == before.set, @start == before.start, @high == before.high
+  require @cells.follow(before.cells, cell.value)
+
+  claim @is_sound() and before.has_ahead(solution) == (solution < @high.value())
+  claim every x: Number {
+    before.has_ahead(x.value) == (@has_ahead(x.value) or x.value == solution < @high.value())
+      and (x.value > solution or not @has_ahead(x.value))
+  } by {
+    other = Number { value: x.value - @start.value() }
+    prove if other.value < @set.period.value() {
+      before.cells.left_at(other.value)
+        == @cells.left_at(other.value) + Int(other.value == cell.value)
+    }
+  }
+}
+
+pub proof fn Solutions.gap_adds_none(self, low: Int, from: Int, to: Int) {
+  require low <= from <= to, @has_none_in(from, to)
+  decreases to - from
+  claim @count_in(low, to) == @count_in(low, from)
+
+  if from < to {
+    last = Number { value: to - 1 }
+    @gap_adds_none(low, from, last.value)
+  }
+}

@@ -4,7 +4,7 @@
 // half make its columns, so that a solution is a column minus a row. Both are sorted, so one pass
 // over them tells where every row reaches a given size.
 
-part cells, proofs/grid
+part cells, proofs/grid, proofs/cells
 
 import big { Nat }
 import random
