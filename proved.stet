@@ -2,8 +2,8 @@
 
 import big { Integer, Nat }
 import ./congruence {
-  BadModulus, Condition, Factored, Solutions, TooManySolutions, Whole, factored, linear, quadratic,
-  remainder, solve, square,
+  BadModulus, Condition, Factored, NegativePlace, Solutions, TooManySolutions, Whole, factored,
+  linear, quadratic, remainder, solve, square,
 }
 import ./proofs/divisibility { Number }
 import ./proofs/primality { is_truly_prime }
@@ -140,4 +140,29 @@ pub fn walk_a_range(set: Solutions, low: Integer, high: Integer) -> List<Integer
 
 pub spec fn is_among(x: Int, list: [Integer]) -> Bool {
   any n in list { n.value() == x }
+}
+
+// No solution is skipped: each has a place, which is the count of the range up to it.
+pub fn find_by_count(set: Solutions, bound: Integer, x: Integer) -> Integer
+    fails TooManySolutions | NegativePlace {
+  proved require set.is_sound() and set.contains(x.value()) and bound.value() <= x.value()
+  claim if not set.is_over_limit() { succeeds and result.value() == x.value() }
+
+  found = set.place(bound, set.range_count(bound, x).to_integer())
+  proof if found.value() < x.value() { set.counts_member(bound.value(), found.value(), x.value()) }
+  proof if found.value() > x.value() { set.counts_member(bound.value(), x.value(), found.value()) }
+  found
+}
+
+// Previous and Next are the solutions on either side of a bound, with none in between.
+pub fn neighbors(set: Solutions, bound: Integer) -> (Integer, Integer) fails TooManySolutions {
+  proved require set.is_sound()
+  claim if succeeds {
+    set.contains(result.0.value()) and set.contains(result.1.value())
+  }
+
+  claim if succeeds { result.0.value() <= bound.value() <= result.1.value() }
+  claim if succeeds { set.has_none_in(result.0.value() + 1, result.1.value()) }
+
+  (set.previous(bound), set.next(bound))
 }

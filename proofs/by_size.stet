@@ -17,7 +17,7 @@ proof fn Solutions.counts_add(self, low: Int, middle: Int, high: Int) {
   if middle < high { @counts_add(low, middle, high - 1) }
 }
 
-proof fn Solutions.counts_member(self, low: Int, x: Int, high: Int) {
+pub proof fn Solutions.counts_member(self, low: Int, x: Int, high: Int) {
   require low <= x < high, @contains(x)
   claim @count_in(low, high) > @count_in(low, x)
 
