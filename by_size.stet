@@ -145,6 +145,8 @@ pub fn Solutions.range_walk(self, low: any Whole, high: any Whole) -> RangeWalk
   start = low.as_integer()
   cells = Cells(@grid_from(start))
   walk = RangeWalk { set: proof_only(self), cells, start, high: high.as_integer() }
+
+  // With all of its first period's cells left, it has the whole range ahead.
   proof if @is_sound() { walk.begins() }
   walk
 }
@@ -216,6 +218,8 @@ fn RangeWalk.enter_next_period(edit self) {
 
   @start = @start.add(@cells.grid.period.to_integer())
   @cells.restart()
+
+  // It's now like a new walk that begins here.
   proof if (old self).is_sound() { @begins() }
 }
 

@@ -116,10 +116,8 @@ pub fn walk_a_range(set: Solutions, low: Integer, high: Integer) -> List<Integer
     // The walk has given the solutions below `from`, and has the others ahead.
     spec from = if found.size == 0 { low.value() } else { found[found.size - 1].value() + 1 }
 
-    invariant walk.is_sound()
     invariant low.value() <= from <= max(low.value(), high.value())
       and found.size == set.count_in(low.value(), from)
-    invariant every i in 1..found.size { found[i - 1].value() < found[i].value() }
     invariant every x: Number {
       is_among(x.value, found) == (set.contains(x.value) and low.value() <= x.value < from)
     }

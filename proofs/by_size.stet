@@ -2,13 +2,6 @@
 
 part of congruence
 
-proof fn Solutions.counts_from_zero(self, n: Int) {
-  decreases n
-  claim @count_in(0, n) == @count_below(n)
-
-  if n > 0 { @counts_from_zero(n - 1) }
-}
-
 proof fn Solutions.counts_add(self, low: Int, middle: Int, high: Int) {
   require low <= middle <= high
   decreases high - middle
@@ -21,6 +14,7 @@ pub proof fn Solutions.counts_member(self, low: Int, x: Int, high: Int) {
   require low <= x < high, @contains(x)
   claim @count_in(low, high) > @count_in(low, x)
 
+  // Split the range just after x.
   @counts_add(low, x + 1, high)
 }
 
@@ -31,9 +25,8 @@ proof fn Solutions.period_slides(self, start: Int) {
 
   claim @count_in(start + 1, start + 1 + period) == @count_in(start, start + period)
 
-  @counts_add(start, start + 1, start + 1 + period)
+  // The integer that comes in at the top is a solution just when the one that drops out is.
   @repeats(start + period, start)
-  prove @count_in(start, start + 1) == Int(@contains(start))
 }
 
 // A period has as many solutions wherever it begins.
@@ -45,7 +38,6 @@ proof fn Solutions.each_period(self, start: Int) {
   if start == 0 {
     forks_double(@fixed.residue.value(), @fixed.modulus.value(), @forks, 1, @period.value())
     @is_tallied(@period.value())
-    @counts_from_zero(@period.value())
   } else if start > 0 {
     @each_period(start - 1)
     @period_slides(start - 1)
@@ -87,13 +79,8 @@ proof fn Solutions.forks_decide_limit(self) {
   claim @is_over_limit() == (@forks.size > 40) and big.power(2, 40) == 1 << 40
 
   @each_period(0)
-  @counts_from_zero(@period.value())
   prove big.power(2, 40) == 1 << 40 by { unfold big.power(2, 40) 41 }
-  if @forks.size > 40 {
-    powers_of_two_ascend(41, @forks.size)
-  } else {
-    powers_of_two_ascend(@forks.size, 40)
-  }
+  if @forks.size > 40 { powers_of_two_ascend(41, @forks.size) }
 }
 
 // Whether x is a solution that's on the low side of each fork from this one on.
@@ -203,10 +190,6 @@ proof fn Solutions.grid_places(self, grid: Grid, start: Int, cell: Number, n: In
 proof fn Solutions.none_counted(self, low: Int, high: Int) {
   require @count_in(low, high) == 0
   claim @has_none_in(low, high)
-
-  prove every x: Number { not (low <= x.value < high and @contains(x.value)) } by {
-    if low <= x.value < high and @contains(x.value) { @counts_member(low, x.value, high) }
-  }
 }
 
 proof fn Solutions.ends_period(self, start: Int, last: Int) {
@@ -218,7 +201,6 @@ proof fn Solutions.ends_period(self, start: Int, last: Int) {
   claim last < end and @has_none_in(last + 1, end)
 
   @each_period(start)
-  if last >= end { @counts_add(start, end, last) }
   @counts_add(start, last + 1, end)
   @none_counted(last + 1, end)
 }
@@ -241,11 +223,6 @@ proof fn RangeWalk.begins(self) {
   claim @is_sound()
   claim every x: Number {
     @has_ahead(x.value) == (@set.contains(x.value) and @start.value() <= x.value < @high.value())
-  } by {
-    cell = Number { value: x.value - @start.value() }
-    prove if 0 <= cell.value < @set.period.value() {
-      @cells.left_at(cell.value) == Int(@set.contains(@start.value() + cell.value))
-    }
   }
 }
 
@@ -272,12 +249,6 @@ proof fn RangeWalk.has_passed(self, before: RangeWalk, cell: Number) {
   claim every x: Number {
     before.has_ahead(x.value) == (@has_ahead(x.value) or x.value == solution < @high.value())
       and (x.value > solution or not @has_ahead(x.value))
-  } by {
-    other = Number { value: x.value - @start.value() }
-    prove if other.value < @set.period.value() {
-      before.cells.left_at(other.value)
-        == @cells.left_at(other.value) + Int(other.value == cell.value)
-    }
   }
 }
 

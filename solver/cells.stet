@@ -92,10 +92,7 @@ fn Grid.first_cursors(self) -> Heap<Cursor> {
     if @cursor_at(row, column) is some(cursor) { cursors.push(cursor) }
   }
 
-  spec unordered = cursors
-  heap = Heap.of(cursors, is_lower)
-  proof @in_any_order(heap.items(), unordered)
-  heap
+  Heap.of(cursors, is_lower)
 }
 
 // Returns none if the row has no more cells below the period.

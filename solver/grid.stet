@@ -77,15 +77,9 @@ fn Grid.cut(self, bound: Nat) -> List<Int> {
       splits_at(@columns, counts[j], @rows[j].value() + bound.value())
     }
 
-    invariant counts.sum() == @rows[..i].sum(each => rank(@columns, each.value() + bound.value()))
-
+    // The rows ascend, so each one's cut is at or after the last one's.
     end = row.add(bound)
-    while column < @columns.size and @columns[column].compare(end) < 0 {
-      invariant 0 <= column <= @columns.size
-        and (column == 0 or @columns[column - 1].value() < end.value())
-
-      column += 1
-    }
+    while column < @columns.size and @columns[column].compare(end) < 0 { column += 1 }
 
     proof split_is_rank(@columns, column, end.value())
     counts.push(column)
@@ -142,7 +136,5 @@ fn Grid.guess(self, low: [Int], high: [Int], n: Int, edit rng: random.Rng) -> Na
 fn Grid.cell(self, row: Int, column: Int) -> Nat {
   claim @cells_at(result.value()) > 0
 
-  cell = subtract(@columns[column], @rows[row])
-  prove copies(@columns, @rows[row].value() + cell.value()) > 0
-  cell
+  subtract(@columns[column], @rows[row])
 }

@@ -46,6 +46,8 @@ pub fn subtract_subsets(first: Nat, steps: [Nat], period: Nat) -> List<Nat> {
   var found = [first].list()
   for i, step in steps {
     invariant are_sorted(found) and are_below(found, period)
+
+    // It has one number for each subset of the steps so far.
     invariant are_differences(found, first.value(), steps[..i], period.value())
 
     spec before = found

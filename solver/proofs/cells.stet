@@ -32,11 +32,6 @@ proof fn Grid.row_begins(self, row: Int, column: Int) {
   claim every x: Number {
     x.value < 0
       or @rest_of_row(row, column, x.value) == copies(@columns, @rows[row].value() + x.value)
-  } by {
-    if x.value >= 0 {
-      prove copies(@columns[..column], @rows[row].value() + x.value) == 0
-      prove @columns == @columns[..column] + @columns[column..]
-    }
   }
 }
 
@@ -48,15 +43,6 @@ proof fn Grid.row_steps(self, cursor: Cursor, x: Int) {
   claim @rest_of_row(row, column, x)
     == @rest_of_row(row, column + 1, x) + Int(x == cursor.cell.value())
   claim x >= cursor.cell.value() or @rest_of_row(row, column, x) == 0
-
-  prove @columns[column..] == [@columns[column]] + @columns[column + 1..]
-}
-
-proof fn Grid.in_any_order(self, cursors: [Cursor], others: [Cursor]) {
-  require is_permutation(cursors, others)
-  claim every x: Number {
-    @cells_from(cursors, x.value) == @cells_from(others, x.value)
-  }
 }
 
 proof fn Grid.one_more_cursor(self, cursors: [Cursor], others: [Cursor], added: Cursor) {
@@ -65,8 +51,6 @@ proof fn Grid.one_more_cursor(self, cursors: [Cursor], others: [Cursor], added: 
     @cells_from(cursors, x.value)
       == @cells_from(others, x.value) + @rest_of_row(added.row, added.column, x.value)
   }
-
-  @in_any_order(cursors, others + [added])
 }
 
 proof fn Grid.lowest_leaves(self, cursors: [Cursor], others: [Cursor], lowest: Cursor) {
@@ -83,13 +67,5 @@ proof fn Grid.lowest_leaves(self, cursors: [Cursor], others: [Cursor], lowest: C
 
   claim every x: Number {
     x.value >= lowest.cell.value() or @cells_from(cursors, x.value) == 0
-  } by {
-    if x.value < lowest.cell.value() {
-      prove every cursor in cursors { @rest_of_row(cursor.row, cursor.column, x.value) == 0 } by {
-        @row_steps(cursor, x.value)
-      }
-    }
   }
-
-  @one_more_cursor(cursors, others, lowest)
 }

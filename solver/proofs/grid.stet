@@ -10,8 +10,6 @@ pub proof fn ways_repeat(x: Int, y: Int, steps: [Nat], period: Int) {
   if steps.last() is some(step) {
     ways_repeat(x, y, steps[..steps.size - 1], period)
     ways_repeat(x + step.value(), y + step.value(), steps[..steps.size - 1], period)
-  } else {
-    shifted(period, x, y, 1, x - y)
   }
 }
 
@@ -30,9 +28,6 @@ proof fn ways_mirror(x: Int, negated: [Nat], steps: [Nat], period: Nat) {
     ways_mirror(x, negated[..last], steps[..last], period)
     ways_mirror(x + step.value(), negated[..last], steps[..last], period)
     ways_repeat(-x - step.value(), -x + negated[last].value(), negated[..last], period.value())
-  } else {
-    combination(period.value(), x, -1, -x, 0, 0)
-    combination(period.value(), -x, -1, x, 0, 0)
   }
 }
 
@@ -48,11 +43,7 @@ proof fn rows_split(rows: [Nat], x: Int, steps: [Nat], period: Int) {
     none => matches(rows, -x, period)
   }
 
-  if rows.last() is some(row) {
-    rows_split(rows[..rows.size - 1], x, steps, period)
-    combination(period, row.value() + x, -1, -x - row.value(), 0, 0)
-    combination(period, -x - row.value(), -1, row.value() + x, 0, 0)
-  }
+  if rows.last() is some(row) { rows_split(rows[..rows.size - 1], x, steps, period) }
 }
 
 // A subset of the steps is a subset of the first half, which is a row, and one of the second.
@@ -68,14 +59,9 @@ proof fn halves_combine(rows: [Nat], x: Int, negated: [Nat], steps: [Nat], perio
   rows_split(rows, x, steps[half..], period.value())
   if half < steps.size {
     others = steps[..steps.size - 1]
-    prove others[..half] == steps[..half] and others[half..] == steps[half..][..others.size - half]
     halves_combine(rows, x, negated, others, period)
     halves_combine(rows, x + steps[others.size].value(), negated, others, period)
   } else {
-    opposite = Number { value: -x }
-    prove matches(rows, opposite.value, period.value())
-      == ways(opposite.value, negated, period.value())
-    prove steps[..half] == steps
     ways_mirror(x, negated, steps, period)
   }
 }
@@ -96,9 +82,7 @@ proof fn matches_are_copies(numbers: [Nat], raised: [Nat], y: Int, period: Nat) 
   if numbers.last() is some(n) {
     last = numbers.size - 1
     matches_are_copies(numbers[..last], raised[..last], y, period)
-    small_multiple(period.value(), y - n.value())
     small_multiple(period.value(), y - n.value() - period.value())
-    shifted(period.value(), y - n.value(), y - n.value() - period.value(), 1, period.value())
   }
 }
 
@@ -113,16 +97,13 @@ proof fn Grid.has_cells_of(self, first: Int, steps: [Nat], negated: [Nat], lower
 
   claim @cells_at(x) == ways(x - first, steps, period)
 
-  prove @columns == lower + @columns[lower.size..]
   prove every row in @rows {
     copies(@columns, row.value() + x) == ways(row.value() + (x - first), steps[half..], period)
   } by {
     y = Number { value: row.value() + x }
     matches_are_copies(lower, @columns[lower.size..], y.value, @period)
-    prove matches(lower, y.value, period) == ways(y.value - first, steps[half..], period)
   }
 
-  prove @cells_at(x) == ways_in_rows(@rows, x - first, steps[half..], period)
   halves_combine(@rows, x - first, negated, steps, @period)
 }
 
@@ -141,19 +122,8 @@ proof fn split_is_rank(numbers: [Nat], count: Int, y: Int) {
   }
 }
 
-proof fn rank_steps(numbers: [Nat], y: Int) {
-  claim rank(numbers, y + 1) == rank(numbers, y) + copies(numbers, y)
-}
-
 pub proof fn Grid.counts_each_cell(self, x: Int) {
   claim @cells_below(x + 1) == @cells_below(x) + @cells_at(x)
-
-  prove every row in @rows {
-    rank(@columns, row.value() + (x + 1))
-      == rank(@columns, row.value() + x) + copies(@columns, row.value() + x)
-  } by {
-    rank_steps(@columns, row.value() + x)
-  }
 }
 
 pub proof fn Grid.counts_ascend(self, x: Int, y: Int) {
@@ -161,8 +131,5 @@ pub proof fn Grid.counts_ascend(self, x: Int, y: Int) {
   decreases y - x
   claim @cells_below(x) <= @cells_below(y)
 
-  if x < y {
-    @counts_ascend(x, y - 1)
-    @counts_each_cell(y - 1)
-  }
+  if x < y { @counts_ascend(x, y - 1) }
 }

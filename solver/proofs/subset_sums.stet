@@ -30,11 +30,7 @@ proof fn one_more_step(found: [Nat], before: [Nat], first: Int, steps: [Nat], pe
   prove every x: Number {
     matches(found, x.value, period.value()) == ways(x.value - first, steps, period.value())
   } by {
-    later = Number { value: x.value + steps[last].value() }
     matches_move(found[before.size..], before, steps[last].value(), period, x.value)
-    prove matches(before, later.value, period.value())
-      == ways(later.value - first, steps[..last], period.value())
-    prove found == before + found[before.size..]
   }
 }
 
