@@ -1,6 +1,6 @@
 # congruence
 
-A Stet package that solves systems of linear and quadratic congruences over integers of any size. The moduli may share factors. The answer is either a compact set of solutions, which you can count, test or walk however large it is, or the few conditions that conflict.
+A Stet package that solves systems of linear and quadratic congruences over integers of any size. The moduli may share factors. The answer is either a compact set of solutions, which you can count, test or walk however large it is, or the few conditions that conflict. Up to a limit, you can also ask for a set's solutions by size.
 
 Add it to a project with `stet add PATH/TO/congruence local/congruence`.
 
@@ -25,7 +25,7 @@ fn main() {
 demo/main.stet has more. Build it with `stet build demo/main.stet -o tmp/demo`, and run `tmp/demo`.
 
 ## The calls
-A number can be an `Int`, a `big.Integer` or a `big.Nat`, apart from an exponent, which is a `Size`. Coefficients may be negative or larger than the modulus. Solutions and counts are `big.Nat`s.
+A number can be an `Int`, a `big.Integer` or a `big.Nat`, apart from an exponent, which is a `Size`. Coefficients may be negative or larger than the modulus. Counts and the plain walk's solutions are `big.Nat`s.
 
 | Call | What it gives |
 |-|-|
@@ -44,6 +44,21 @@ A number can be an `Int`, a `big.Integer` or a `big.Nat`, apart from an exponent
 
 Nothing limits the size of a number or an exponent, so limit those that come from outside. The time depends on the values, so don't use the package for secrets.
 
+## Asking by size
+These five calls are about all of a set's integers, including negative ones and those beyond the combined modulus, so they give solutions as `big.Integer`s. The examples are for the set above.
+
+| Call | What it gives | Example |
+|-|-|-|
+| `set.next(bound)` | The smallest solution at or above the bound | `set.next(14)` is 37 |
+| `set.previous(bound)` | The largest solution at or below the bound | `set.previous(6)` is −17 |
+| `set.range_count(low, high)` | How many solutions have low ≤ x < high, which is 0 if high ≤ low | `set.range_count(-23, 43)` is 5 |
+| `set.range_walk(low, high)` | An iterator over those, ascending. It works out each as you ask, so you can stop early | `set.range_walk(-23, 43)` gives −23, −17, 7, 13, 37 |
+| `set.place(bound, n)` | The solution at or above the bound that has n before it, counting from the bound. Place 0 is `next` | `set.place(8, 9)` is 157 |
+
+They can fail in two ways:
+- `TooManySolutions { count, limit }`, if the set has more than 2^40 solutions in one of its smallest periods. All five then fail at once, whatever their arguments, and a walk never fails partway. The total count doesn't matter, and nor do roots that other conditions rule out. `count`, `has` and `walk` still work on such a set.
+- `NegativePlace { place }`, from `place`, if n is negative and the set is within the limit.
+
 ## Speed
 These are from bench/main.stet, on one x86-64 core. Each time to solve includes finding a first solution.
 
@@ -60,11 +75,29 @@ These are from bench/main.stet, on one x86-64 core. Each time to solve includes 
 
 One long number among many short conditions costs a few times what they do apart. From 125,000 bits to four million, the time grows about 100 times. The exception is a long prime: checking one, or taking a root modulo it, takes time in proportion to about the cube of its length.
 
+### Asking by size
+With 8 solutions in a short period, each call takes about 2 µs. These are at the limit of 2^40, for four lengths of period. bench/main.stet has the first column's times, and the rest were measured by hand.
+
+| Job | 234 bits | 474 bits | 931 bits | 3,729 bits |
+|-|-:|-:|-:|-:|
+| `range_count` | 0.2 s | 0.3 s | 0.5 s | 1.7 s |
+| `next` or `previous` | 0.3 s | 0.4 s | 0.7 s | 1.8 s |
+| `place` | 0.5 s | 0.7 s | 0.9 s | 3.8 s |
+| Peak memory of any of those | 220 MB | 330 MB | 510 MB | 1.7 GB |
+| `range_walk`, with its first 100,000 steps | 0.3 s | 0.4 s | 0.6 s | 1.6 s |
+| Peak memory of that | 300 MB | 430 MB | 680 MB | 2.3 GB |
+
+Time and memory grow with the square root of the number of solutions in a period: 2^20 take 0.5 ms, and 2^30 take 15 ms and 9 MB. They also grow about in proportion to the period's length, including any part that comes from linear conditions. At the limit, each bit adds about 0.6 MB to a walk, which passes a gigabyte at about 1,500 bits. Nothing refuses a long period, so allow for that. Eight solutions in a period of a million bits take 0.3 s and 4 MB.
+
+A far bound, a wide range or a large place costs only its extra digits. A set keeps nothing between questions, so for many solutions in a row, use one range walk and not many calls of `next`. Each walk holds its own memory for as long as you keep it.
+
 ## What's proved and what's tested
 **Proved,** for integers of any size, provided that the factors given to `factored` really are prime. Linear conditions have no factors, so for them there's no proviso.
 - The set that `solve` gives has every integer that satisfies all of the conditions, and no other. `has` tells which those are.
 - `modulus` is the least common multiple of the conditions' moduli, and `period` is the smallest step by which the solutions repeat.
 - `count` is the number of solutions below the modulus. A walk gives each of those once and nothing else, and only ends when it has given them all. Its periods ascend, and so do its solutions if all the conditions are linear.
+- `next` and `previous` give the nearest solution on their side of the bound, and `place` gives the one that has exactly n before it. `range_count` is the number of solutions in its range. A range walk gives each of those, strictly ascending, and nothing else, and only ends when it has given them all.
+- Those five refuse exactly when the set has more than 2^40 solutions in a smallest period, or else when a place is negative. The refusal gives that number and the limit, or that place.
 - No integer satisfies all of the conditions that a conflict names, and without any one of them, some integer satisfies the rest. There are one to three, in ascending order. If any conditions are impossible by themselves, the first of those is named, alone.
 - Each of the four kinds of condition has the congruence and the modulus that it was given, and `holds` is true for exactly the integers that satisfy it. `remainder` and `linear` refuse a modulus exactly when it isn't positive.
 - `factored` gives the product of its prime powers, and refuses them exactly when one of the factors is negative or fails the prime test.
@@ -77,11 +110,12 @@ These are about calls that return, and they rest on the claims of Stet's `big` p
 
 **Only tested:**
 - That the calls end, and don't panic. Small systems are compared with a search of every integer. Long ones are compared with a model that counts their solutions from planted roots, and a few with SymPy's answers. test/large.stet goes up to a million bits.
+- That the five calls by size end, and don't panic. They're compared with a search of every integer for small sets, and with a sorted plain walk for long ones. test/at_the_limit.stet asks each of them at the limit.
 - That the prime test's code is Baillie–PSW. It's compared with trial division, and tried on composites of many lengths that pass either half of it.
-- The order within one period of a walk, how things print, and which number a refusal names.
-- The cost. test/cost.stet times long numbers and many short ones, together and apart. test/growth.stet compares two lengths.
+- The order within one period of a walk, how things print, and which number the refusal of a modulus or a factor names.
+- The cost. test/cost.stet times long numbers and many short ones, together and apart. test/growth.stet compares two lengths. test/at_the_limit.stet times the calls by size, but their memory was only measured by hand.
 
 ## Layout
-congruence.stet and its parts, conditions.stet and solutions.stet, are what callers see. solver/ merges residue classes, lifts roots to prime powers and finds conflicts. arithmetic/ has Euclid's algorithm, the prime test and Tonelli–Shanks.
+congruence.stet and its parts, conditions.stet, solutions.stet and by_size.stet, are what callers see. solver/ merges residue classes, lifts roots to prime powers and finds conflicts, and its grid.stet puts a period's solutions in order. arithmetic/ has Euclid's algorithm, the prime test and Tonelli–Shanks.
 
 Each function's claims are at its top, and its lemmas are in the proofs/ folder beside it. The top one also has the number theory that they share. proved.stet has the laws that span several calls.
