@@ -95,6 +95,9 @@ pub fn Solutions.place(self, bound: any Whole, n: any Whole) -> Integer
 
   @check_limit()
   place = n.as_integer()
+
+  // Without this step, the proof takes a long search.
+  proof sign_tells(place)
   if place.sign() < 0 { fail NegativePlace { place } }
   @find(bound.as_integer(), place.magnitude)
 }

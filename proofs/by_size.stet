@@ -2,6 +2,13 @@
 
 part of congruence
 
+proof fn sign_tells(n: Integer) {
+  claim (n.sign() < 0) == (n.value() < 0)
+
+  // A negative number isn't 0.
+  prove n.magnitude.is_zero() == (n.value() == 0)
+}
+
 proof fn Solutions.counts_add(self, low: Int, middle: Int, high: Int) {
   require low <= middle <= high
   decreases high - middle
