@@ -1,7 +1,7 @@
 # Notes
 
 ## Open questions
-- The ticket "Find, count and walk solutions by size" says in case 6 that 8 times the modulus "gives the same answers". Did it only mean that the set isn't refused? x² ≡ 1 (mod 8) rules out the even roots, so the period doubles, and the same count and place would break rules 1 and 7. The rules are kept: the range from 0 to 10^70 counts 368721211148 and not 737442414258, and place 10^12 is 27120761625948135491140554477402023685369829238494128960674576110521479. Next, Previous and the walk's first three are the same, since they happen to be odd.
+- The ticket "Tell me which remainders the solutions can leave" cuts each printed piece down, and says that each "or" that remains doubles the solutions in a period. How should an "or" print if it no longer doubles them? Its residues can become equal: "x ≡ 1 or 7 (mod 8)" by 2 would be "x ≡ 1 or 1 (mod 2)", and counting both breaks rules 3 and 7. Or they can be half of the modulus apart: by 4 it would be "x ≡ 1 or 3 (mod 4)", whose smallest period is 2, and counting both there breaks rule 9. The rules are kept, so such an "or" doesn't remain. It becomes one residue, and joins the piece that has no "or", as it would in a set from `solve`. Both of those print "x ≡ 1 (mod 2)", and case 2's old set by 10 prints "x ≡ 0 or 1 (mod 5)", with no "x ≡ 0 or 1 (mod 2)".
 
 ## Rules that must always hold
 1. Every solution that I'm given satisfies all of my conditions.
@@ -13,6 +13,8 @@
 7. A range walk gives me every solution in my range and nothing else, strictly ascending, and the range count says how many that is.
 8. Next, Previous and Place give me a true solution, and never skip one.
 9. When I ask by size, I get an exact answer or a refusal. I'm refused only for a set with more than 2^40 solutions in a smallest period, or for a negative place.
+10. A set that I reduce by m has an integer exactly when some solution of the old set leaves the same remainder by m. Its combined modulus is m, and rules 3 and 6 to 9 hold for it too.
+11. Reducing is refused only when m is below 1.
 
 ## Other rules
 - No conditions at all give every integer, with a combined modulus of 1. So does a condition modulo 1, and `factored` of no factors is 1.
