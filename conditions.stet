@@ -29,6 +29,11 @@ BadModulus is Shown {
   }
 }
 
+fn positive_modulus(take modulus: Integer) -> Nat fails BadModulus {
+  if modulus.sign() <= 0 { fail :not_positive(modulus) }
+  modulus.magnitude
+}
+
 // A modulus with its prime factors. Checking them can take longer than finding a square root does,
 // so make one of these for all the conditions that share it.
 pub type Factored { pub readonly value: Nat, powers: List<PrimePower> } where not value.is_zero()
@@ -137,11 +142,9 @@ pub fn linear(a: any Whole, b: any Whole, modulus: any Whole) -> Condition fails
     result.means(0, a.as_integer().value(), -b.as_integer().value())
   }
 
-  signed = modulus.as_integer()
-  if signed.sign() <= 0 { fail :not_positive(signed) }
-
+  checked = positive_modulus(modulus.as_integer())
   equation = Linear { a: a.as_integer(), b: b.as_integer() }
-  Condition { equation: :linear(equation), modulus: signed.magnitude }
+  Condition { equation: :linear(equation), modulus: checked }
 }
 
 // The condition x² ≡ residue (mod modulus).

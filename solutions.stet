@@ -7,7 +7,8 @@ part of congruence
 // They're kept as a residue that they all share, and a free choice between two residues for each
 // of some prime powers. That's also how they print: "x ≡ 1 (mod 6), x ≡ 2 or 3 (mod 5)".
 pub type Solutions {
-  // The combined modulus: the least common multiple of the conditions' moduli.
+  // The combined modulus: the least common multiple of the conditions' moduli, or what the set was
+  // reduced by.
   pub readonly modulus: Nat,
   // The smallest step by which the solutions repeat. It divides the combined modulus.
   pub readonly period: Nat,
@@ -94,6 +95,16 @@ pub fn Solutions.has(self, x: any Whole) -> Bool {
   }
 
   true
+}
+
+// Returns the integers that leave the same remainder by this modulus as some solution does. It
+// becomes their combined modulus, so a walk of them gives the remainders that solutions can leave.
+pub fn Solutions.reduce(self, modulus: any Whole) -> Solutions fails BadModulus {
+  checked = positive_modulus(modulus.as_integer())
+  Description { fixed, forks } = Description { fixed: @fixed, forks: @forks }.reduce(checked)
+  fork_moduli = ProductTree(forks.map(fork => fork.modulus))
+  period = fixed.modulus.mul(fork_moduli.product)
+  Solutions { modulus: checked, period, fixed, forks, fork_moduli }
 }
 
 // Goes through the solutions in 0..modulus, each once. It takes one period at a time, from the

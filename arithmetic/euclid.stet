@@ -10,7 +10,7 @@ import ../proofs/limb_values {
   combine_limb, fits, is_combined_below, is_leading, is_trimmed, leading_unit,
   leading_zeros_add_nothing, no_carry_left, no_longer, one_more_limb, trimmed_size, two_limbs_lead,
 }
-import ./naturals { divide, negate_mod, one, subtract }
+import ./naturals { divide, negate_mod, one, reduce, subtract }
 
 // Above this many limbs, the half-gcd is quicker than a pass for each word.
 const many_limbs = 500
@@ -60,6 +60,11 @@ pub fn extended_gcd(a: Nat, modulus: Nat) -> Bezout {
     gcd: Nat.from_limbs(state.larger),
     multiplier: if state.is_odd { multiplier } else { negate_mod(multiplier, modulus) },
   }
+}
+
+// Nat.gcd would do this, but it has no claims for a proof to use.
+pub fn greatest_common_divisor(n: Nat, modulus: Nat) -> Nat {
+  extended_gcd(reduce(n, modulus), modulus).gcd
 }
 
 fn word_extended_gcd(a: u64, modulus: u64) -> (u64, u64) {

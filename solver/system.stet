@@ -6,10 +6,11 @@
 // others just keeps them or rules them out. That's why a conflict needs at most three conditions:
 // one to offer two candidates, and one to rule out each.
 
-part proofs/groups, proofs/choices, proofs/conflicts, proofs/periods
+part reduction, proofs/groups, proofs/choices, proofs/conflicts, proofs/periods
 
 import big { Nat }
-import ../arithmetic/naturals { Split, is_residue, one_residue, quotient, split_off }
+import ../arithmetic/euclid { greatest_common_divisor }
+import ../arithmetic/naturals { Split, is_residue, one_residue, quotient, split_off, subtract }
 import ../arithmetic/product_tree {
   ProductTree, coprime_to_product, divides_product, product_of, remainders,
 }

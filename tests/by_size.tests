@@ -7,12 +7,12 @@ import congruence {
 import ../arithmetic/samples { is_prime_by_trial, nat }
 import ./model { solved }
 
-fn int(n: Int) -> Integer { Integer.from_int(n) }
+pub fn int(n: Int) -> Integer { Integer.from_int(n) }
 
-fn power(base: Int, exponent: Size) -> Integer { int(base).pow(exponent) }
+pub fn power(base: Int, exponent: Size) -> Integer { int(base).pow(exponent) }
 
 // x² ≡ 1 modulo the product of the odd primes up to this one.
-fn roots_of_one(last_prime: Int) -> Condition {
+pub fn roots_of_one(last_prime: Int) -> Condition {
   var factors = List<(Int, Size)>()
   for n in 3..=last_prime {
     if is_prime_by_trial(n) { factors.push((n, 1)) }

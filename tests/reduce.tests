@@ -1,0 +1,99 @@
+// Reducing a set by a modulus.
+
+import big { Integer, Nat }
+import congruence {
+  BadModulus, Solutions, TooManySolutions, factored, quadratic, remainder, square,
+}
+import ../arithmetic/samples { nat }
+import ./by_size { int, power, roots_of_one }
+import ./model { solved }
+
+// x ≡ 1 (mod 6), x ≡ 2 or 3 (mod 5)
+fn roots_of_nine() -> Solutions {
+  solved([square(9, factored([(2, 3), (5, 1)])), remainder(1, 6)])
+}
+
+fn same_ten_digits() -> Solutions { solved([quadratic(1, -1, 0, factored([(2, 10), (5, 10)]))]) }
+
+fn sizes(set: Solutions) -> Text { "{set.count()} below {set.modulus}, period {set.period}" }
+
+test "the last digit of a square root, which leaves the old set as it was" {
+  set = roots_of_nine()
+  digits = set.reduce(10)
+  expect "{digits}" == "x ≡ 1 (mod 2), x ≡ 2 or 3 (mod 5)"
+  expect sizes(digits) == "2 below 10, period 10"
+  expect digits.walk().map(x => "{x}").sorted() == ["3", "7"]
+  expect digits.has(3)
+  expect set.count() == nat(8) and not set.has(3)
+}
+
+test "the last three digits of numbers whose squares end in the same ten" {
+  digits = same_ten_digits().reduce(1000)
+  expect "{digits}" == "x ≡ 0 or 1 (mod 8), x ≡ 0 or 1 (mod 125)"
+  expect digits.count() == nat(4)
+  expect "{digits.range_walk(0, 1000).list()}" == "[0, 1, 376, 625]"
+  expect digits.next(626) == int(1000) and digits.previous(-1) == int(-375)
+}
+
+test "the new modulus needn't divide the old one" {
+  set = roots_of_nine()
+  expect "{set.reduce(100)}" == "x ≡ 1 (mod 2), x ≡ 2 or 3 (mod 5)"
+  expect sizes(set.reduce(100)) == "20 below 100, period 10"
+  expect "{set.reduce(9)}" == "x ≡ 1 (mod 3)"
+  expect "{set.reduce(9).walk().list()}" == "[1, 4, 7]"
+}
+
+test "a modulus that shares no factor with the period leaves every integer" {
+  (by_seven, by_one) = (roots_of_nine().reduce(7), roots_of_nine().reduce(1))
+  expect "{by_seven}" == "x ≡ 0 (mod 1)" and sizes(by_seven) == "7 below 7, period 1"
+  expect "{by_one}" == "x ≡ 0 (mod 1)" and sizes(by_one) == "1 below 1, period 1"
+  expect by_one.walk().list() == [nat(0)]
+}
+
+test "reducing by a modulus below 1 is refused" {
+  m = each(0, -1, -10, Int.min_value())
+  expect roots_of_nine().reduce(m) fails BadModulus.not_positive(int(m))
+  expect roots_of_nine().reduce(int(m)) fails BadModulus.not_positive(int(m))
+  expect roots_of_nine().reduce(nat(0)) fails BadModulus.not_positive(int(0))
+}
+
+test "a set that's over the limit can be reduced" {
+  set = solved([roots_of_one(181)])
+  expect set.reduce(105).count() == nat(8)
+  expect "{set.reduce(105).range_walk(0, 105).list()}" == "[1, 29, 34, 41, 64, 71, 76, 104]"
+
+  (count, limit) = (nat(2_199_023_255_552), nat(1_099_511_627_776))
+  expect set.reduce(set.modulus).count() == count
+  expect set.reduce(set.modulus).next(0) fails TooManySolutions { count, limit }
+}
+
+test "a huge set is reduced by a huge modulus" {
+  digits = solved([square(0, factored([(2, 1000)]))]).reduce(power(10, 600))
+  expect digits.period == nat(1).shl(500) and digits.count() == nat(5).pow(600).shl(100)
+  expect digits.next(1) == power(2, 500)
+}
+
+test "the lower residue prints first, even if it came from the higher" {
+  set = solved([square(16, factored([(5, 2)]))])
+  expect "{set}" == "x ≡ 4 or 21 (mod 25)" and "{set.reduce(5)}" == "x ≡ 1 or 4 (mod 5)"
+}
+
+test "two residues that become equal are one solution" {
+  odd = solved([square(1, factored([(2, 4)]))]).reduce(2)
+  expect "{odd}" == "x ≡ 1 (mod 2)" and sizes(odd) == "1 below 2, period 2"
+  expect odd.walk().list() == [nat(1)]
+
+  set = solved([quadratic(1, -5, 4, factored([(3, 3)])), remainder(2, 5)])
+  expect "{set}" == "x ≡ 2 (mod 5), x ≡ 1 or 4 (mod 9)"
+  expect "{set.reduce(15)}" == "x ≡ 7 (mod 15)"
+  expect "{set.reduce(15).range_walk(0, 30).list()}" == "[7, 22]"
+}
+
+test "two residues that become half of their modulus apart halve the period" {
+  odd = solved([square(1, factored([(2, 4)]))]).reduce(4)
+  expect "{odd}" == "x ≡ 1 (mod 2)" and sizes(odd) == "2 below 4, period 2"
+
+  digits = same_ten_digits().reduce(10)
+  expect "{digits}" == "x ≡ 0 or 1 (mod 5)" and sizes(digits) == "4 below 10, period 5"
+  expect "{digits.range_walk(0, 10).list()}" == "[0, 1, 5, 6]"
+}
