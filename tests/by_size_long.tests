@@ -8,7 +8,7 @@ import ./model { solved }
 
 // Returns a set with the roots r and r + gap at each of some primes. A gap that's the sum of the
 // modulus over each prime power bunches the solutions together, if the primes are long.
-fn drawn_set(edit rng: random.Rng) -> Solutions {
+pub fn drawn_set(edit rng: random.Rng) -> Solutions {
   primes = large_primes()[..rng.below(8)] + [nat(3), nat(5), nat(7)][..rng.below(4)]
   factors = primes.map(prime => (prime, Size(1 + rng.below(2))))
   modulus = factored(factors)

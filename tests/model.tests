@@ -27,13 +27,19 @@ fn combined_modulus(rules: [Rule]) -> Int {
   multiple
 }
 
-fn search(rules: [Rule]) -> List<Int> {
+fn all_hold(rules: [Rule], x: Int) -> Bool { rules.all(rule => rule.holds(x)) }
+
+fn members_below(modulus: Int, is_member: fn(Int) -> Bool) -> List<Int> {
   var found = List<Int>()
-  for x in 0..combined_modulus(rules) {
-    if rules.all(rule => rule.holds(x)) { found.push(x) }
+  for x in 0..modulus {
+    if is_member(x) { found.push(x) }
   }
 
   found
+}
+
+fn search(rules: [Rule]) -> List<Int> {
+  members_below(combined_modulus(rules), x => all_hold(rules, x))
 }
 
 pub fn solved(conditions: [Condition]) -> Solutions {
@@ -48,33 +54,77 @@ pub fn expect_same_as_search(rules: [Rule]) {
   }
 
   match congruence.solve(conditions) {
-    :solutions(solutions) => expect_solutions(rules, solutions)
+    :solutions(solutions) => expect_set(solutions, combined_modulus(rules), x => all_hold(rules, x))
     :conflict(positions) => expect_conflict(rules, positions)
   }
 }
 
-fn expect_solutions(rules: [Rule], solutions: Solutions) {
-  modulus = combined_modulus(rules)
-  expected = search(rules)
+// Reduces the rules' solutions by the first modulus, that set by the second, and so on.
+pub fn expect_reductions(rules: [Rule], moduli: [Int]) {
+  var set = solved(rules.map(rule => rule.condition()))
+  var modulus = combined_modulus(rules), members = search(rules)
+  for m in moduli {
+    // The solutions and their remainders both repeat by m times the old modulus.
+    var is_left = List.filled(m, false)
+    for x in members {
+      for i in 0..m { is_left[(x + i * modulus) % m] = true }
+    }
+
+    reduced = set.reduce(m)
+    expect_set(reduced, m, x => is_left[x.floor_mod(m)])
+    expect_cut_down(set, reduced, m)
+    (set, modulus, members) = (reduced, m, members_below(m, x => is_left[x]))
+  }
+}
+
+// A printed piece, such as "x ≡ 2 or 3 (mod 5)".
+data Piece { residues: List<Int>, modulus: Int }
+
+fn cut_piece(text: Str, m: Int) -> Piece {
+  var numbers = text.trim_suffix(")").words().filter_map(word => word.to_int())
+  modulus = m.gcd(numbers.pop() else panic("a piece ends with its modulus"))
+  Piece { residues: numbers.map(residue => residue % modulus).sorted(), modulus }
+}
+
+// Whether it has an "or" that doesn't double the solutions in a smallest period.
+fn Piece.has_idle_or(self) -> Bool {
+  @residues is [low, high] and 2 * (high - low) % @modulus == 0
+}
+
+fn expect_cut_down(set: Solutions, reduced: Solutions, m: Int) {
+  expect reduced.range_count(0, reduced.period).to_u64() == u64(1 << "{reduced}".count(" or "))
+
+  pieces = "{set}".split(',').map(text => cut_piece(text, m)).filter(piece => piece.modulus > 1)
+
+  // NOTES.md says how an idle "or" prints, and reduce.tests has examples.
+  if pieces.any(piece => piece.has_idle_or()) { return }
+
+  texts =
+    pieces.map(piece => "x ≡ {piece.residues.map(r => "{r}").join(" or ")} (mod {piece.modulus})")
+  expect "{reduced}" == if texts.is_empty() { "x ≡ 0 (mod 1)" } else { texts.join(", ") }
+}
+
+fn expect_set(solutions: Solutions, modulus: Int, is_member: fn(Int) -> Bool) {
+  expected = members_below(modulus, is_member)
   expect solutions.modulus.to_u64() == u64(modulus)
   expect solutions.count().to_u64() == u64(expected.size)
 
   walked = solutions.walk().map(x => x.to_integer().to_int() else panic("{x} is too large"))
   expect walked.sorted() == expected
-  for x in -modulus..modulus + 3 { expect solutions.has(x) == rules.all(rule => rule.holds(x)) }
+  for x in -modulus..modulus + 3 { expect solutions.has(x) == is_member(x) }
 
   var period = 1
-  while not expected.all(x => rules.all(rule => rule.holds(x + period))) { period += 1 }
+  while not expected.all(x => is_member(x + period)) { period += 1 }
   expect solutions.period.to_u64() == u64(period)
   expect walked.map(x => x / period).is_sorted()
-  expect_by_size(rules, solutions, period)
+  expect_by_size(solutions, period, is_member)
 }
 
 // Asks about a few ranges that begin below 0 or beyond a period, at a solution or beside one.
-fn expect_by_size(rules: [Rule], solutions: Solutions, period: Int) {
+fn expect_by_size(solutions: Solutions, period: Int, is_member: fn(Int) -> Bool) {
   var near = List<Int>()
   for x in -3 * period - 1..=4 * period + 1 {
-    if rules.all(rule => rule.holds(x)) { near.push(x) }
+    if is_member(x) { near.push(x) }
   }
 
   member = near[near.size / 3]

@@ -4,9 +4,11 @@ import big { Integer, Nat }
 import congruence {
   BadModulus, Solutions, TooManySolutions, factored, quadratic, remainder, square,
 }
-import ../arithmetic/samples { nat }
+import random
+import ../arithmetic/samples { awkward_positive, large_primes, nat }
 import ./by_size { int, power, roots_of_one }
-import ./model { solved }
+import ./by_size_long { drawn_set }
+import ./model { Rule, expect_reductions, solved }
 
 // x ≡ 1 (mod 6), x ≡ 2 or 3 (mod 5)
 fn roots_of_nine() -> Solutions {
@@ -96,4 +98,51 @@ test "two residues that become half of their modulus apart halve the period" {
   digits = same_ten_digits().reduce(10)
   expect "{digits}" == "x ≡ 0 or 1 (mod 5)" and sizes(digits) == "4 below 10, period 5"
   expect "{digits.range_walk(0, 10).list()}" == "[0, 1, 5, 6]"
+}
+
+fn with_roots(r: Int, s: Int, modulus: Int) -> Rule {
+  Rule { a: 1, b: -(r + s), c: r * s, modulus }
+}
+
+test "every pair of roots modulo a small prime power is reduced as a search would" {
+  (modulus, divisors) = each((32, [2, 4, 8, 16]), (27, [3, 6, 9, 27]))
+  r = each(0..modulus)
+  for s in r..modulus {
+    for m in divisors { expect_reductions([with_roots(r, s, modulus)], [m]) }
+  }
+}
+
+test "small sets that are reduced twice agree with a search" (seed: Int) {
+  var rng = random.new(seed)
+  limit = [210, 288, 360, 540, 700][rng.below(5)]
+  (r, s) = (rng.below(limit), rng.below(limit))
+  rules = [
+    with_roots(r, s, limit / limit.gcd(rng.below(limit))),
+    Rule { a: 0, b: 1, c: -r, modulus: limit.gcd(rng.below(limit)), is_linear: true },
+  ]
+
+  first = limit / limit.gcd(rng.below(limit)) * (1 + rng.below(3))
+  expect_reductions(rules, [first, 1 + rng.below(120)])
+}
+
+test "a long set's remainders are those that its walk leaves" (seed: Int) {
+  var rng = random.new(seed)
+  set = drawn_set(edit rng)
+  var m = awkward_positive(edit rng, 24)
+  for prime in large_primes() + [2, 3, 5, 7, 11].map(nat) { m = m.mul(prime.pow(rng.below(3))) }
+
+  // Adding periods to a solution changes its remainder by just the multiples of this step.
+  step = m.gcd(set.period)
+  var left = Set<Nat>()
+  for x in set.walk() {
+    if x.compare(set.period) >= 0 { break }
+    left.add(x.div_rem(step)?.remainder else panic("it isn't 0"))
+  }
+
+  reduced = set.reduce(m)
+  steps = m.div_rem(step)?.quotient else panic("it isn't 0")
+  expect reduced.modulus == m and reduced.count() == steps.mul(nat(left.size))
+  expect Set.of(reduced.range_walk(0, step).map(x => x.magnitude)) == left
+  expect left.all(x => reduced.has(x.add(step)))
+  expect "{set.reduce(set.period.mul(m))}" == "{set}"
 }
