@@ -70,6 +70,7 @@ fn main() {
   primes = timing.inputs([mersenne])
   huge = solved(many_primes)
   members = timing.inputs([one, huge.walk().first() else panic("there's a solution")])
+  moduli = timing.inputs([huge.modulus])
   moderate = timing.inputs([solved([square(1, factored(odd_primes(40)))])])
   handful = timing.inputs([solved([square(1, factored(odd_primes(3)))])])
 
@@ -81,6 +82,8 @@ fn main() {
     bench.time("check that 2^2203 - 1 is prime", primes, prime => factored([(prime, 1)]).value)
     bench.time("test one of 2^10000 roots", members, member => huge.has(member))
     bench.time("walk a million of 2^40 roots", moderate, set => set.walk().get(999_999))
+    bench.time("reduce 8 roots by 1000", handful, set => set.reduce(1000).period)
+    bench.time("reduce 2^10000 roots by their modulus", moduli, n => huge.reduce(n).period)
     for (name, sets) in [("8 roots", handful), ("2^40 roots", moderate)] {
       bench.time("next of {name}", sets, set => set.next(2))
       bench.time("previous of {name}", sets, set => set.previous(-2))

@@ -79,6 +79,16 @@ fn check_a_root_ruled_out() {
   check("{next}" == "2061431918560963204839638923215858911895093206796531240249196", "next")
 }
 
+// The roots 1 and 7 modulo 8 take this set over the limit. By 2 or 4 they're just the odd numbers.
+fn check_reduced_to_the_limit() {
+  set = solved([square(1, factored([(2, Size(4))] + primes_from(3, 40)))])
+  for twos in [1, 2] {
+    reduced = set.reduce(set.modulus.shr(4 - twos))
+    count = timed("reduced to the limit, count", () => reduced.range_count(0, ten_to(70)))
+    check("{count}" == "368721211148", "a reduced set's count")
+  }
+}
+
 // A prime's share is the product of the others, and the solutions are the sums of any of those. The
 // shares are nearly equal, so all the sums of k of them are bunched together.
 fn check_bunched() {
@@ -123,5 +133,6 @@ fn main() {
   )
 
   check_a_root_ruled_out()
+  check_reduced_to_the_limit()
   check_bunched()
 }
