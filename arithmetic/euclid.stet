@@ -5,11 +5,12 @@
 part half_gcd, proofs/euclid, proofs/half_gcd
 
 import big { Nat, limbs_value }
-import ../proofs/divisibility { combination, divides, multiple }
+import ../proofs/divisibility { combination, divides, multiple, small_multiple, transitive }
 import ../proofs/limb_values {
   combine_limb, fits, is_combined_below, is_leading, is_trimmed, leading_unit,
   leading_zeros_add_nothing, no_carry_left, no_longer, one_more_limb, trimmed_size, two_limbs_lead,
 }
+import ../proofs/primality { gcd_is_greatest, gcd_of, same_gcd }
 import ./naturals { divide, negate_mod, one, reduce, subtract }
 
 // Above this many limbs, the half-gcd is quicker than a pass for each word.
@@ -64,7 +65,16 @@ pub fn extended_gcd(a: Nat, modulus: Nat) -> Bezout {
 
 // Nat.gcd would do this, but it has no claims for a proof to use.
 pub fn greatest_common_divisor(n: Nat, modulus: Nat) -> Nat {
-  extended_gcd(reduce(n, modulus), modulus).gcd
+  claim result.value() == gcd_of(modulus.value(), n.value())
+
+  residue = reduce(n, modulus)
+  bezout = extended_gcd(residue, modulus)
+  proof {
+    bezout_is_gcd(residue.value(), modulus.value(), bezout.gcd.value(), bezout.multiplier.value())
+    same_gcd(modulus.value(), n.value(), residue.value())
+  }
+
+  bezout.gcd
 }
 
 fn word_extended_gcd(a: u64, modulus: u64) -> (u64, u64) {

@@ -95,6 +95,55 @@ spec fn gcd_multipliers(a: Int, b: Int) -> Multipliers {
   Multipliers { u: inner.v, v: inner.u - a / b * inner.v }
 }
 
+pub spec fn gcd_of(a: Int, b: Int) -> Int {
+  opaque
+
+  claim if a > 0 and b >= 0 { divides(result, a) and divides(result, b) }
+
+  if a <= 0 or b < 0 { return 0 }
+  pair = gcd_multipliers(a, b)
+  pair.u * a + pair.v * b
+}
+
+// How many steps of m take n to a multiple of q. Some number does, if their gcd divides n.
+pub spec fn steps_to_multiple(n: Int, m: Int, q: Int) -> Int {
+  opaque
+
+  require q > 0, m >= 0, divides(gcd_of(q, m), n)
+  claim divides(q, n + result * m)
+
+  pair = gcd_multipliers(q, m)
+  k = cofactor(gcd_of(q, m), n)
+  unfold gcd_of(q, m)
+  big.multiply_both_sides(k, gcd_of(q, m), pair.u * q + pair.v * m)
+  multiple(q, n + -k * pair.v * m, k * pair.u)
+  -k * pair.v
+}
+
+pub proof fn gcd_is_greatest(d: Int, a: Int, b: Int) {
+  require a > 0, b >= 0, divides(d, a), divides(d, b)
+  claim divides(d, gcd_of(a, b))
+
+  pair = gcd_multipliers(a, b)
+  unfold gcd_of(a, b)
+  combination(d, gcd_of(a, b), pair.u, a, pair.v, b)
+}
+
+pub proof fn same_gcd(q: Int, a: Int, b: Int) {
+  require a >= 0, b >= 0, divides(q, a - b)
+  claim gcd_of(q, a) == gcd_of(q, b)
+
+  (first, second) = (gcd_of(q, a), gcd_of(q, b))
+  transitive(first, q, a - b)
+  transitive(second, q, a - b)
+  combination(first, b, 1, a, -1, a - b)
+  combination(second, a, 1, b, 1, a - b)
+  gcd_is_greatest(first, q, b)
+  gcd_is_greatest(second, q, a)
+  small_multiple(first, second)
+  small_multiple(second, first)
+}
+
 // The Chinese remainder theorem: an integer that leaves r by m, and s by n.
 pub spec fn with_remainders(r: Int, m: Int, s: Int, n: Int) -> Int {
   opaque

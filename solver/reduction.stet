@@ -27,9 +27,18 @@ pub fn Description.reduce(self, m: Nat) -> Description {
 // Sides that become equal, or half of the divisor apart, are one class. As a fork, they'd count a
 // solution twice, or hide a smaller period.
 fn Fork.cut_to(self, divisor: Nat) -> Cut {
-  cut = Fork.between(Class.around(@low, divisor), Class.around(@high, divisor))
+  claim result.is_left_of(self, divisor.value())
+
+  (first, second) = (Class.around(@low, divisor), Class.around(@high, divisor))
+  cut = Fork.between(first, second)
   gap = subtract(cut.high, cut.low)
-  if gap.is_zero() { return :one_class(Class.around(cut.low, divisor)) }
-  if gap.shl(1) == divisor { return :one_class(Class.around(cut.low, gap)) }
-  :two_sides(cut)
+  proof same_sides(cut, first, second, self)
+  proof gap_decides(cut, gap, self)
+  if gap.is_zero() {
+    :one_class(Class { residue: cut.low, modulus: divisor })
+  } else if gap.shl(1).compare(divisor) == 0 {
+    :one_class(Class { residue: cut.low, modulus: gap })
+  } else {
+    :two_sides(cut)
+  }
 }

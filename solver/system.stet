@@ -6,7 +6,7 @@
 // others just keeps them or rules them out. That's why a conflict needs at most three conditions:
 // one to offer two candidates, and one to rule out each.
 
-part reduction, proofs/groups, proofs/choices, proofs/conflicts, proofs/periods
+part reduction, proofs/groups, proofs/choices, proofs/conflicts, proofs/periods, proofs/reduction
 
 import big { Nat }
 import ../arithmetic/euclid { greatest_common_divisor }
@@ -15,7 +15,8 @@ import ../arithmetic/product_tree {
   ProductTree, coprime_to_product, divides_product, product_of, remainders,
 }
 import ../proofs/divisibility {
-  Number, cofactor, combination, divides, multiple, scaled, shifted, step_within_pair, transitive,
+  Number, cofactor, combination, divides, multiple, scaled, shifted, small_multiple,
+  step_within_pair, transitive,
 }
 import ../proofs/primality {
   are_coprime, cancel_unit, coprime_both_ways, coprime_to_divisor, divisor_of_power, is_power_of,

@@ -180,3 +180,15 @@ proof fn outweighs(n: Int, lead: Int, unit: Int, j: Int, gain: Int, k: Int, loss
   require j >= 0, gain >= 0, 0 <= k <= lead, lead > 0, 0 <= loss < unit
   claim n > 0
 }
+
+proof fn bezout_is_gcd(a: Int, modulus: Int, gcd: Int, multiplier: Int) {
+  require a >= 0, is_bezout(a, modulus, gcd, multiplier)
+  claim gcd == gcd_of(modulus, a)
+
+  greatest = gcd_of(modulus, a)
+  gcd_is_greatest(gcd, modulus, a)
+  transitive(greatest, modulus, multiplier * a - gcd)
+  combination(greatest, gcd, multiplier, a, -1, multiplier * a - gcd)
+  small_multiple(gcd, greatest)
+  small_multiple(greatest, gcd)
+}
