@@ -8,19 +8,51 @@ part of system
 // What's left of a fork modulo a divisor of its modulus.
 type Cut = one_class(Class) | two_sides(Fork)
 
+// Whether one of the integers leaves the same remainder by m as x does.
+pub spec fn Description.leaves(self, x: Int, m: Int) -> Bool {
+  any y: Number { @has(y.value) and divides(m, x - y.value) }
+}
+
+pub spec fn Description.is_reduction_of(self, whole: Description, m: Int) -> Bool {
+  opaque
+
+  are_free(@forks, @fixed.modulus.value())
+    and divides(@fixed.modulus.value(), m)
+    and every fork in @forks { divides(fork.modulus.value(), m) }
+    and every x: Number { @has(x.value) == whole.leaves(x.value, m) }
+}
+
 // Describes the integers that leave the same remainder by m as one of these does.
 pub fn Description.reduce(self, m: Nat) -> Description {
+  spec is_sound = are_free(@forks, @fixed.modulus.value())
+
+  proved require m.value() > 0
+  claim if is_sound { result.is_reduction_of(self, m.value()) }
+
   residues = remainders(m, @forks.map(fork => fork.modulus))
   first = Class.around(@fixed.residue, greatest_common_divisor(m, @fixed.modulus))
   var settled = [first].list(), forks = List<Fork>()
+  proof cut_fixed(settled[0], @fixed, m.value())
   for i, fork in @forks {
-    match fork.cut_to(greatest_common_divisor(residues[i], fork.modulus)) {
+    invariant not is_sound or are_cut_from(settled, forks, @fixed, @forks[..i], m.value())
+
+    cut = fork.cut_to(greatest_common_divisor(residues[i], fork.modulus))
+    proof if is_sound {
+      same_gcd(fork.modulus.value(), m.value(), residues[i].value())
+      cut_another(settled, forks, cut, @fixed, @forks[..i + 1], m.value())
+    }
+
+    match cut {
       :one_class(class) => settled.push(class)
       :two_sides(kept) => forks.push(kept)
     }
   }
 
   fixed = intersect(settled) catch _ { panic("classes with coprime moduli always meet") }
+  proof if is_sound {
+    all_are_cut(Description { fixed, forks }, settled, self, m.value())
+  }
+
   Description { fixed, forks }
 }
 

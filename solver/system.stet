@@ -19,8 +19,9 @@ import ../proofs/divisibility {
   step_within_pair, transitive,
 }
 import ../proofs/primality {
-  are_coprime, cancel_unit, coprime_both_ways, coprime_to_divisor, divisor_of_power, is_power_of,
-  is_truly_prime, no_other_prime, power_is_coprime, powers_nest, product_divides, raised,
+  are_coprime, cancel_unit, coprime_both_ways, coprime_to_both, coprime_to_divisor, coprime_to_one,
+  divisor_of_power, gcd_of, is_power_of, is_truly_prime, no_other_prime, power_is_coprime,
+  powers_nest, product_divides, raised, same_gcd, steps_to_multiple, with_remainders,
 }
 import ./classes {
   Class, common_member, common_period, intersect, is_in_all, is_in_any, least_common_multiple,

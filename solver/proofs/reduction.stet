@@ -83,3 +83,247 @@ proof fn halves_make_whole(d: Int, n: Int) {
     }
   }
 }
+
+spec fn period_of(fixed: Class, forks: [Fork]) -> Int {
+  fixed.modulus.value() * product_of(forks.map(fork => fork.modulus))
+}
+
+proof fn last_is_coprime(fixed: Class, forks: [Fork]) {
+  require forks.size > 0, are_free(forks, fixed.modulus.value())
+
+  spec (others, q) = (forks[..forks.size - 1], forks[forks.size - 1].modulus.value())
+  spec before = period_of(fixed, others)
+
+  claim are_coprime(q, before)
+  claim divides(before, period_of(fixed, forks)) and divides(q, period_of(fixed, forks))
+
+  moduli = others.map(fork => fork.modulus)
+  prove moduli == forks.map(fork => fork.modulus)[..others.size]
+  coprime_to_product(q, moduli)
+  coprime_to_both(q, fixed.modulus.value(), product_of(moduli))
+  multiple(before, period_of(fixed, forks), q)
+  multiple(q, period_of(fixed, forks), before)
+}
+
+// Whether each piece has x, once its modulus is cut to its gcd with m.
+spec fn suits_cuts(x: Int, fixed: Class, forks: [Fork], m: Int) -> Bool {
+  divides(gcd_of(fixed.modulus.value(), m), x - fixed.residue.value())
+    and every fork in forks { fork.has_by(gcd_of(fork.modulus.value(), m), x) }
+}
+
+spec fn all_have(settled: [Class], kept: [Fork], x: Int) -> Bool {
+  is_in_all(x, settled) and every fork in kept { fork.has(x) }
+}
+
+spec fn all_divide(settled: [Class], kept: [Fork], n: Int) -> Bool {
+  every class in settled { divides(class.modulus.value(), n) }
+    and every fork in kept { divides(fork.modulus.value(), n) }
+}
+
+spec fn are_free_of(kept: [Fork], settled: [Class]) -> Bool {
+  are_free(kept, 1) and every fork in kept {
+    every class in settled { are_coprime(fork.modulus.value(), class.modulus.value()) }
+  }
+}
+
+// Whether the settled classes and the kept forks are what's left of these pieces by m.
+spec fn are_cut_from(settled: [Class], kept: [Fork], fixed: Class, forks: [Fork], m: Int) -> Bool {
+  opaque
+
+  are_free_of(kept, settled)
+    and all_divide(settled, kept, m)
+    and all_divide(settled, kept, period_of(fixed, forks))
+    and every x: Number {
+      all_have(settled, kept, x.value) == suits_cuts(x.value, fixed, forks, m)
+    }
+}
+
+proof fn cut_fixed(first: Class, fixed: Class, m: Int) {
+  require m > 0, first.has(fixed.residue.value())
+  require first.modulus.value() == gcd_of(fixed.modulus.value(), m)
+  claim are_cut_from([first], [], fixed, [], m)
+
+  prove every x: Number {
+    all_have([first], [], x.value) == suits_cuts(x.value, fixed, [], m)
+  } by {
+    first.compare_members(x.value, fixed.residue.value())
+  }
+}
+
+// The new piece's modulus divides the last fork's, so it's coprime to all of the others.
+proof fn cut_another(
+  settled: [Class],
+  kept: [Fork],
+  cut: Cut,
+  fixed: Class,
+  forks: [Fork],
+  m: Int,
+) {
+  require m > 0, forks.size > 0, are_free(forks, fixed.modulus.value())
+
+  spec (others, last) = (forks[..forks.size - 1], forks[forks.size - 1])
+  spec q = last.modulus.value()
+
+  require are_cut_from(settled, kept, fixed, others, m), cut.is_left_of(last, gcd_of(q, m))
+
+  claim if cut is :one_class(class) { are_cut_from(settled + [class], kept, fixed, forks, m) }
+  claim if cut is :two_sides(fork) { are_cut_from(settled, kept + [fork], fixed, forks, m) }
+
+  (before, period, d) = (period_of(fixed, others), period_of(fixed, forks), cut.modulus())
+  unfold are_cut_from(settled, kept, fixed, others, m)
+  unfold cut.is_left_of(last, gcd_of(q, m))
+  last_is_coprime(fixed, forks)
+  transitive(d, gcd_of(q, m), m)
+  transitive(d, gcd_of(q, m), q)
+  transitive(d, q, period)
+  coprime_to_one(d)
+  stay_apart(settled, kept, before, period, d, q)
+  prove every x: Number {
+    suits_cuts(x.value, fixed, forks, m) == (all_have(settled, kept, x.value) and cut.has(x.value))
+  } by {
+    prove all_have(settled, kept, x.value) == suits_cuts(x.value, fixed, others, m)
+    prove cut.has(x.value) == last.has_by(gcd_of(q, m), x.value)
+  }
+}
+
+proof fn stay_apart(settled: [Class], kept: [Fork], before: Int, period: Int, d: Int, q: Int) {
+  require all_divide(settled, kept, before), divides(before, period)
+  require are_coprime(q, before), divides(d, q)
+  claim all_divide(settled, kept, period)
+  claim every class in settled { are_coprime(d, class.modulus.value()) }
+  claim every fork in kept {
+    are_coprime(d, fork.modulus.value()) and are_coprime(fork.modulus.value(), d)
+  }
+
+  coprime_both_ways(q, before)
+  coprime_to_divisor(before, d, q)
+  coprime_both_ways(before, d)
+  prove every class in settled {
+    divides(class.modulus.value(), period) and are_coprime(d, class.modulus.value())
+  } by {
+    transitive(class.modulus.value(), before, period)
+    coprime_to_divisor(d, class.modulus.value(), before)
+  }
+
+  prove every fork in kept {
+    divides(fork.modulus.value(), period)
+      and are_coprime(d, fork.modulus.value())
+      and are_coprime(fork.modulus.value(), d)
+  } by {
+    transitive(fork.modulus.value(), before, period)
+    coprime_to_divisor(d, fork.modulus.value(), before)
+    coprime_both_ways(d, fork.modulus.value())
+  }
+}
+
+// Each piece can be reached from x by steps of m. Their moduli are coprime, so by the Chinese
+// remainder theorem one number of steps reaches them all, and this is it.
+spec fn steps_to_member(x: Int, fixed: Class, forks: [Fork], m: Int) -> Int {
+  opaque
+
+  require m > 0, are_free(forks, fixed.modulus.value()), suits_cuts(x, fixed, forks, m)
+  decreases forks.size
+  claim all_have([fixed], forks, x + result * m)
+
+  last =
+    forks.last() else return steps_to_multiple(x - fixed.residue.value(), m, fixed.modulus.value())
+  (others, q) = (forks[..forks.size - 1], last.modulus.value())
+  side = if divides(gcd_of(q, m), x - last.low.value()) {
+    last.low.value()
+  } else {
+    last.high.value()
+  }
+
+  (earlier, own) = (steps_to_member(x, fixed, others, m), steps_to_multiple(x - side, m, q))
+  last_is_coprime(fixed, forks)
+  steps = with_remainders(earlier, period_of(fixed, others), own, q)
+  shifted(q, x + steps * m - side, x - side + own * m, m, steps - own)
+  combination(period_of(fixed, others), steps * m - earlier * m, m, steps - earlier, 0, 0)
+  pieces_repeat(fixed, others, x + steps * m, x + earlier * m)
+  steps
+}
+
+proof fn pieces_repeat(fixed: Class, forks: [Fork], x: Int, y: Int) {
+  require divides(period_of(fixed, forks), x - y), all_have([fixed], forks, y)
+  claim all_have([fixed], forks, x)
+
+  (moduli, period) = (forks.map(fork => fork.modulus), period_of(fixed, forks))
+  multiple(fixed.modulus.value(), period, product_of(moduli))
+  transitive(fixed.modulus.value(), period, x - y)
+  fixed.compare_members(x, y)
+  multiple(product_of(moduli), period, fixed.modulus.value())
+  transitive(product_of(moduli), period, x - y)
+  prove every i, fork in forks { fork.has(x) } by {
+    divides_product(moduli, i)
+    transitive(fork.modulus.value(), product_of(moduli), x - y)
+    shifted(fork.modulus.value(), x - fork.low.value(), y - fork.low.value(), 1, x - y)
+    shifted(fork.modulus.value(), x - fork.high.value(), y - fork.high.value(), 1, x - y)
+  }
+}
+
+// Steps of m don't change what's left by the gcd.
+proof fn keeps_residue(x: Int, y: Int, residue: Nat, q: Nat, m: Int) {
+  spec (r, gcd) = (residue.value(), gcd_of(q.value(), m))
+
+  require divides(m, x - y)
+
+  claim if divides(q.value(), y - r) { divides(gcd, x - r) }
+
+  transitive(gcd, q.value(), y - r)
+  transitive(gcd, m, x - y)
+  shifted(gcd, x - r, y - r, 1, x - y)
+}
+
+proof fn cuts_decide(whole: Description, x: Int, m: Int) {
+  spec (fixed, forks) = (whole.fixed, whole.forks)
+
+  require m > 0, are_free(forks, fixed.modulus.value())
+
+  claim whole.leaves(x, m) == suits_cuts(x, fixed, forks, m)
+
+  if suits_cuts(x, fixed, forks, m) {
+    steps = steps_to_member(x, fixed, forks, m)
+    member = Number { value: x + steps * m }
+    multiple(m, x - member.value, -steps)
+    whole.leaves_by(member, x, m)
+  }
+
+  prove every y: Number {
+    if whole.has(y.value) and divides(m, x - y.value) { suits_cuts(x, fixed, forks, m) }
+  } by {
+    keeps_residue(x, y.value, fixed.residue, fixed.modulus, m)
+    prove every fork in forks { fork.has_by(gcd_of(fork.modulus.value(), m), x) } by {
+      keeps_residue(x, y.value, fork.low, fork.modulus, m)
+      keeps_residue(x, y.value, fork.high, fork.modulus, m)
+    }
+  }
+}
+
+proof fn Description.leaves_by(self, y: Number, x: Int, m: Int) {
+  require @has(y.value), divides(m, x - y.value)
+  claim @leaves(x, m)
+}
+
+proof fn all_are_cut(reduced: Description, settled: [Class], whole: Description, m: Int) {
+  require m > 0, are_free(whole.forks, whole.fixed.modulus.value())
+  require are_cut_from(settled, reduced.forks, whole.fixed, whole.forks, m)
+  require every x: Number { is_in_all(x.value, settled) == reduced.fixed.has(x.value) }
+  claim reduced.is_reduction_of(whole, m)
+
+  unfold are_cut_from(settled, reduced.forks, whole.fixed, whole.forks, m)
+  common_period(reduced.fixed, settled)
+  modulus = Number { value: m }
+  prove divides(reduced.fixed.modulus.value(), modulus.value)
+  prove every fork in reduced.forks {
+    are_coprime(fork.modulus.value(), reduced.fixed.modulus.value())
+  } by {
+    coprime_to_intersection(fork.modulus.value(), reduced.fixed, settled)
+  }
+
+  prove every x: Number { reduced.has(x.value) == whole.leaves(x.value, m) } by {
+    cuts_decide(whole, x.value, m)
+    prove reduced.has(x.value) == all_have(settled, reduced.forks, x.value)
+    prove all_have(settled, reduced.forks, x.value)
+      == suits_cuts(x.value, whole.fixed, whole.forks, m)
+  }
+}
