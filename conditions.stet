@@ -30,6 +30,10 @@ BadModulus is Shown {
 }
 
 fn positive_modulus(take modulus: Integer) -> Nat fails BadModulus {
+  claim fails == (modulus.value() < 1)
+  claim if succeeds { result.value() == modulus.value() }
+  claim if fails BadModulus(refusal) { refusal == :not_positive(modulus) }
+
   if modulus.sign() <= 0 { fail :not_positive(modulus) }
   modulus.magnitude
 }

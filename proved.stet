@@ -3,9 +3,9 @@
 import big { Integer, Nat }
 import ./congruence {
   BadModulus, Condition, Factored, NegativePlace, Solutions, TooManySolutions, Whole, factored,
-  linear, quadratic, remainder, solve, square,
+  linear, meets_all, quadratic, remainder, solve, square,
 }
-import ./proofs/divisibility { Number }
+import ./proofs/divisibility { Number, divides }
 import ./proofs/primality { is_truly_prime }
 
 // Each kind of number is read as the integer that it is.
@@ -163,4 +163,28 @@ pub fn neighbors(set: Solutions, bound: Integer) -> (Integer, Integer) fails Too
   claim if succeeds { set.has_none_in(result.0.value() + 1, result.1.value()) }
 
   (set.previous(bound), set.next(bound))
+}
+
+// Solving, reducing and testing tells whether an integer that satisfies every condition can leave
+// the same remainder as r. So no ending is ruled out wrongly, and none is made up.
+pub fn can_leave(conditions: [Condition], r: Integer, m: Integer) -> Bool fails BadModulus {
+  proved require m.value() >= 1 and every condition in conditions { condition.has_true_primes() }
+  claim succeeds
+    and result == any x: Number {
+      meets_all(x.value, conditions) and divides(m.value(), r.value() - x.value)
+    }
+
+  solve(conditions) is :solutions(set) and set.reduce(m).has(r)
+}
+
+// Walking a reduced set lists the remainders of the old set's solutions, each once.
+pub fn list_remainders(set: Solutions, m: Integer) -> List<Nat> fails BadModulus {
+  proved require set.is_sound() and m.value() >= 1
+  claim succeeds and every r: Number {
+    is_listed(r.value, result) == (0 <= r.value < m.value() and set.leaves(r.value, m.value()))
+  }
+
+  claim succeeds and every j in 0..result.size { not is_listed(result[j].value(), result[..j]) }
+
+  walk_to_the_end(set.reduce(m))
 }

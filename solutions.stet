@@ -24,7 +24,8 @@ pub spec fn Solutions.contains(self, x: Int) -> Bool {
   @fixed.has(x) and every fork in @forks { fork.has(x) }
 }
 
-// What the set's methods rely on. `solve` proves it, given that the primes are true ones.
+// What the set's methods rely on. `solve` proves it, given that the primes are true ones, and
+// `reduce` keeps it.
 pub spec fn Solutions.is_sound(self) -> Bool {
   are_free(@forks, @fixed.modulus.value()) and divides(@period.value(), @modulus.value())
 }
@@ -100,11 +101,27 @@ pub fn Solutions.has(self, x: any Whole) -> Bool {
 // Returns the integers that leave the same remainder by this modulus as some solution does. It
 // becomes their combined modulus, so a walk of them gives the remainders that solutions can leave.
 pub fn Solutions.reduce(self, modulus: any Whole) -> Solutions fails BadModulus {
+  spec m = modulus.as_integer().value()
+
+  claim fails == (m < 1)
+  claim if fails BadModulus(refusal) { refusal is :not_positive(named) and named.value() == m }
+  claim if succeeds { result.modulus.value() == m }
+  claim if @is_sound() and succeeds {
+    result.is_sound() and every x: Number { result.contains(x.value) == @leaves(x.value, m) }
+  }
+
   checked = positive_modulus(modulus.as_integer())
   Description { fixed, forks } = Description { fixed: @fixed, forks: @forks }.reduce(checked)
   fork_moduli = ProductTree(forks.map(fork => fork.modulus))
   period = fixed.modulus.mul(fork_moduli.product)
-  Solutions { modulus: checked, period, fixed, forks, fork_moduli }
+  reduced = Solutions { modulus: checked, period, fixed, forks, fork_moduli }
+  proof if @is_sound() { reduction_carries_over(reduced, self) }
+  reduced
+}
+
+// Whether some solution leaves the same remainder by m as x does.
+pub spec fn Solutions.leaves(self, x: Int, m: Int) -> Bool {
+  any y: Number { @contains(y.value) and divides(m, x - y.value) }
 }
 
 // Goes through the solutions in 0..modulus, each once. It takes one period at a time, from the

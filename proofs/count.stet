@@ -20,7 +20,7 @@ proof fn Solutions.repeats(self, x: Int, y: Int) {
 }
 
 proof fn Solutions.period_divides(self, n: Int) {
-  require @is_sound(),
+  require are_free(@forks, @fixed.modulus.value()),
     divides(@fixed.modulus.value(), n),
     every fork in @forks { divides(fork.modulus.value(), n) }
   claim divides(@period.value(), n)
@@ -83,6 +83,22 @@ proof fn parts_repeat(parts: System, description: Description, tree: ProductTree
   set.repeats(second.value, first.value)
   set.repeats(third.value, second.value)
   parts.repeats(first.value, period.value())
+}
+
+proof fn reduction_carries_over(reduced: Solutions, set: Solutions) {
+  spec m = reduced.modulus.value()
+  spec cut = Description { fixed: reduced.fixed, forks: reduced.forks }
+  spec whole = Description { fixed: set.fixed, forks: set.forks }
+
+  require cut.is_reduction_of(whole, m)
+
+  claim reduced.is_sound()
+  claim every x: Number { reduced.contains(x.value) == set.leaves(x.value, m) } by {
+    prove cut.has(x.value) == whole.leaves(x.value, m)
+  }
+
+  unfold cut.is_reduction_of(whole, m)
+  reduced.period_divides(m)
 }
 
 spec fn Solutions.has_modulus_of(self, parts: System) -> Bool {
