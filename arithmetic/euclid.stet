@@ -5,7 +5,7 @@
 part half_gcd, proofs/euclid, proofs/half_gcd
 
 import big { Nat, limbs_value }
-import ../proofs/divisibility { combination, divides, multiple, small_multiple, transitive }
+import ../proofs/divisibility { combination, divides, multiple, transitive }
 import ../proofs/limb_values {
   combine_limb, fits, is_combined_below, is_leading, is_trimmed, leading_unit,
   leading_zeros_add_nothing, no_carry_left, no_longer, one_more_limb, trimmed_size, two_limbs_lead,

@@ -93,11 +93,8 @@ proof fn reduction_carries_over(reduced: Solutions, set: Solutions) {
   require cut.is_reduction_of(whole, m)
 
   claim reduced.is_sound()
-  claim every x: Number { reduced.contains(x.value) == set.leaves(x.value, m) } by {
-    prove cut.has(x.value) == whole.leaves(x.value, m)
-  }
+  claim every x: Number { reduced.contains(x.value) == set.leaves(x.value, m) }
 
-  unfold cut.is_reduction_of(whole, m)
   reduced.period_divides(m)
 }
 

@@ -123,21 +123,14 @@ pub spec fn steps_to_multiple(n: Int, m: Int, q: Int) -> Int {
 pub proof fn gcd_is_greatest(d: Int, a: Int, b: Int) {
   require a > 0, b >= 0, divides(d, a), divides(d, b)
   claim divides(d, gcd_of(a, b))
-
-  pair = gcd_multipliers(a, b)
-  unfold gcd_of(a, b)
-  combination(d, gcd_of(a, b), pair.u, a, pair.v, b)
 }
 
 pub proof fn same_gcd(q: Int, a: Int, b: Int) {
   require a >= 0, b >= 0, divides(q, a - b)
   claim gcd_of(q, a) == gcd_of(q, b)
 
+  // Each of the two divides the other.
   (first, second) = (gcd_of(q, a), gcd_of(q, b))
-  transitive(first, q, a - b)
-  transitive(second, q, a - b)
-  combination(first, b, 1, a, -1, a - b)
-  combination(second, a, 1, b, 1, a - b)
   gcd_is_greatest(first, q, b)
   gcd_is_greatest(second, q, a)
   small_multiple(first, second)

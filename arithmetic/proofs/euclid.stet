@@ -189,6 +189,4 @@ proof fn bezout_is_gcd(a: Int, modulus: Int, gcd: Int, multiplier: Int) {
   gcd_is_greatest(gcd, modulus, a)
   transitive(greatest, modulus, multiplier * a - gcd)
   combination(greatest, gcd, multiplier, a, -1, multiplier * a - gcd)
-  small_multiple(gcd, greatest)
-  small_multiple(greatest, gcd)
 }

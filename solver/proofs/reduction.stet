@@ -54,7 +54,6 @@ proof fn gap_decides(cut: Fork, gap: Nat, fork: Fork) {
   claim if 2 * gap.value() == d {
     Cut.one_class(Class { residue: cut.low, modulus: gap }).is_left_of(fork, d)
   } by {
-    multiple(gap.value(), d, 2)
     prove every x: Number { cut.has(x.value) == divides(gap.value(), x.value - low) } by {
       halves_make_whole(gap.value(), x.value - low)
     }
@@ -69,19 +68,6 @@ proof fn gap_decides(cut: Fork, gap: Nat, fork: Fork) {
 proof fn halves_make_whole(d: Int, n: Int) {
   require d > 0
   claim divides(d, n) == (divides(2 * d, n) or divides(2 * d, n - d))
-
-  multiple(d, 2 * d, 2)
-  transitive(d, 2 * d, n)
-  transitive(d, 2 * d, n - d)
-  shifted(d, n, n - d, 1, d)
-  if divides(d, n) {
-    k = cofactor(d, n)
-    if k.floor_mod(2) == 0 {
-      multiple(2 * d, n, k.floor_div(2))
-    } else {
-      multiple(2 * d, n - d, k.floor_div(2))
-    }
-  }
 }
 
 spec fn period_of(fixed: Class, forks: [Fork]) -> Int {
@@ -101,8 +87,6 @@ proof fn last_is_coprime(fixed: Class, forks: [Fork]) {
   prove moduli == forks.map(fork => fork.modulus)[..others.size]
   coprime_to_product(q, moduli)
   coprime_to_both(q, fixed.modulus.value(), product_of(moduli))
-  multiple(before, period_of(fixed, forks), q)
-  multiple(q, period_of(fixed, forks), before)
 }
 
 // Whether each piece has x, once its modulus is cut to its gcd with m.
@@ -170,6 +154,8 @@ proof fn cut_another(
   claim if cut is :two_sides(fork) { are_cut_from(settled, kept + [fork], fixed, forks, m) }
 
   (before, period, d) = (period_of(fixed, others), period_of(fixed, forks), cut.modulus())
+
+  // Without these steps, the proof takes a long search.
   unfold are_cut_from(settled, kept, fixed, others, m)
   unfold cut.is_left_of(last, gcd_of(q, m))
   last_is_coprime(fixed, forks)
@@ -197,23 +183,6 @@ proof fn stay_apart(settled: [Class], kept: [Fork], before: Int, period: Int, d:
 
   coprime_both_ways(q, before)
   coprime_to_divisor(before, d, q)
-  coprime_both_ways(before, d)
-  prove every class in settled {
-    divides(class.modulus.value(), period) and are_coprime(d, class.modulus.value())
-  } by {
-    transitive(class.modulus.value(), before, period)
-    coprime_to_divisor(d, class.modulus.value(), before)
-  }
-
-  prove every fork in kept {
-    divides(fork.modulus.value(), period)
-      and are_coprime(d, fork.modulus.value())
-      and are_coprime(fork.modulus.value(), d)
-  } by {
-    transitive(fork.modulus.value(), before, period)
-    coprime_to_divisor(d, fork.modulus.value(), before)
-    coprime_both_ways(d, fork.modulus.value())
-  }
 }
 
 // Each piece can be reached from x by steps of m. Their moduli are coprime, so by the Chinese
@@ -249,13 +218,11 @@ proof fn pieces_repeat(fixed: Class, forks: [Fork], x: Int, y: Int) {
 
   (moduli, period) = (forks.map(fork => fork.modulus), period_of(fixed, forks))
   multiple(fixed.modulus.value(), period, product_of(moduli))
-  transitive(fixed.modulus.value(), period, x - y)
   fixed.compare_members(x, y)
   multiple(product_of(moduli), period, fixed.modulus.value())
   transitive(product_of(moduli), period, x - y)
   prove every i, fork in forks { fork.has(x) } by {
     divides_product(moduli, i)
-    transitive(fork.modulus.value(), product_of(moduli), x - y)
     shifted(fork.modulus.value(), x - fork.low.value(), y - fork.low.value(), 1, x - y)
     shifted(fork.modulus.value(), x - fork.high.value(), y - fork.high.value(), 1, x - y)
   }
@@ -269,6 +236,7 @@ proof fn keeps_residue(x: Int, y: Int, residue: Nat, q: Nat, m: Int) {
 
   claim if divides(q.value(), y - r) { divides(gcd, x - r) }
 
+  // The gcd divides both y - r and x - y, and so their sum.
   transitive(gcd, q.value(), y - r)
   transitive(gcd, m, x - y)
   shifted(gcd, x - r, y - r, 1, x - y)
@@ -285,7 +253,6 @@ proof fn cuts_decide(whole: Description, x: Int, m: Int) {
     steps = steps_to_member(x, fixed, forks, m)
     member = Number { value: x + steps * m }
     multiple(m, x - member.value, -steps)
-    whole.leaves_by(member, x, m)
   }
 
   prove every y: Number {
@@ -299,21 +266,13 @@ proof fn cuts_decide(whole: Description, x: Int, m: Int) {
   }
 }
 
-proof fn Description.leaves_by(self, y: Number, x: Int, m: Int) {
-  require @has(y.value), divides(m, x - y.value)
-  claim @leaves(x, m)
-}
-
 proof fn all_are_cut(reduced: Description, settled: [Class], whole: Description, m: Int) {
   require m > 0, are_free(whole.forks, whole.fixed.modulus.value())
   require are_cut_from(settled, reduced.forks, whole.fixed, whole.forks, m)
   require every x: Number { is_in_all(x.value, settled) == reduced.fixed.has(x.value) }
   claim reduced.is_reduction_of(whole, m)
 
-  unfold are_cut_from(settled, reduced.forks, whole.fixed, whole.forks, m)
   common_period(reduced.fixed, settled)
-  modulus = Number { value: m }
-  prove divides(reduced.fixed.modulus.value(), modulus.value)
   prove every fork in reduced.forks {
     are_coprime(fork.modulus.value(), reduced.fixed.modulus.value())
   } by {
@@ -322,8 +281,5 @@ proof fn all_are_cut(reduced: Description, settled: [Class], whole: Description,
 
   prove every x: Number { reduced.has(x.value) == whole.leaves(x.value, m) } by {
     cuts_decide(whole, x.value, m)
-    prove reduced.has(x.value) == all_have(settled, reduced.forks, x.value)
-    prove all_have(settled, reduced.forks, x.value)
-      == suits_cuts(x.value, whole.fixed, whole.forks, m)
   }
 }
