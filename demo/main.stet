@@ -31,6 +31,8 @@ fn show_first_from_a_billion() {
   (billion, trillion) = (1_000_000_000, 1_000_000_000_000)
   Console.print("  {solutions.next(billion)}")
   Console.print("  It's one of {solutions.range_count(billion, trillion)} from there to a trillion")
+  endings = solutions.reduce(1000).range_walk(0, 1000).list()
+  Console.print("  By 1000, such a number can leave {endings}")
 }
 
 fn main() {
