@@ -1,6 +1,6 @@
 # congruence
 
-A Stet package that solves systems of linear and quadratic congruences over integers of any size. The moduli may share factors. The answer is either a compact set of solutions, which you can count, test or walk however large it is, or the few conditions that conflict. Up to a limit, you can also ask for a set's solutions by size.
+A Stet package that solves systems of linear and quadratic congruences over integers of any size. The moduli may share factors. The answer is either a compact set of solutions, which you can count, test or walk however large it is, or the few conditions that conflict. You can also ask which remainders a set's solutions can leave and, up to a limit, ask for them by size.
 
 Add it to a project with `stet add PATH/TO/congruence local/congruence`.
 
@@ -36,13 +36,28 @@ A number can be an `Int`, a `big.Integer` or a `big.Nat`, apart from an exponent
 | `quadratic(a, b, c, factored)` | The condition a x² + b x + c ≡ 0 |
 | `condition.holds(x)` | Whether x satisfies it, by substitution |
 | `solve(conditions)` | `:solutions(set)`, or `:conflict(positions)`: one to three conditions that can't all hold, each of which is needed for the conflict |
-| `set.modulus` | The combined modulus, which is the least common multiple of the conditions' moduli |
+| `set.modulus` | The combined modulus, which is the least common multiple of the conditions' moduli, or what the set was reduced by |
 | `set.period` | The smallest step by which the solutions repeat |
 | `set.count()` | How many solutions there are from 0 up to, but not including, the combined modulus |
 | `set.walk()` | An iterator over those, each once. They ascend if all the conditions are linear. Otherwise the periods ascend, but the solutions within one don't |
 | `set.has(x)` | Whether any integer x is a solution |
+| `set.reduce(m)` | A new set, of the integers that leave the same remainder by m as some solution does. It fails unless m is positive |
 
 Nothing limits the size of a number or an exponent, so limit those that come from outside. The time depends on the values, so don't use the package for secrets.
+
+## Which remainders the solutions can leave
+To learn how a puzzle's answer can end, reduce its set. For the set above:
+
+```stet
+digits = set.reduce(10)
+Console.print("{digits}")  // x ≡ 1 (mod 2), x ≡ 2 or 3 (mod 5)
+Console.print("{digits.count()} below {digits.modulus}")  // 2 below 10
+Console.print("{digits.range_walk(0, 10).list()}")  // [3, 7]
+```
+
+The new set's combined modulus is m, and you can ask it all that you can ask any set, or reduce it again. The old set is unchanged. m needn't be factored, or divide the old modulus, and the set may be over the limit for asking by size. An m below 1 fails with `BadModulus.not_positive(m)`.
+
+The new set prints as the old one does, with each piece's modulus cut to its greatest common divisor with m, its residues reduced by that, lower first, and without the pieces whose modulus falls to 1. Each "or" that remains doubles the solutions in a period. One whose residues become equal, or half of their modulus apart, doesn't remain: it's then a single residue, which joins the piece that has no "or". So "x ≡ 2 (mod 3), x ≡ 1 or 7 (mod 8)" prints as "x ≡ 5 (mod 6)" when it's reduced by 6 or by 12.
 
 ## Asking by size
 These five calls are about all of a set's integers, including negative ones and those beyond the combined modulus, so they give solutions as `big.Integer`s. The examples are for the set above.
@@ -72,8 +87,12 @@ These are from bench/main.stet, on one x86-64 core. Each time to solve includes 
 | Square root modulo 2^1000000, or 7^356000 | 13 ms, or 120 ms |
 | Find all 2^10000 square roots of 1 modulo 10,000 primes | 23 ms, and 0.4 ms for each `has` |
 | One step of a walk through 2^40 roots | 34 ns |
+| Reduce 8 roots by 1000 | 0.8 µs |
+| Reduce those 2^10000 roots by their own modulus | 3.3 ms |
 
 One long number among many short conditions costs a few times what they do apart. From 125,000 bits to four million, the time grows about 100 times. The exception is a long prime: checking one, or taking a root modulo it, takes time in proportion to about the cube of its length.
+
+The cost of reducing depends on the lengths of m and of the set's description, and not on its count. With numbers of a million bits, or 100,000 primes, it takes up to about 0.6 s.
 
 ### Asking by size
 With 8 solutions in a short period, each call takes about 2 µs. These are at the limit of 2^40, for four lengths of period. bench/main.stet has the first column's times, and the rest were measured by hand.
@@ -94,10 +113,11 @@ A far bound, a wide range or a large place costs only its extra digits. A set ke
 ## What's proved and what's tested
 **Proved,** for integers of any size, provided that the factors given to `factored` really are prime. Linear conditions have no factors, so for them there's no proviso.
 - The set that `solve` gives has every integer that satisfies all of the conditions, and no other. `has` tells which those are.
-- `modulus` is the least common multiple of the conditions' moduli, and `period` is the smallest step by which the solutions repeat.
+- That set's `modulus` is the least common multiple of the conditions' moduli, and `period` is the smallest step by which the solutions repeat.
 - `count` is the number of solutions below the modulus. A walk gives each of those once and nothing else, and only ends when it has given them all. Its periods ascend, and so do its solutions if all the conditions are linear.
 - `next` and `previous` give the nearest solution on their side of the bound, and `place` gives the one that has exactly n before it. `range_count` is the number of solutions in its range. A range walk gives each of those, strictly ascending, and nothing else, and only ends when it has given them all.
 - Those five refuse exactly when the set has more than 2^40 solutions in a smallest period, or else when a place is negative. The refusal gives that number and the limit, or that place.
+- The set that `reduce` gives has an integer exactly when some solution of the old set leaves the same remainder by m, and its `modulus` is m. What's said above of `has`, `period`, `count`, the walks and the calls by size holds for it too, though the order within a period of its plain walk is only tested. `reduce` refuses exactly when m is below 1, and names m.
 - No integer satisfies all of the conditions that a conflict names, and without any one of them, some integer satisfies the rest. There are one to three, in ascending order. If any conditions are impossible by themselves, the first of those is named, alone.
 - Each of the four kinds of condition has the congruence and the modulus that it was given, and `holds` is true for exactly the integers that satisfy it. `remainder` and `linear` refuse a modulus exactly when it isn't positive.
 - `factored` gives the product of its prime powers, and refuses them exactly when one of the factors is negative or fails the prime test.
@@ -111,11 +131,12 @@ These are about calls that return, and they rest on the claims of Stet's `big` p
 **Only tested:**
 - That the calls end, and don't panic. Small systems are compared with a search of every integer. Long ones are compared with a model that counts their solutions from planted roots, and a few with SymPy's answers. test/large.stet goes up to a million bits.
 - That the five calls by size end, and don't panic. They're compared with a search of every integer for small sets, and with a sorted plain walk for long ones. test/at_the_limit.stet asks each of them at the limit.
+- That `reduce` ends and doesn't panic, and which pieces its set prints. Small sets are compared with a search, and long ones with the remainders of their walks. test/reduce.stet times it up to a million bits, and with 100,000 primes.
 - That the prime test's code is Baillie–PSW. It's compared with trial division, and tried on composites of many lengths that pass either half of it.
-- The order within one period of a walk, how things print, and which number the refusal of a modulus or a factor names.
+- The order within one period of a walk, how things print, and which number the refusal of a condition's modulus or a factor names.
 - The cost. test/cost.stet times long numbers and many short ones, together and apart. test/growth.stet compares two lengths. test/at_the_limit.stet times the calls by size, but their memory was only measured by hand.
 
 ## Layout
-congruence.stet and its parts, conditions.stet, solutions.stet and by_size.stet, are what callers see. solver/ merges residue classes, lifts roots to prime powers and finds conflicts, and its grid.stet puts a period's solutions in order. arithmetic/ has Euclid's algorithm, the prime test and Tonelli–Shanks.
+congruence.stet and its parts, conditions.stet, solutions.stet and by_size.stet, are what callers see. solver/ merges residue classes, lifts roots to prime powers and finds conflicts. Its grid.stet puts a period's solutions in order, and its reduction.stet cuts a description down. arithmetic/ has Euclid's algorithm, the prime test and Tonelli–Shanks.
 
 Each function's claims are at its top, and its lemmas are in the proofs/ folder beside it. The top one also has the number theory that they share. proved.stet has the laws that span several calls.

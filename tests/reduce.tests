@@ -100,6 +100,12 @@ test "two residues that become half of their modulus apart halve the period" {
   expect "{digits.range_walk(0, 10).list()}" == "[0, 1, 5, 6]"
 }
 
+test "a residue that's left of two joins the piece that has one" {
+  set = solved([remainder(2, 3), square(1, factored([(2, 4)]))])
+  expect "{set}" == "x ≡ 2 (mod 3), x ≡ 1 or 7 (mod 8)"
+  expect "{set.reduce(each(6, 12))}" == "x ≡ 5 (mod 6)"
+}
+
 fn with_roots(r: Int, s: Int, modulus: Int) -> Rule {
   Rule { a: 1, b: -(r + s), c: r * s, modulus }
 }
