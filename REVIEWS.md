@@ -1,0 +1,17 @@
+# Reviews
+
+## 2027-01-07, of 76d3611
+No bug was found.
+
+### What was tried
+A caller that isn't committed ran these, and Python worked out the right answers.
+- 8,000 small systems against a search of every integer. Of those, 2,716 were conflicts. Each of the other sets was reduced three ways, and each of those again. Every set's print, period, count, `has`, walks and answers by size were checked, with bounds up to ±10^40.
+- 2,500 long quadratics with planted roots, often repeated or close together, reduced and then asked by size.
+- Over 400,000 factors against SymPy's prime test, including pseudoprimes and those near a word's limits. Square roots modulo 655 primes, with up to 2^3912 dividing p − 1.
+- The ticket's sets, refused moduli, two walks at once, and the README's first two examples from another project.
+- For time only: bunched solutions at the 2^40 limit, 200,000 conditions, towers of prime powers, awkward gcds and numbers of two million bits. No call took over 2.2 s, apart from those with a long prime, which README.md warns of. A root modulo 3 × 2^20909 + 1 took 22 s.
+
+### Known gaps, for the owner to decide
+1. **A set within the limit can use up the caller's memory when it's asked by size.** Take x² ≡ 1 modulo the 40 odd primes from 3 to 179, with x ≡ 1 (mod 2^10000). `next(2)` took 4.5 GB, and even the empty `range_walk(0, 0)` took 6 GB. With 2^100000, `next(2)` was stopped at 9 GB, and at that rate would need about 44 GB. README.md warns of this, but rule 9 promises an answer or a refusal. Should the rule make an exception for memory, or should such a set be refused or cost less?
+2. **A huge exponent ends the caller's program.** `factored([(2, 2^40)])` stops with "The program ran out of memory", and `catch` doesn't get it. The owner has already accepted this.
+3. **A reduced set doesn't always print as the ticket's words say.** x² − x ≡ 0 (mod 10^10), reduced by 10, prints "x ≡ 0 or 1 (mod 5)" with no piece modulo 2. Its count of 4, and its remainders 0, 1, 5 and 6, are right. This is the open question in NOTES.md.
