@@ -117,12 +117,15 @@ A far bound, a wide range or a large place costs only its extra digits. A set ke
 - `count` is the number of solutions below the modulus. A walk gives each of those once and nothing else, and only ends when it has given them all. Its periods ascend, and so do its solutions if all the conditions are linear.
 - `next` and `previous` give the nearest solution on their side of the bound, and `place` gives the one that has exactly n before it. `range_count` is the number of solutions in its range. A range walk gives each of those, strictly ascending, and nothing else, and only ends when it has given them all.
 - Those five refuse exactly when the set has more than 2^40 solutions in a smallest period, or else when a place is negative. The refusal gives that number and the limit, or that place.
-- The set that `reduce` gives has an integer exactly when some solution of the old set leaves the same remainder by m, and its `modulus` is m. What's said above of `has`, `period`, `count`, the walks and the calls by size holds for it too, though the order within a period of its plain walk is only tested. `reduce` refuses exactly when m is below 1, and names m.
-- No integer satisfies all of the conditions that a conflict names, and without any one of them, some integer satisfies the rest. There are one to three, in ascending order. If any conditions are impossible by themselves, the first of those is named, alone.
+- The set that `reduce` gives has an integer exactly when some solution of the old set leaves the same remainder by m, and its `modulus` is m. What's said above of `has`, `period`, `count`, the walks and the calls by size holds for it too.
+- `reduce` refuses exactly when m is below 1, and names m.
+- No integer satisfies all of the conditions that a conflict names, and without any one of them, some integer satisfies the rest. A conflict names one to three conditions, in the order they were given. If any conditions are impossible by themselves, the first of those is named, alone.
 - Each of the four kinds of condition has the congruence and the modulus that it was given, and `holds` is true for exactly the integers that satisfy it. `remainder` and `linear` refuse a modulus exactly when it isn't positive.
-- `factored` gives the product of its prime powers, and refuses them exactly when one of the factors is negative or fails the prime test.
+- `factored` gives the product of its prime powers, and refuses them exactly when one of the factors is negative or fails the prime test. Which numbers pass that test isn't proved.
 
-These are about calls that return, and they rest on the claims of Stet's `big` package. A call that takes any kind of number is proved for the kinds that this project passes it, which always include `big.Integer`, and each kind is proved to keep its value. `stet prove --list-claims` lists them.
+These are about calls that return. A call that runs out of memory gives neither an answer nor a refusal, but stops your program. A huge exponent can cause that, and so can asking a large set by size when its period is long.
+
+The proofs rest on the claims of Stet's `big` package. Each call that takes any kind of number is proved for `big.Integer`s. An `Int` or a `big.Nat` is first turned into one, which is proved to keep its value. `stet prove --list-claims` lists the claims.
 
 **Checked as it runs:**
 - Each factor passes the Baillie–PSW prime test. That's known to be exact below 2^64. Above it, no composite is known to pass, but that isn't a proof.
@@ -132,7 +135,7 @@ These are about calls that return, and they rest on the claims of Stet's `big` p
 - That the calls end, and don't panic. Small systems are compared with a search of every integer. Long ones are compared with a model that counts their solutions from planted roots, and a few with SymPy's answers. test/large.stet goes up to a million bits.
 - That the five calls by size end, and don't panic. They're compared with a search of every integer for small sets, and with a sorted plain walk for long ones. test/at_the_limit.stet asks each of them at the limit.
 - That `reduce` ends and doesn't panic, and which pieces its set prints. Small sets are compared with a search, and long ones with the remainders of their walks. test/reduce.stet times it up to a million bits, and with 100,000 primes.
-- That the prime test's code is Baillie–PSW. It's compared with trial division, and tried on composites of many lengths that pass either half of it.
+- That the prime test's code is Baillie–PSW, and so that `factored` accepts primes and refuses composites. It's compared with trial division, and tried on composites of many lengths that pass either half of it.
 - The order within one period of a walk, how things print, and which number the refusal of a condition's modulus or a factor names.
 - The cost. test/cost.stet times long numbers and many short ones, together and apart. test/growth.stet compares two lengths. test/at_the_limit.stet times the calls by size, but their memory was only measured by hand.
 
