@@ -5,17 +5,22 @@ import congruence {
   Condition, NegativePlace, Solutions, TooManySolutions, factored, quadratic, remainder, solve,
   square,
 }
+import tasks
 
 // Each question takes about a second. This leaves room for a slow or busy machine.
 const time_allowed = 30s
+const bytes_allowed = 1_000_000_000
 
 fn check(is_right: Bool, what: Str) {
   if not is_right { panic("wrong: {what}") }
 }
 
-fn timed<T: Owned>(what: Str, ask: fn() -> T fails TooManySolutions | NegativePlace) -> T {
+fn timed<T: Copy + Owned>(
+  what: Str,
+  ask: concurrent fn() -> T fails TooManySolutions | NegativePlace,
+) -> T {
   start = Clock.monotonic()
-  answer = ask()
+  answer = tasks.isolated(limits: tasks.Limits { memory: bytes_allowed }, () => ask())
   elapsed = Clock.monotonic() - start
   Console.print("{what}: {elapsed.ms()} ms")
   if elapsed > time_allowed { panic("too slow: {what}") }
@@ -118,6 +123,62 @@ fn check_bunched() {
   check(last == far.sub(product).add(total), "the last before a far period")
 }
 
+fn number(digits: Str) -> Integer { Integer.parse_decimal(digits) else panic("it's a number") }
+
+// Returns 2^twos times the number.
+fn shifted(twos: Size, digits: Str) -> Integer { number(digits).shl(twos) }
+
+// Returns the square roots of 1 modulo the first 40 odd primes that also meet another condition.
+fn roots_with(condition: Condition) -> Solutions {
+  solved([square(1, factored(primes_from(3, 40))), condition])
+}
+
+fn check_a_long_remainder() {
+  m = shifted(100_000, "1")
+  set = roots_with(remainder(1, m))
+  one = number("1")
+  a = one.add(shifted(100_000, "17359974627929445080686530753731968904812514718157937128318"))
+  b = one.add(shifted(100_000, "19199868946382751016954376999127259868427453572788825588498"))
+  below = one.sub(shifted(100_000, "4954600019284991678379819594373231446336946032945652370892"))
+  check(timed("long remainder, next", () => set.next(1)) == one, "next of a solution")
+  check(timed("long remainder, next", () => set.next(2)) == a, "next")
+  check(timed("long remainder, previous", () => set.previous(0)) == below, "previous")
+  check(timed("long remainder, walk", () => set.range_walk(1, b).list()) == [one, a], "a walk")
+
+  far = m.mul(ten_to(70))
+  for (low, high, expected) in [
+    (0, far, "737442412731"),
+    (1, number("2"), "1"),
+    (2, a, "0"),
+    (2, a.add_int(1), "1"),
+  ] {
+    count = timed("long remainder, count", () => set.range_count(low, high))
+    check("{count}" == expected, "a count")
+  }
+
+  steps = "13560381232027049638804815559839508961248087436987110249374632408383393"
+  placed = timed("long remainder, place", () => set.place(0, ten_to(12)))
+  check(placed == one.add(shifted(100_000, steps)), "a place")
+
+  last = timed("long remainder, 100,000 steps", () => set.range_walk(0, far).get(99_999))
+  check(last == timed("long remainder, place", () => set.place(0, 99_999)), "a long walk")
+}
+
+fn check_a_shorter_remainder() {
+  set = roots_with(remainder(1, shifted(10_000, "1")))
+  expected = shifted(10_000, "21857014213234434936363247552820345157764759586060241947225")
+  check(timed("shorter remainder, next", () => set.next(2)) == expected.add_int(1), "next")
+}
+
+fn check_a_long_repeated_root() {
+  whole = roots_with(square(0, factored([(2, 200_000)])))
+  expected = shifted(100_000, "16745918381645160116981299647893804030573784674973368100256")
+  for set in [whole, whole.reduce(whole.period)] {
+    check(timed("repeated root, next", () => set.next(0)) == expected, "next")
+    check(timed("repeated root, previous", () => set.previous(0)) == expected.neg(), "previous")
+  }
+}
+
 fn main() {
   check_roots_of_one(
     0,
@@ -135,4 +196,7 @@ fn main() {
   check_a_root_ruled_out()
   check_reduced_to_the_limit()
   check_bunched()
+  check_a_long_remainder()
+  check_a_shorter_remainder()
+  check_a_long_repeated_root()
 }
