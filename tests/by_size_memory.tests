@@ -1,0 +1,56 @@
+// How much memory a question by size may take, whatever the set.
+
+import big { Integer, Nat }
+import congruence { Solutions, factored, linear, quadratic, remainder, square }
+import random
+import tasks
+import ../arithmetic/samples { is_prime_by_trial, nat }
+import ./model { solved }
+
+// A few thousand short numbers fit in this, and a few hundred long ones don't.
+const bytes_allowed = 2_000_000
+const long_bits = 100_000
+
+// The ways that a set gets a long piece with no "or".
+type Origin = remainder | linear | repeated_root | root_ruled_out | reduced_or
+
+// Returns a set with 2^18 solutions in a period, whose "or" pieces are short and whose other piece
+// is long.
+fn Origin.draw(self, edit rng: random.Rng) -> Solutions {
+  var primes = List.filled_by(200, i => i + 11).filter(n => is_prime_by_trial(n))
+  rng.shuffle(edit primes)
+  ors = square(1, factored(primes[..18].map(prime => (prime, Size(1)))))
+
+  prime = [2, 3, 5, 7][rng.below(4)]
+  exponent = Size(long_bits / nat(prime - 1).bit_length())
+  modulus = factored([(prime, exponent)])
+  r = Nat.from_bytes(rng.bytes(long_bits / 8)).to_integer()
+  match self {
+    :remainder => solved([ors, remainder(r, modulus.value)])
+    :linear => solved([ors, linear(prime + 1, r.mul_int(prime + 1), modulus.value)])
+    :repeated_root => {
+      solved([ors, quadratic(1, r.mul_int(-2), r.mul(r), factored([(prime, 2 * exponent)]))])
+    }
+    :root_ruled_out => solved([ors, quadratic(1, -1, 0, modulus), remainder(1, prime)])
+    :reduced_or => {
+      // The two roots only differ in the digits that are cut off.
+      gap = modulus.value.to_integer()
+      whole = solved([ors, quadratic(1, gap.neg(), 0, factored([(prime, 2 * exponent + 2)]))])
+      whole.reduce(modulus.value.mul(ors.modulus))
+    }
+  }
+}
+
+test "a long piece with no \"or\" costs only its digits" (origin: Origin, seed: Int) {
+  var rng = random.new(seed)
+  set = origin.draw(edit rng)
+  bound = Integer.from_sign_and_magnitude(rng.chance(0.5), Nat.from_bytes(rng.bytes(13_000)))
+  n = rng.below(1000)
+  tasks.isolated(limits: tasks.Limits { memory: bytes_allowed }, () => {
+    found = set.place(bound, n)
+    expect set.has(found) and set.range_count(bound, found) == nat(n)
+    expect set.next(found) == found and set.previous(found) == found
+    expect set.range_walk(bound, found.add_int(1)).last() == found
+    expect set.range_count(bound, bound.add(set.period.to_integer())) == nat(1 << 18)
+  })
+}
