@@ -6,6 +6,9 @@ part of congruence
 // Each fork doubles the solutions in a period, and every two double what a question costs.
 const max_forks = 40
 
+// With up to this many forks, a question holds only a few dozen numbers.
+const few_forks = 8
+
 // The set has `count` solutions in each of its smallest periods, and that's more than `limit`.
 pub data TooManySolutions { count: Nat, limit: Nat }
 
@@ -120,11 +123,13 @@ pub fn Solutions.range_count(self, low: any Whole, high: any Whole) -> Nat fails
   if width.sign() <= 0 { return Nat.zero() }
 
   periods = divide(width.magnitude, @period)
-  grid = @grid_from(start)
-  rest = grid.count_below(periods.remainder)
+  spec (whole, extra) = (periods.quotient.value(), periods.remainder.value())
+  spacing = @spacing_from(start)
+  grid = @grid_from(start, spacing)
+  rest = grid.count_below(spacing.count_below(periods.remainder))
   proof if @is_sound() {
-    @grid_counts(grid, start.value(), Number { value: periods.remainder.value() })
-    @whole_periods(start.value(), periods.remainder.value(), periods.quotient.value())
+    @grid_counts(grid, spacing, start.value(), Number { value: extra })
+    @whole_periods(start.value(), extra, whole)
   }
 
   periods.quotient.shl(@forks.size).add(Nat.from_u64(u64(rest)))
@@ -146,8 +151,16 @@ pub fn Solutions.range_walk(self, low: any Whole, high: any Whole) -> RangeWalk
 
   @check_limit()
   start = low.as_integer()
-  cells = Cells(@grid_from(start))
-  walk = RangeWalk { set: proof_only(self), cells, start, high: high.as_integer() }
+  spacing = @spacing_from(start)
+  cells = Cells(@grid_from(start, spacing))
+  walk = RangeWalk {
+    set: proof_only(self),
+    period: @period,
+    spacing,
+    cells,
+    start,
+    high: high.as_integer(),
+  }
 
   // With all of its first period's cells left, it has the whole range ahead.
   proof if @is_sound() { walk.begins() }
@@ -157,7 +170,10 @@ pub fn Solutions.range_walk(self, low: any Whole, high: any Whole) -> RangeWalk
 // An iterator that works out each solution in a range as it's asked for.
 pub type RangeWalk {
   set: ProofOnly<Solutions>,
-  // How far the solutions that are left in the current period are from its start.
+  period: Nat,
+  spacing: Class,
+  // How far the solutions that are left in the current period are from its start, each as its
+  // position in the spacing.
   cells: Cells,
   start: Integer,
   high: Integer,
@@ -167,16 +183,20 @@ pub type RangeWalk {
 pub spec fn RangeWalk.has_ahead(self, x: Int) -> Bool {
   @set.contains(x)
     and @start.value() <= x < @high.value()
-    and (x >= @start.value() + @set.period.value() or @cells.left_at(x - @start.value()) > 0)
+    and (x >= @start.value() + @period.value()
+      or @cells.left_at(@spacing.members_below(x - @start.value())) > 0)
 }
 
 // What `next` relies on, and keeps true.
 pub spec fn RangeWalk.is_sound(self) -> Bool {
-  @set.is_sound() and @set.fills(@cells.grid, @start.value()) and every x: Number {
-    if 0 <= x.value < @set.period.value() {
-      @cells.left_at(x.value) <= @cells.grid.cells_at(x.value)
+  @set.is_sound()
+    and @period == @set.period
+    and @set.fills(@cells.grid, @spacing, @start.value())
+    and every x: Number {
+      if 0 <= x.value < @cells.grid.period.value() {
+        @cells.left_at(x.value) <= @cells.grid.cells_at(x.value)
+      }
     }
-  }
 }
 
 pub RangeWalk is Iterator {
@@ -203,7 +223,7 @@ pub RangeWalk is Iterator {
     spec before = self
     cell = @cells.pop()
     proof if (old self).is_sound() { @has_passed(before, Number { value: cell.value() }) }
-    solution = @start.add(cell.to_integer())
+    solution = @start.add(@spacing.nth(cell).to_integer())
     if solution.compare(@high) < 0 { solution } else { none }
   }
 }
@@ -216,10 +236,10 @@ fn RangeWalk.enter_next_period(edit self) {
 
   proof if @is_sound() {
     @has_ended_period()
-    @set.fills_next(@cells.grid, @start.value())
+    @set.fills_next(@cells.grid, @spacing, @start.value())
   }
 
-  @start = @start.add(@cells.grid.period.to_integer())
+  @start = @start.add(@period.to_integer())
   @cells.restart()
 
   // It's now like a new walk that begins here.
@@ -243,26 +263,44 @@ fn Solutions.find(self, start: Integer, place: Nat) -> Integer {
 
   periods = divide(place, @count_per_period())
   rest = Int(periods.remainder.to_u64() else panic("the set is within the limit"))
-  grid = @grid_from(start)
+  spacing = @spacing_from(start)
+  grid = @grid_from(start, spacing)
   cell = grid.cell_at(rest)
   proof if @is_sound() {
-    @grid_places(grid, start.value(), Number { value: cell.value() }, rest)
-    @whole_periods(start.value(), cell.value(), periods.quotient.value())
+    @grid_places(grid, spacing, start.value(), Number { value: cell.value() }, rest)
+    @whole_periods(start.value(), spacing.member_at(cell.value()), periods.quotient.value())
   }
 
-  start.add(periods.quotient.mul(@period).add(cell).to_integer())
+  start.add(periods.quotient.mul(@period).add(spacing.nth(cell)).to_integer())
+}
+
+// Returns a class that has the distance of each solution from `start`. A grid holds positions in
+// this class, so that its millions of numbers needn't each be as long as the fixed modulus.
+fn Solutions.spacing_from(self, start: Integer) -> Class {
+  claim @is_spacing(result, start.value())
+
+  // Here it would save little memory, and cost a walk a product at each step.
+  if @forks.size <= few_forks or @fixed.modulus.bit_length() <= 64 {
+    return Class.multiples_of(one())
+  }
+
+  residue = reduce_signed(@fixed.residue.to_integer().sub(start), @fixed.modulus)
+  Class { residue, modulus: @fixed.modulus }
 }
 
 // Returns a grid of how far each solution is from `start`, for the period that begins there.
-fn Solutions.grid_from(self, start: Integer) -> Grid {
-  claim if @is_sound() { @fills(result, start.value()) }
+fn Solutions.grid_from(self, start: Integer, spacing: Class) -> Grid {
+  proved require @is_spacing(spacing, start.value())
+  claim if @is_sound() { @fills(result, spacing, start.value()) }
 
   walk = @walk()
   first = reduce_signed(walk.offset.to_integer().sub(start), @period)
+  spec distance = first.value()
   crossings = List.filled_by(@forks.size, i => walk.first_crossing(i))
-  grid = Grid(first, crossings, @period)
+  steps = crossings.map(crossing => spacing.count_below(crossing))
+  grid = Grid(spacing.count_below(first), steps, spacing.count_below(@period))
   proof if @is_sound() {
-    @crossings_fill(grid, start.value(), walk.offset.value(), first.value(), crossings)
+    @crossings_fill(grid, spacing, start.value(), walk.offset.value(), distance, crossings, steps)
   }
 
   grid

@@ -32,7 +32,7 @@ import ./proofs/primality {
 import ./solver/classes {
   Class, common_member, common_period, intersect, is_in, is_in_all, is_in_any, solve_linear, solves,
 }
-import ./solver/grid { Cells, Grid, ways_repeat }
+import ./solver/grid { Cells, Grid, ways_repeat, ways_scale }
 import ./solver/prime_powers { PrimePower, are_roots, quadratic_roots }
 import ./solver/subset_sums { ways }
 import ./solver/system {

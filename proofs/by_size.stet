@@ -135,63 +135,125 @@ proof fn Solutions.one_way_each(self, first: Int, crossings: [Nat], x: Int) {
   }
 }
 
-// Whether the cells in 0..period are how far each solution is from `start`, once each.
-spec fn Solutions.fills(self, grid: Grid, start: Int) -> Bool {
-  grid.period == @period and every x: Number {
-    if 0 <= x.value < @period.value() { grid.cells_at(x.value) == Int(@contains(start + x.value)) }
-  }
+// Whether the class has the distance from `start` to each member of the fixed class.
+spec fn Solutions.is_spacing(self, spacing: Class, start: Int) -> Bool {
+  divides(spacing.modulus.value(), @fixed.modulus.value())
+    and spacing.has(@fixed.residue.value() - start)
+}
+
+proof fn Solutions.is_spaced(self, spacing: Class, start: Int, x: Int) {
+  require @is_spacing(spacing, start)
+  claim if @contains(start + x) { spacing.has(x) }
+  claim divides(spacing.modulus.value(), @period.value())
+
+  (stride, residue) = (spacing.modulus.value(), @fixed.residue.value())
+  transitive(stride, @fixed.modulus.value(), start + x - residue)
+  combination(
+    stride,
+    x - spacing.residue.value(),
+    1,
+    start + x - residue,
+    1,
+    residue - start - spacing.residue.value(),
+  )
+  combination(stride, @period.value(), @fork_moduli.product.value(), @fixed.modulus.value(), 0, 0)
+}
+
+// Whether the grid has one cell for each solution in the period that begins at `start`, which is
+// the position of its distance in the spacing.
+spec fn Solutions.fills(self, grid: Grid, spacing: Class, start: Int) -> Bool {
+  @is_spacing(spacing, start)
+    and grid.period.value() == spacing.members_below(@period.value())
+    and every x: Number {
+      if 0 <= x.value < grid.period.value() {
+        grid.cells_at(x.value) == Int(@contains(start + spacing.member_at(x.value)))
+      }
+    }
 }
 
 proof fn Solutions.crossings_fill(
   self,
   grid: Grid,
+  spacing: Class,
   start: Int,
   offset: Int,
   first: Int,
   crossings: [Nat],
+  steps: [Nat],
 ) {
-  spec period = @period.value()
+  spec (period, stride) = (@period.value(), spacing.modulus.value())
+  spec origin = spacing.members_below(first)
 
   require @is_sound(), @is_low_from(0, offset), divides(period, offset - start - first)
-  require crossings.size == @forks.size, grid.period == @period
+  require @is_spacing(spacing, start), grid.period.value() == spacing.members_below(period)
+  require crossings.size == @forks.size, steps.size == @forks.size
   require every i, crossing in crossings { @is_crossing(i, crossing.value(), offset) }
+  require every i, step in steps { step.value() == spacing.members_below(crossings[i].value()) }
   require every x: Number {
-    if 0 <= x.value < period {
-      grid.cells_at(x.value) == ways(x.value - first, crossings, period)
+    if 0 <= x.value < grid.period.value() {
+      grid.cells_at(x.value) == ways(x.value - origin, steps, grid.period.value())
     }
   }
 
-  claim @fills(grid, start)
+  claim @fills(grid, spacing, start)
+
+  // The first solution is in the spacing, and the period and the crossings are whole strides.
+  @repeats(offset, start + first)
+  @is_spaced(spacing, start, first)
+  spacing.counts_each_member(first)
+  spacing.counts_strides(period)
+  prove every i, step in steps { crossings[i].value() == stride * step.value() } by {
+    prove @is_blind_to(crossings[i].value(), i) by {
+      unfold @is_crossing(i, crossings[i].value(), offset)
+    }
+
+    transitive(stride, @fixed.modulus.value(), crossings[i].value())
+    spacing.counts_strides(crossings[i].value())
+  }
 
   prove every x: Number {
-    if 0 <= x.value < period { grid.cells_at(x.value) == Int(@contains(start + x.value)) }
+    if 0 <= x.value < grid.period.value() {
+      grid.cells_at(x.value) == Int(@contains(start + spacing.member_at(x.value)))
+    }
   } by {
-    ways_repeat(x.value - first, start + x.value - offset, crossings, period)
-    @one_way_each(offset, crossings, start + x.value)
+    distance = spacing.member_at(x.value)
+    spacing.members_apart(x.value, origin)
+    ways_scale(stride, x.value - origin, steps, grid.period.value(), crossings)
+    ways_repeat(distance - first, start + distance - offset, crossings, period)
+    @one_way_each(offset, crossings, start + distance)
   }
 }
 
-proof fn Solutions.grid_counts(self, grid: Grid, start: Int, end: Number) {
-  require @fills(grid, start), 0 <= end.value <= @period.value()
+proof fn Solutions.grid_counts(self, grid: Grid, spacing: Class, start: Int, end: Number) {
+  require @fills(grid, spacing, start), 0 <= end.value <= @period.value()
   decreases end.value
-  claim grid.cells_below(end.value) - grid.cells_below(0) == @count_in(start, start + end.value)
+  claim grid.cells_below(spacing.members_below(end.value)) - grid.cells_below(0)
+    == @count_in(start, start + end.value)
 
   if end.value > 0 {
     last = Number { value: end.value - 1 }
-    @grid_counts(grid, start, last)
-    grid.counts_each_cell(last.value)
+    cell = Number { value: spacing.members_below(last.value) }
+    @grid_counts(grid, spacing, start, last)
+    @is_spaced(spacing, start, last.value)
+    spacing.counts_each_member(last.value)
+    spacing.keeps_order(cell.value, @period.value())
+    grid.counts_each_cell(cell.value)
   }
 }
 
-proof fn Solutions.grid_places(self, grid: Grid, start: Int, cell: Number, n: Int) {
-  require @is_sound(), @fills(grid, start), cell.value >= 0, n < big.power(2, @forks.size)
+proof fn Solutions.grid_places(self, grid: Grid, spacing: Class, start: Int, cell: Number, n: Int) {
+  spec distance = spacing.member_at(cell.value)
+
+  require @is_sound(), @fills(grid, spacing, start), cell.value >= 0, n < big.power(2, @forks.size)
   require grid.cells_at(cell.value) > 0, grid.cells_below(cell.value) - grid.cells_below(0) == n
-  claim @contains(start + cell.value) and @count_in(start, start + cell.value) == n
+
+  claim @contains(start + distance) and @count_in(start, start + distance) == n
 
   @each_period(start)
-  @grid_counts(grid, start, Number { value: @period.value() })
-  if cell.value >= @period.value() { grid.counts_ascend(@period.value(), cell.value) }
-  @grid_counts(grid, start, cell)
+  @grid_counts(grid, spacing, start, Number { value: @period.value() })
+  if cell.value >= grid.period.value() { grid.counts_ascend(grid.period.value(), cell.value) }
+  spacing.keeps_order(cell.value, @period.value())
+  @grid_counts(grid, spacing, start, Number { value: distance })
 }
 
 proof fn Solutions.none_counted(self, low: Int, high: Int) {
@@ -212,51 +274,80 @@ proof fn Solutions.ends_period(self, start: Int, last: Int) {
   @none_counted(last + 1, end)
 }
 
-proof fn Solutions.fills_next(self, grid: Grid, start: Int) {
+proof fn Solutions.fills_next(self, grid: Grid, spacing: Class, start: Int) {
   spec next = start + @period.value()
 
-  require @is_sound(), @fills(grid, start)
+  require @is_sound(), @fills(grid, spacing, start)
 
-  claim @fills(grid, next)
+  claim @fills(grid, spacing, next)
 
-  prove every x: Number { @contains(next + x.value) == @contains(start + x.value) } by {
-    @repeats(next + x.value, start + x.value)
+  @is_spaced(spacing, start, 0)
+  gap = @fixed.residue.value() - spacing.residue.value()
+  shifted(spacing.modulus.value(), gap - start, gap - next, 1, @period.value())
+  prove every x: Number {
+    @contains(next + spacing.member_at(x.value)) == @contains(start + spacing.member_at(x.value))
+  } by {
+    @repeats(next + spacing.member_at(x.value), start + spacing.member_at(x.value))
   }
 }
 
 // A walk at the start of a period has every solution from there to its end ahead.
 proof fn RangeWalk.begins(self) {
-  require @set.is_sound(), @set.fills(@cells.grid, @start.value()), @cells.is_full()
+  require @set.is_sound(), @period == @set.period, @cells.is_full()
+  require @set.fills(@cells.grid, @spacing, @start.value())
   claim @is_sound()
   claim every x: Number {
     @has_ahead(x.value) == (@set.contains(x.value) and @start.value() <= x.value < @high.value())
+  } by {
+    cell = Number { value: @spacing.members_below(x.value - @start.value()) }
+    @has_cell(x.value, cell.value)
   }
 }
 
+// A solution's cell tells which solution it is, and whether it's in the current period.
+proof fn RangeWalk.has_cell(self, x: Int, cell: Int) {
+  require @set.is_spacing(@spacing, @start.value())
+  require cell == @spacing.members_below(x - @start.value())
+  claim if @set.contains(x) {
+    x == @start.value() + @spacing.member_at(cell)
+      and (cell < @spacing.members_below(@period.value())) == (x < @start.value() + @period.value())
+  }
+
+  @set.is_spaced(@spacing, @start.value(), x - @start.value())
+  @spacing.counts_each_member(x - @start.value())
+  @spacing.keeps_order(cell, @period.value())
+}
+
 proof fn RangeWalk.has_ended_period(self) {
-  spec next = @start.value() + @set.period.value()
+  spec next = @start.value() + @period.value()
 
   require every x: Number { @cells.left_at(x.value) == 0 }
 
   claim every x: Number {
     @has_ahead(x.value) == (@set.contains(x.value) and next <= x.value < @high.value())
   } by {
-    cell = Number { value: x.value - @start.value() }
+    cell = Number { value: @spacing.members_below(x.value - @start.value()) }
     prove @cells.left_at(cell.value) == 0
   }
 }
 
 proof fn RangeWalk.has_passed(self, before: RangeWalk, cell: Number) {
-  spec solution = @start.value() + cell.value
+  spec solution = @start.value() + @spacing.member_at(cell.value)
 
-  require before.is_sound(), @set == before.set, @start == before.start, @high == before.high
+  require before.is_sound(), self == RangeWalk { ..before, cells: @cells }
   require @cells.follow(before.cells, cell.value)
 
   claim @is_sound() and before.has_ahead(solution) == (solution < @high.value())
   claim every x: Number {
     before.has_ahead(x.value) == (@has_ahead(x.value) or x.value == solution < @high.value())
       and (x.value > solution or not @has_ahead(x.value))
+  } by {
+    other = Number { value: @spacing.members_below(x.value - @start.value()) }
+    @has_cell(x.value, other.value)
+    @spacing.keeps_order(cell.value, x.value - @start.value())
   }
+
+  @spacing.keeps_order(cell.value, @period.value())
 }
 
 pub proof fn Solutions.gap_adds_none(self, low: Int, from: Int, to: Int) {

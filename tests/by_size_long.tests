@@ -1,7 +1,7 @@
 // Sets with long periods and hundreds of solutions in each, compared with sorting a plain walk.
 
 import big { Integer, Nat }
-import congruence { Solutions, factored, quadratic, remainder }
+import congruence { Solutions, factored, quadratic, remainder, square }
 import random
 import ../arithmetic/samples { awkward, large_primes, nat }
 import ./model { solved }
@@ -44,7 +44,19 @@ fn sorted_solutions(set: Solutions, edit rng: random.Rng) -> List<Integer> {
 
 test "answers by size agree with a sorted walk" (seed: Int) {
   var rng = random.new(seed)
-  set = drawn_set(edit rng)
+  expect_same_as_sorted(drawn_set(edit rng), edit rng)
+}
+
+// These have 8 to 10 "or" pieces, and the other piece's modulus is on either side of a word.
+test "they agree too when the piece with no \"or\" is the longest" (seed: Int) {
+  var rng = random.new(seed)
+  primes = [3, 5, 7, 11, 13, 17, 19, 23, 29, 31][..rng.between(8, 10)]
+  ors = square(1, factored(primes.map(prime => (prime, Size(1)))))
+  modulus = nat([2, 37, 74][rng.below(3)]).pow([12, 63, 64, 200][rng.below(4)])
+  expect_same_as_sorted(solved([ors, remainder(awkward(edit rng, 4), modulus)]), edit rng)
+}
+
+fn expect_same_as_sorted(set: Solutions, edit rng: random.Rng) {
   sorted = sorted_solutions(set, edit rng)
   for _ in 0..3 {
     // Each bound is as near to its solution as it can be, or as far.

@@ -13,6 +13,21 @@ pub proof fn ways_repeat(x: Int, y: Int, steps: [Nat], period: Int) {
   }
 }
 
+pub proof fn ways_scale(k: Int, x: Int, steps: [Nat], period: Int, longer: [Nat]) {
+  require k > 0, period > 0, longer.size == steps.size
+  require every i, step in steps { longer[i].value() == k * step.value() }
+  decreases steps.size
+  claim ways(k * x, longer, k * period) == ways(x, steps, period)
+
+  if steps.last() is some(step) {
+    last = steps.size - 1
+    ways_scale(k, x, steps[..last], period, longer[..last])
+    ways_scale(k, x + step.value(), steps[..last], period, longer[..last])
+  } else {
+    scaled(k, period, x)
+  }
+}
+
 spec fn are_negated(negated: [Nat], steps: [Nat], period: Nat) -> Bool {
   negated.size == steps.size
     and every i, step in steps { is_residue(negated[i], -step.value(), period) }
