@@ -179,6 +179,15 @@ fn check_a_long_repeated_root() {
   }
 }
 
+// Any other range of this set would take over ten gigabytes.
+fn check_empty_ranges() {
+  set = solved([square(1, factored(primes_from(3, 40).map(((prime, _)) => (prime, Size(100)))))])
+  for (low, high) in [(0, 0), (5, -5)] {
+    check(timed("empty range, walk", () => set.range_walk(low, high).list()) == [], "a walk")
+    check(timed("empty range, count", () => set.range_count(low, high)).is_zero(), "a count")
+  }
+}
+
 fn main() {
   check_roots_of_one(
     0,
@@ -199,4 +208,5 @@ fn main() {
   check_a_long_remainder()
   check_a_shorter_remainder()
   check_a_long_repeated_root()
+  check_empty_ranges()
 }

@@ -78,6 +78,12 @@ test "a set with 2^41 solutions in a period is refused, whatever is asked" {
   expect set.count() == count and set.has(-1) and set.walk().first() == nat(1)
 }
 
+test "a set over the limit is refused for an empty range, even with a long piece" {
+  set = solved([roots_of_one(181), remainder(1, power(2, 100_000))])
+  (count, limit) = (nat(2_199_023_255_552), nat(1_099_511_627_776))
+  expect set.range_walk(0, 0) fails TooManySolutions { count, limit }
+}
+
 test "a refusal prints its numbers" {
   expect "{TooManySolutions { count: nat(8), limit: nat(4) }}"
     == "a set can't be searched by size with 8 solutions in a period, as the limit is 4"
