@@ -1,15 +1,20 @@
 // How much memory a question by size may take, whatever the set.
 
 import big { Integer, Nat }
-import congruence { Solutions, factored, linear, quadratic, remainder, square }
+import congruence { Condition, Solutions, factored, linear, quadratic, remainder, square }
 import random
 import tasks
-import ../arithmetic/samples { is_prime_by_trial, nat }
+import ../arithmetic/samples { awkward, is_prime_by_trial, nat }
 import ./model { solved }
 
-// A few thousand short numbers fit in this, and a few hundred long ones don't.
-const bytes_allowed = 2_000_000
 const long_bits = 100_000
+
+// Returns a condition with this many "or" pieces, whose primes are above 7.
+fn draw_ors(edit rng: random.Rng, count: Int, exponent: Size) -> Condition {
+  var primes = List.filled_by(200, i => i + 11).filter(n => is_prime_by_trial(n))
+  rng.shuffle(edit primes)
+  square(1, factored(primes[..count].map(prime => (prime, exponent))))
+}
 
 // The ways that a set gets a long piece with no "or".
 type Origin = remainder | linear | repeated_root | root_ruled_out | reduced_or
@@ -17,10 +22,7 @@ type Origin = remainder | linear | repeated_root | root_ruled_out | reduced_or
 // Returns a set with 2^18 solutions in a period, whose "or" pieces are short and whose other piece
 // is long.
 fn Origin.draw(self, edit rng: random.Rng) -> Solutions {
-  var primes = List.filled_by(200, i => i + 11).filter(n => is_prime_by_trial(n))
-  rng.shuffle(edit primes)
-  ors = square(1, factored(primes[..18].map(prime => (prime, Size(1)))))
-
+  ors = draw_ors(edit rng, 18, 1)
   prime = [2, 3, 5, 7][rng.below(4)]
   exponent = Size(long_bits / nat(prime - 1).bit_length())
   modulus = factored([(prime, exponent)])
@@ -46,11 +48,26 @@ test "a long piece with no \"or\" costs only its digits" (origin: Origin, seed: 
   set = origin.draw(edit rng)
   bound = Integer.from_sign_and_magnitude(rng.chance(0.5), Nat.from_bytes(rng.bytes(13_000)))
   n = rng.below(1000)
-  tasks.isolated(limits: tasks.Limits { memory: bytes_allowed }, () => {
+
+  // A few thousand short numbers fit in this, and a few hundred long ones don't.
+  tasks.isolated(limits: tasks.Limits { memory: 2_000_000 }, () => {
     found = set.place(bound, n)
     expect set.has(found) and set.range_count(bound, found) == nat(n)
     expect set.next(found) == found and set.previous(found) == found
     expect set.range_walk(bound, found.add_int(1)).last() == found
     expect set.range_count(bound, bound.add(set.period.to_integer())) == nat(1 << 18)
+  })
+}
+
+test "a range with high ≤ low takes next to no memory" (seed: Int) {
+  var rng = random.new(seed)
+  ors = draw_ors(edit rng, rng.between(0, 40), Size(rng.between(1, 100)))
+  set = solved([ors, remainder(1, nat(1).shl(rng.below(3) * long_bits))])
+  low = Integer.from_sign_and_magnitude(rng.chance(0.5), awkward(edit rng, 5))
+  high = if rng.chance(0.5) { low } else { low.sub(awkward(edit rng, 5).to_integer()) }
+  tasks.isolated(limits: tasks.Limits { memory: 10_000 }, () => {
+    expect set.range_count(low, high).is_zero()
+    var walk = set.range_walk(low, high)
+    for _ in 0..3 { expect walk.next() is none }
   })
 }
