@@ -150,17 +150,12 @@ pub fn Solutions.range_walk(self, low: any Whole, high: any Whole) -> RangeWalk
   }
 
   @check_limit()
-  start = low.as_integer()
+  (start, end) = (low.as_integer(), high.as_integer())
+  if end.compare(start) <= 0 { return RangeWalk.empty(proof_only(self)) }
+
   spacing = @spacing_from(start)
   cells = Cells(@grid_from(start, spacing))
-  walk = RangeWalk {
-    set: proof_only(self),
-    period: @period,
-    spacing,
-    cells,
-    start,
-    high: high.as_integer(),
-  }
+  walk = RangeWalk { set: proof_only(self), period: @period, spacing, cells, start, high: end }
 
   // With all of its first period's cells left, it has the whole range ahead.
   proof if @is_sound() { walk.begins() }
@@ -179,6 +174,18 @@ pub type RangeWalk {
   high: Integer,
 }
 
+// A walk from 0 to 0 gives none of its cells, so the smallest grid will do.
+fn RangeWalk.empty(set: ProofOnly<Solutions>) -> RangeWalk {
+  RangeWalk {
+    set,
+    period: one(),
+    spacing: Class.multiples_of(one()),
+    cells: Cells(Grid(Nat.zero(), [], one())),
+    start: Integer.from_int(0),
+    high: Integer.from_int(0),
+  }
+}
+
 // Whether the walk has yet to give x.
 pub spec fn RangeWalk.has_ahead(self, x: Int) -> Bool {
   @set.contains(x)
@@ -188,7 +195,10 @@ pub spec fn RangeWalk.has_ahead(self, x: Int) -> Bool {
 }
 
 // What `next` relies on, and keeps true.
-pub spec fn RangeWalk.is_sound(self) -> Bool {
+pub spec fn RangeWalk.is_sound(self) -> Bool { @start.value() >= @high.value() or @follows_set() }
+
+// Whether the cells that are left are those of solutions in the current period.
+spec fn RangeWalk.follows_set(self) -> Bool {
   @set.is_sound()
     and @period == @set.period
     and @set.fills(@cells.grid, @spacing, @start.value())
@@ -222,7 +232,7 @@ pub RangeWalk is Iterator {
 
     spec before = self
     cell = @cells.pop()
-    proof if (old self).is_sound() { @has_passed(before, Number { value: cell.value() }) }
+    proof if (old self).follows_set() { @has_passed(before, Number { value: cell.value() }) }
     solution = @start.add(@spacing.nth(cell).to_integer())
     if solution.compare(@high) < 0 { solution } else { none }
   }
@@ -230,11 +240,12 @@ pub RangeWalk is Iterator {
 
 fn RangeWalk.enter_next_period(edit self) {
   proved require every x: Number { @cells.left_at(x.value) == 0 }
-  claim if (old self).is_sound() {
-    @is_sound() and every x: Number { @has_ahead(x.value) == (old self).has_ahead(x.value) }
+  claim @start.value() >= (old @start).value() and @high == old @high
+  claim if (old self).follows_set() {
+    @follows_set() and every x: Number { @has_ahead(x.value) == (old self).has_ahead(x.value) }
   }
 
-  proof if @is_sound() {
+  proof if @follows_set() {
     @has_ended_period()
     @set.fills_next(@cells.grid, @spacing, @start.value())
   }
@@ -243,7 +254,7 @@ fn RangeWalk.enter_next_period(edit self) {
   @cells.restart()
 
   // It's now like a new walk that begins here.
-  proof if (old self).is_sound() { @begins() }
+  proof if (old self).follows_set() { @begins() }
 }
 
 fn Solutions.check_limit(self) fails TooManySolutions {

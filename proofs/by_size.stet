@@ -295,7 +295,7 @@ proof fn Solutions.fills_next(self, grid: Grid, spacing: Class, start: Int) {
 proof fn RangeWalk.begins(self) {
   require @set.is_sound(), @period == @set.period, @cells.is_full()
   require @set.fills(@cells.grid, @spacing, @start.value())
-  claim @is_sound()
+  claim @follows_set()
   claim every x: Number {
     @has_ahead(x.value) == (@set.contains(x.value) and @start.value() <= x.value < @high.value())
   } by {
@@ -334,10 +334,10 @@ proof fn RangeWalk.has_ended_period(self) {
 proof fn RangeWalk.has_passed(self, before: RangeWalk, cell: Number) {
   spec solution = @start.value() + @spacing.member_at(cell.value)
 
-  require before.is_sound(), self == RangeWalk { ..before, cells: @cells }
+  require before.follows_set(), self == RangeWalk { ..before, cells: @cells }
   require @cells.follow(before.cells, cell.value)
 
-  claim @is_sound() and before.has_ahead(solution) == (solution < @high.value())
+  claim @follows_set() and before.has_ahead(solution) == (solution < @high.value())
   claim every x: Number {
     before.has_ahead(x.value) == (@has_ahead(x.value) or x.value == solution < @high.value())
       and (x.value > solution or not @has_ahead(x.value))
