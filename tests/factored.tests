@@ -26,3 +26,16 @@ test "a refusal says which number is at fault" {
   expect "{BadModulus.not_prime(four)}" == "a modulus's factors have to be prime, and 4 isn't"
   expect "{BadModulus.not_positive(four.neg())}" == "a modulus has to be positive, and -4 isn't"
 }
+
+test "primes on either side of 100,000 are accepted, and a square of one is refused" {
+  (small, below, above) = (Nat.from_u64(53), Nat.from_u64(99_991), Nat.from_u64(100_003))
+  expect factored([(small, 20_000), (below, 1), (above, 2)]).value
+    == small.pow(20_000).mul(below).mul(above.pow(2))
+  composite = above.pow(2).to_integer()
+  expect factored([(composite, 1)]) fails BadModulus.not_prime(composite)
+}
+
+test "long primes are accepted" {
+  prime = Integer.from_int(2).pow(each(2203, 4423, 9689)).sub_int(1)
+  expect factored([(prime, 1)]).value == prime.magnitude
+}
