@@ -2,6 +2,7 @@
 // composite number that passes it.
 
 import big { Nat }
+import ../proofs/divisibility { divides }
 import ./naturals { is_one, one, power_mod, split_twos, subtract, word_remainder }
 import ./rings { LongRing, Ring, WordRing }
 
@@ -28,6 +29,9 @@ pub fn is_prime(n: Nat) -> Bool {
 }
 
 fn passes_both<R: Ring>(take ring: R, n: Nat) -> Bool {
+  // This takes minutes for a long number, so nobody waits for it if a small divisor would tell.
+  proved require n.bit_length() <= 8192 or every d in 2..100_000 { not divides(d, n.value()) }
+
   passes_miller_rabin(edit ring, n) and passes_lucas(edit ring, n)
 }
 

@@ -2,6 +2,7 @@
 
 import big { Integer }
 import congruence { factored }
+import random
 import tasks
 
 // Each refusal takes a fraction of a second. This leaves room for a slow machine.
@@ -20,8 +21,22 @@ fn check_refused(name: Str, factor: Integer) {
 
 fn power(base: Int, exponent: Size) -> Integer { Integer.from_int(base).pow(exponent) }
 
+fn prime_up_to(bound: Int) -> Int {
+  var n = bound
+  while any divisor in 2..n.isqrt() + 1 { n % divisor == 0 } { n -= 1 }
+  n
+}
+
 fn main() {
   check_refused("53^20000", power(53, 20_000))
   check_refused("99991^60000", power(99_991, 60_000))
   check_refused("99991 × (2^86243 − 1)", power(2, 86_243).sub_int(1).mul_int(99_991))
+
+  // Each of these has just one small divisor, and they go up to a million bits.
+  var rng = random.new(1), exponent = 60_000
+  while exponent > 0 {
+    divisor = prime_up_to(rng.between(2, 99_999))
+    check_refused("{divisor} × 100003^{exponent}", power(100_003, exponent).mul_int(divisor))
+    exponent = exponent * 3 / 4
+  }
 }
