@@ -5,11 +5,16 @@ import big { Nat }
 import ../proofs/divisibility { divides }
 import ./naturals { is_one, one, power_mod, split_twos, subtract, word_remainder }
 import ./rings { LongRing, Ring, WordRing }
+import ./trial_division { has_small_divisor }
 
 // The product of these primes fits in a word, so one pass over a long number tries them all.
 const small_primes: [u64; 15] = [2, 3, 5, 7, 11, 13, 17, 19, 23, 29, 31, 37, 41, 43, 47]
 const small_product: u64 = 614_889_782_588_491_410
 const first_untried_prime: u64 = 53
+
+// Up to this length the test takes a fraction of a second, and more trial division would slow it
+// noticeably for a prime.
+const quick_bits = 8192
 
 pub fn is_prime(n: Nat) -> Bool {
   remainder = word_remainder(n, small_product)
@@ -23,6 +28,8 @@ pub fn is_prime(n: Nat) -> Bool {
 
   if n.to_u64() is some(word) {
     passes_both(WordRing(word), n)
+  } else if n.bit_length() > quick_bits and has_small_divisor(n) {
+    false
   } else {
     passes_both(LongRing(n), n)
   }
