@@ -6,9 +6,6 @@ part of congruence
 // Each fork doubles the solutions in a period, and every two double what a question costs.
 const max_forks = 40
 
-// With up to this many forks, a question holds only a few dozen numbers.
-const few_forks = 8
-
 // The set has `count` solutions in each of its smallest periods, and that's more than `limit`.
 pub data TooManySolutions { count: Nat, limit: Nat }
 
@@ -290,13 +287,21 @@ fn Solutions.find(self, start: Integer, place: Nat) -> Integer {
 fn Solutions.spacing_from(self, start: Integer) -> Class {
   claim @is_spacing(result, start.value())
 
-  // Here it would save little memory, and cost a walk a product at each step.
-  if @forks.size <= few_forks or @fixed.modulus.bit_length() <= 64 {
-    return Class.multiples_of(one())
-  }
+  if @can_carry_fixed() { return Class.multiples_of(one()) }
 
   residue = reduce_signed(@fixed.residue.to_integer().sub(start), @fixed.modulus)
   Class { residue, modulus: @fixed.modulus }
+}
+
+// Whether a grid can afford the fixed modulus's digits. Leaving them out costs a walk a product at
+// each step.
+fn Solutions.can_carry_fixed(self) -> Bool {
+  rows = 1 << (@forks.size / 2)
+  bits = @fixed.modulus.bit_length()
+  if bits <= 64 or rows <= 16 { return true }
+
+  // That product is slow if the forks' moduli are long too, so it's worth about 130 MB to avoid it.
+  @fork_moduli.product.bit_length() > 1024 and rows * bits <= 1 << 28
 }
 
 // Returns a grid of how far each solution is from `start`, for the period that begins there.

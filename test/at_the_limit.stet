@@ -179,6 +179,15 @@ fn check_a_long_repeated_root() {
   }
 }
 
+// With long "or" pieces, leaving a long piece out of the grid makes each step 70 times slower.
+fn check_both_long() {
+  ors = square(1, factored(primes_from(3, 10).map(((prime, _)) => (prime, Size(3000)))))
+  set = solved([ors, remainder(1, Integer.from_int(181).pow(13_000))])
+  far = set.period.shl(10)
+  last = timed("both long, 400,000 steps", () => set.range_walk(0, far).get(399_999))
+  check(last == set.place(0, 399_999), "a long walk")
+}
+
 // Any other range of this set would take over ten gigabytes.
 fn check_empty_ranges() {
   set = solved([square(1, factored(primes_from(3, 40).map(((prime, _)) => (prime, Size(100)))))])
@@ -208,5 +217,6 @@ fn main() {
   check_a_long_remainder()
   check_a_shorter_remainder()
   check_a_long_repeated_root()
+  check_both_long()
   check_empty_ranges()
 }

@@ -47,13 +47,13 @@ test "answers by size agree with a sorted walk" (seed: Int) {
   expect_same_as_sorted(drawn_set(edit rng), edit rng)
 }
 
-// These have 8 to 10 "or" pieces, and the other piece's modulus is on either side of a word.
+// These have 9 to 11 "or" pieces, so the other piece is left out of the grid if it's long enough.
 test "they agree too when the piece with no \"or\" is the longest" (seed: Int) {
   var rng = random.new(seed)
-  primes = [3, 5, 7, 11, 13, 17, 19, 23, 29, 31][..rng.between(8, 10)]
+  primes = [3, 5, 7, 11, 13, 17, 19, 23, 29, 31, 37][..rng.between(9, 11)]
   ors = square(1, factored(primes.map(prime => (prime, Size(1)))))
-  modulus = nat([2, 37, 74][rng.below(3)]).pow([12, 63, 64, 200][rng.below(4)])
-  expect_same_as_sorted(solved([ors, remainder(awkward(edit rng, 4), modulus)]), edit rng)
+  modulus = nat([2, 41, 82][rng.below(3)]).pow([12, 63, 64, 200][rng.below(4)])
+  expect_same_as_sorted(solved([ors, remainder(awkward(edit rng, 20), modulus)]), edit rng)
 }
 
 fn expect_same_as_sorted(set: Solutions, edit rng: random.Rng) {
