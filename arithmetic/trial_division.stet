@@ -3,7 +3,7 @@
 part proofs/trial_division
 
 import big { Nat }
-import ../proofs/divisibility { combination, divides, small_multiple }
+import ../proofs/divisibility { divides }
 import ../proofs/primality { is_truly_prime }
 import ./product_tree { are_residues, remainders }
 
@@ -33,7 +33,6 @@ fn sieve() -> List<Nat> {
 
   var primes = List<Nat>(), is_struck = List.filled(bound, false)
   for n in 2..bound {
-    invariant every prime in primes { 2 <= prime.value() < bound }
     invariant every i in 2..bound { (i >= n and not is_struck[i]) or has_divisor_in(i, primes) }
 
     if is_struck[n] { continue }
@@ -41,10 +40,8 @@ fn sieve() -> List<Nat> {
     var multiple = n
     while multiple < bound {
       invariant divides(n, multiple)
-      invariant every i in 2..bound { (i > n and not is_struck[i]) or has_divisor_in(i, primes) }
 
       is_struck[multiple] = true
-      proof combination(n, multiple + n, 1, multiple, 1, n)
       multiple += n
     }
   }

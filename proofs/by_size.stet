@@ -145,18 +145,6 @@ proof fn Solutions.is_spaced(self, spacing: Class, start: Int, x: Int) {
   require @is_spacing(spacing, start)
   claim if @contains(start + x) { spacing.has(x) }
   claim divides(spacing.modulus.value(), @period.value())
-
-  (stride, residue) = (spacing.modulus.value(), @fixed.residue.value())
-  transitive(stride, @fixed.modulus.value(), start + x - residue)
-  combination(
-    stride,
-    x - spacing.residue.value(),
-    1,
-    start + x - residue,
-    1,
-    residue - start - spacing.residue.value(),
-  )
-  combination(stride, @period.value(), @fork_moduli.product.value(), @fixed.modulus.value(), 0, 0)
 }
 
 // Whether the grid has one cell for each solution in the period that begins at `start`, which is
@@ -203,12 +191,7 @@ proof fn Solutions.crossings_fill(
   spacing.counts_each_member(first)
   spacing.counts_strides(period)
   prove every i, step in steps { crossings[i].value() == stride * step.value() } by {
-    prove @is_blind_to(crossings[i].value(), i) by {
-      unfold @is_crossing(i, crossings[i].value(), offset)
-    }
-
     transitive(stride, @fixed.modulus.value(), crossings[i].value())
-    spacing.counts_strides(crossings[i].value())
   }
 
   prove every x: Number {
@@ -217,7 +200,6 @@ proof fn Solutions.crossings_fill(
     }
   } by {
     distance = spacing.member_at(x.value)
-    spacing.members_apart(x.value, origin)
     ways_scale(stride, x.value - origin, steps, grid.period.value(), crossings)
     ways_repeat(distance - first, start + distance - offset, crossings, period)
     @one_way_each(offset, crossings, start + distance)
@@ -252,7 +234,6 @@ proof fn Solutions.grid_places(self, grid: Grid, spacing: Class, start: Int, cel
   @each_period(start)
   @grid_counts(grid, spacing, start, Number { value: @period.value() })
   if cell.value >= grid.period.value() { grid.counts_ascend(grid.period.value(), cell.value) }
-  spacing.keeps_order(cell.value, @period.value())
   @grid_counts(grid, spacing, start, Number { value: distance })
 }
 
@@ -281,9 +262,6 @@ proof fn Solutions.fills_next(self, grid: Grid, spacing: Class, start: Int) {
 
   claim @fills(grid, spacing, next)
 
-  @is_spaced(spacing, start, 0)
-  gap = @fixed.residue.value() - spacing.residue.value()
-  shifted(spacing.modulus.value(), gap - start, gap - next, 1, @period.value())
   prove every x: Number {
     @contains(next + spacing.member_at(x.value)) == @contains(start + spacing.member_at(x.value))
   } by {
@@ -314,7 +292,6 @@ proof fn RangeWalk.has_cell(self, x: Int, cell: Int) {
   }
 
   @set.is_spaced(@spacing, @start.value(), x - @start.value())
-  @spacing.counts_each_member(x - @start.value())
   @spacing.keeps_order(cell, @period.value())
 }
 
@@ -344,10 +321,7 @@ proof fn RangeWalk.has_passed(self, before: RangeWalk, cell: Number) {
   } by {
     other = Number { value: @spacing.members_below(x.value - @start.value()) }
     @has_cell(x.value, other.value)
-    @spacing.keeps_order(cell.value, x.value - @start.value())
   }
-
-  @spacing.keeps_order(cell.value, @period.value())
 }
 
 pub proof fn Solutions.gap_adds_none(self, low: Int, from: Int, to: Int) {

@@ -9,7 +9,7 @@ part cells, proofs/grid, proofs/cells
 import big { Nat }
 import random
 import ../arithmetic/naturals { is_residue, negate_mod, subtract }
-import ../proofs/divisibility { Number, combination, divides, scaled, shifted, small_multiple }
+import ../proofs/divisibility { Number, combination, divides, shifted, small_multiple }
 import ./subset_sums { are_below, are_differences, are_sorted, matches, subtract_subsets, ways }
 
 // A cell is a column minus a row, and those in 0..period are the solutions, each once. The rows are

@@ -7,14 +7,5 @@ proof fn zeros_tell(found: [Nat], n: Int, primes: [Nat]) {
   require every d in 2..bound { has_divisor_in(d, primes) }
   claim (any remainder in found { remainder.value() == 0 }) == any d in 2..bound { divides(d, n) }
 
-  prove every i, prime in primes { (found[i].value() == 0) == divides(prime.value(), n) } by {
-    combination(prime.value(), found[i].value(), 1, n, -1, n - found[i].value())
-    small_multiple(prime.value(), found[i].value())
-  }
-
-  prove every d in 2..bound {
-    every prime in primes {
-      if divides(prime.value(), d) and divides(d, n) { divides(prime.value(), n) }
-    }
-  }
+  prove every i, prime in primes { (found[i].value() == 0) == divides(prime.value(), n) }
 }

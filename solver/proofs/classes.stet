@@ -233,7 +233,3 @@ pub proof fn Class.counts_strides(self, end: Int) {
   require divides(@modulus.value(), end)
   claim end == @modulus.value() * @members_below(end)
 }
-
-pub proof fn Class.members_apart(self, m: Int, n: Int) {
-  claim @member_at(m) - @member_at(n) == @modulus.value() * (m - n)
-}

@@ -23,8 +23,6 @@ pub proof fn ways_scale(k: Int, x: Int, steps: [Nat], period: Int, longer: [Nat]
     last = steps.size - 1
     ways_scale(k, x, steps[..last], period, longer[..last])
     ways_scale(k, x + step.value(), steps[..last], period, longer[..last])
-  } else {
-    scaled(k, period, x)
   }
 }
 
