@@ -1,7 +1,7 @@
 # Notes
 
 ## Open questions
-- The ticket "Tell me which remainders the solutions can leave" cuts each printed piece down, and says that each "or" that remains doubles the solutions in a period. How should an "or" print if it no longer doubles them? Its residues can become equal: "x ≡ 1 or 7 (mod 8)" by 2 would be "x ≡ 1 or 1 (mod 2)", and counting both breaks rules 3 and 7. Or they can be half of the modulus apart: by 4 it would be "x ≡ 1 or 3 (mod 4)", whose smallest period is 2, and counting both there breaks rule 9. The rules are kept, so such an "or" doesn't remain. It becomes one residue, and joins the piece that has no "or", as it would in a set from `solve`. Both of those print "x ≡ 1 (mod 2)", and case 2's old set by 10 prints "x ≡ 0 or 1 (mod 5)", with no "x ≡ 0 or 1 (mod 2)".
+- May a walk's steps be slower to save memory, when both kinds of piece are long? The ticket "Long numbers use up my memory" says that a long piece with no "or" costs only its digits, and that long "or" pieces may cost what they did. Keeping that piece out of memory costs a long multiplication at each step. So with over 1,024 bits in the "or" pieces, the other piece may add up to about 130 MB, and beyond that memory wins. With 24 "or" pieces of 120,000 bits together and 100,000 bits in the other, 100,000 steps take 30 s and 240 MB, where keeping it in would take 1 s and 450 MB.
 
 ## Rules that must always hold
 1. Every solution that I'm given satisfies all of my conditions.
@@ -12,9 +12,11 @@
 6. A huge solution set costs no more to find, count or test than its description does. That's the count below the combined modulus, and not a range count.
 7. A range walk gives me every solution in my range and nothing else, strictly ascending, and the range count says how many that is.
 8. Next, Previous and Place give me a true solution, and never skip one.
-9. When I ask by size, I get an exact answer or a refusal. I'm refused only for a set with more than 2^40 solutions in a smallest period, or for a negative place.
+9. When I ask by size, I get an exact answer or a refusal, unless long moduli in the "or" pieces use up my memory, which stops my program. I'm refused only for a set with more than 2^40 solutions in a smallest period, or for a negative place.
 10. A set that I reduce by m has an integer exactly when some solution of the old set leaves the same remainder by m. Its combined modulus is m, and rules 3 and 6 to 9 hold for it too.
 11. Reducing is refused only when m is below 1.
+12. When I ask by size, a long piece with no "or" costs me only its digits, even at the limit.
+13. A composite factor with a prime divisor below 100,000 is refused promptly, and no prime is refused.
 
 ## Other rules
 - No conditions at all give every integer, with a combined modulus of 1. So does a condition modulo 1, and `factored` of no factors is 1.

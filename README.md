@@ -92,21 +92,29 @@ These are from bench/main.stet, on one x86-64 core. Each time to solve includes 
 
 One long number among many short conditions costs a few times what they do apart. From 125,000 bits to four million, the time grows about 100 times. The exception is a long prime: checking one, or taking a root modulo it, takes time in proportion to about the cube of its length.
 
+A composite factor that has a prime divisor below 100,000 is refused promptly: in about 10 ms at a million bits, and in about 0.2 s at worst, near 8,000 bits. **A long prime can take minutes to be accepted, and a long composite with no such divisor can take minutes to be refused.** Checking a prime takes 2.6 s at 20,000 bits, and over three minutes at 86,000. Factors are checked in the order that you give them, so a refusal waits for those before it.
+
 The cost of reducing depends on the lengths of m and of the set's description, and not on its count. With numbers of a million bits, or 100,000 primes, it takes up to about 0.6 s.
 
 ### Asking by size
-With 8 solutions in a short period, each call takes about 2 µs. These are at the limit of 2^40, for four lengths of period. bench/main.stet has the first column's times, and the rest were measured by hand.
+With 8 solutions in a short period, each call takes about 2 µs. Otherwise the cost depends on two lengths in the set's print: that of the "or" pieces' moduli together, and that of the modulus of the piece with no "or". These are at the limit of 2^40. bench/main.stet has the first row's times, and the rest were measured by hand.
 
-| Job | 234 bits | 474 bits | 931 bits | 3,729 bits |
-|-|-:|-:|-:|-:|
-| `range_count` | 0.2 s | 0.3 s | 0.5 s | 1.7 s |
-| `next` or `previous` | 0.3 s | 0.4 s | 0.7 s | 1.8 s |
-| `place` | 0.5 s | 0.7 s | 0.9 s | 3.8 s |
-| Peak memory of any of those | 220 MB | 330 MB | 510 MB | 1.7 GB |
-| `range_walk`, with its first 100,000 steps | 0.3 s | 0.4 s | 0.6 s | 1.6 s |
-| Peak memory of that | 300 MB | 430 MB | 680 MB | 2.3 GB |
+| Bits in the "or" pieces | Bits in the other piece | `range_count` | `next` or `previous` | `place` | Peak memory of those | `range_walk`, with its first 100,000 steps | Peak memory of that |
+|-:|-:|-:|-:|-:|-:|-:|-:|
+| 234 | none | 0.2 s | 0.3 s | 0.5 s | 220 MB | 0.3 s | 300 MB |
+| 234 | 100,000 | 0.2 s | 0.3 s | 0.5 s | 220 MB | 0.6 s | 300 MB |
+| 234 | 1,000,000 | 0.2 s | 0.3 s | 0.5 s | 230 MB | 3.3 s | 300 MB |
+| 467 | none | 0.3 s | 0.4 s | 0.6 s | 330 MB | 0.3 s | 430 MB |
+| 933 | none | 0.4 s | 0.5 s | 1.0 s | 510 MB | 0.5 s | 680 MB |
+| 933 | 100,000 | 0.3 s | 0.5 s | 0.8 s | 510 MB | 1.4 s | 680 MB |
+| 3,730 | none | 1.5 s | 1.8 s | 2.9 s | 1.7 GB | 1.7 s | 2.3 GB |
+| 3,730 | 100,000 | 1.0 s | 1.6 s | 2.1 s | 1.7 GB | 4.0 s | 2.3 GB |
 
-Time and memory grow with the square root of the number of solutions in a period: 2^20 take 0.5 ms, and 2^30 take 15 ms and 9 MB. They also grow about in proportion to the period's length, including any part that comes from linear conditions. At the limit, each bit adds about 0.6 MB to a walk, which passes a gigabyte at about 1,500 bits. Nothing refuses a long period, so allow for that. Eight solutions in a period of a million bits take 0.3 s and 4 MB.
+Time and memory grow with the square root of the number of solutions in a period: 2^20 take 0.5 ms, and 2^30 take 15 ms and 9 MB. They also grow about in proportion to the length of the "or" pieces. At the limit, each bit of those adds about 0.6 MB to a walk, which passes a gigabyte at about 1,500 bits. Nothing refuses long ones, so allow for that. Eight solutions in a period of a million bits take 0.3 s and 4 MB.
+
+The piece with no "or" costs only its digits, whether it comes from linear conditions, repeated roots or reducing. If the "or" pieces have over 1,024 bits, it may also add up to about 130 MB, which keeps a walk fast. Beyond that, each step multiplies two long numbers: with 24 "or" pieces of 120,000 bits together and 100,000 bits in the other piece, a step takes 0.3 ms.
+
+A range with high ≤ low is answered at once, in next to no memory, for any set within the limit.
 
 A far bound, a wide range or a large place costs only its extra digits. A set keeps nothing between questions, so for many solutions in a row, use one range walk and not many calls of `next`. Each walk holds its own memory for as long as you keep it.
 
@@ -122,8 +130,9 @@ A far bound, a wide range or a large place costs only its extra digits. A set ke
 - No integer satisfies all of the conditions that a conflict names, and without any one of them, some integer satisfies the rest. A conflict names one to three conditions, in the order they were given. If any conditions are impossible by themselves, the first of those is named, alone.
 - Each of the four kinds of condition has the congruence and the modulus that it was given, and `holds` is true for exactly the integers that satisfy it. `remainder` and `linear` refuse a modulus exactly when it isn't positive.
 - `factored` gives the product of its prime powers, and refuses them exactly when one of the factors is negative or fails the prime test. Which numbers pass that test isn't proved.
+- A factor of over 8,192 bits never reaches the slow part of that test if it has a divisor from 2 to 99,999, and the search for such a divisor never refuses a prime.
 
-These are about calls that return. A call that runs out of memory gives neither an answer nor a refusal, but stops your program. A huge exponent can cause that, and so can asking a large set by size when its period is long.
+These are about calls that return. A call that runs out of memory gives neither an answer nor a refusal, but stops your program. A huge exponent can cause that, and so can asking a large set by size when its "or" pieces have long moduli.
 
 The proofs rest on the claims of Stet's `big` package. Each call that takes any kind of number is proved for `big.Integer`s. An `Int` or a `big.Nat` is first turned into one, which is proved to keep its value. `stet prove --list-claims` lists the claims.
 
@@ -137,9 +146,9 @@ The proofs rest on the claims of Stet's `big` package. Each call that takes any 
 - That `reduce` ends and doesn't panic, and which pieces its set prints. Small sets are compared with a search, and long ones with the remainders of their walks. test/reduce.stet times it up to a million bits, and with 100,000 primes.
 - That the prime test's code is Baillie–PSW, and so that `factored` accepts primes and refuses composites. It's compared with trial division, and tried on composites of many lengths that pass either half of it.
 - The order within one period of a walk, how things print, and which number the refusal of a condition's modulus or a factor names.
-- The cost. test/cost.stet times long numbers and many short ones, together and apart. test/growth.stet compares two lengths. test/at_the_limit.stet times the calls by size, but their memory was only measured by hand.
+- The cost. test/cost.stet times long numbers and many short ones, together and apart. test/growth.stet compares two lengths. test/at_the_limit.stet times the calls by size, and gives each a gigabyte. tests/by_size_memory.tests limits their memory for drawn sets with a long piece, and for empty ranges. test/long_factors.stet times the refusal of composites.
 
 ## Layout
-congruence.stet and its parts, conditions.stet, solutions.stet and by_size.stet, are what callers see. solver/ merges residue classes, lifts roots to prime powers and finds conflicts. Its grid.stet puts a period's solutions in order, and its reduction.stet cuts a description down. arithmetic/ has Euclid's algorithm, the prime test and Tonelli–Shanks.
+congruence.stet and its parts, conditions.stet, solutions.stet and by_size.stet, are what callers see. solver/ merges residue classes, lifts roots to prime powers and finds conflicts. Its grid.stet puts a period's solutions in order, and its reduction.stet cuts a description down. arithmetic/ has Euclid's algorithm, the prime test with its trial division, and Tonelli–Shanks.
 
 Each function's claims are at its top, and its lemmas are in the proofs/ folder beside it. The top one also has the number theory that they share. proved.stet has the laws that span several calls.

@@ -32,3 +32,6 @@ Callers that aren't committed ran these, and Python worked out the right answers
 The three above still stand. One more:
 
 4. **A long factor can take minutes to be accepted, or to be refused.** `factored([(2^86243 − 1, 1)])` took 208 s to accept that prime. `factored([(53^20000, 1)])`, where a caller forgot to factor the modulus, took 253 s to refuse it, and with 53^30000 it was stopped after 400 s. Up to four of these ran at once. README.md warns of the cost of a long prime, but not that a long composite with no factor below 53 can also take minutes. Is that warning enough?
+
+## Since those reviews
+The owner has decided all four gaps, in the ticket "Long numbers use up my memory, or keep me waiting minutes for a refusal". Gaps 1 and 4 are mended, apart from the costs that README.md warns of, and gaps 2 and 3 stay as built.

@@ -96,7 +96,7 @@ fn expect_cut_down(set: Solutions, reduced: Solutions, m: Int) {
 
   pieces = "{set}".split(',').map(text => cut_piece(text, m)).filter(piece => piece.modulus > 1)
 
-  // NOTES.md says how an idle "or" prints, and reduce.tests has examples.
+  // README.md says how an idle "or" prints, and reduce.tests has examples.
   if pieces.any(piece => piece.has_idle_or()) { return }
 
   texts =
