@@ -66,6 +66,25 @@ test "with no conditions, every integer is a solution" {
   for x in 0..3 { expect walk.next() == int(x) }
 }
 
+test "the extreme Ints can be a residue, a modulus and bounds" {
+  (lowest, highest) = (Int.min_value(), Int.max_value())
+  set = solved([remainder(lowest, highest)])
+  expect "{set}" == "x ≡ 9223372036854775806 (mod 9223372036854775807)"
+  expect "{set.next(highest)}" == "18446744073709551613"
+  expect set.range_walk(lowest, highest).list() == [int(lowest), int(-1), int(highest - 1)]
+}
+
+test "ten \"or\" pieces, with another that's just longer than a word" {
+  set = solved([roots_of_one(31), remainder(-1, power(2, 64))])
+  (low, high) = (set.previous(-2), set.next(0))
+  expect "{low}" == "-365988475277017774188134401" and "{high}" == "1401514070495293846774087679"
+  expect set.range_walk(low, high.add_int(1)).list() == [low, int(-1), high]
+
+  last = set.place(0, 1023)
+  expect "{last}" == "1849844016362930259683746775039"
+  expect last.add_int(1) == set.period.to_integer()
+}
+
 test "a set with 2^41 solutions in a period is refused, whatever is asked" {
   set = solved([roots_of_one(181)])
   (count, limit) = (nat(2_199_023_255_552), nat(1_099_511_627_776))

@@ -3,7 +3,7 @@
 import big { Integer, Nat }
 import congruence { Solutions, factored, quadratic, remainder, square }
 import random
-import ../arithmetic/samples { awkward, large_primes, nat }
+import ../arithmetic/samples { awkward, is_prime_by_trial, large_primes, nat }
 import ./model { solved }
 
 // Returns a set with the roots r and r + gap at each of some primes. A gap that's the sum of the
@@ -70,4 +70,17 @@ fn expect_same_as_sorted(set: Solutions, edit rng: random.Rng) {
     expect set.range_count(low, last.add_int(1)) == nat(j + 1 - i)
     expect set.range_walk(low, last.add_int(1)).list() == sorted[i..j + 1]
   }
+}
+
+// The first of these powers of two just fits the allowance of memory, and the second doesn't.
+test "both kinds of piece are long" {
+  (twos, count) = each((65_000, 4_047_830), (66_000, 4_048_312))
+  primes = List.filled_by(95, i => i + 3).filter(n => is_prime_by_trial(n))
+  m = nat(1).shl(twos)
+  set = solved([square(1, factored(primes.map(prime => (prime, Size(10))))), remainder(1, m)])
+  expect set.range_count(0, m.mul(nat(10).pow(360))) == nat(count)
+
+  period = set.period.to_integer()
+  expect set.range_walk(period, period.add_int(2)).list() == [period.add_int(1)]
+  expect set.place(0, 1 << 24) == period.add_int(1)
 }

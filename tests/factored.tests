@@ -14,6 +14,12 @@ test "a factor that isn't prime is refused, even with an exponent of 0" {
   )
 }
 
+test "the first factor that isn't prime is named" {
+  factors: List<(Int, Size)> = [(3, 1), (15, 0), (-7, 1)]
+  expect factored(factors) fails BadModulus.not_prime(Integer.from_int(15))
+  expect factored(factors.reversed()) fails BadModulus.not_prime(Integer.from_int(-7))
+}
+
 test "a long factor is checked too" {
   prime = Integer.from_int(2).pow(127).sub_int(1)
   expect factored([(prime, 2)]).value == prime.magnitude.pow(2)

@@ -1,5 +1,6 @@
-import congruence { factored, quadratic, remainder, solve, square }
+import congruence { factored, linear, quadratic, remainder, solve, square }
 import random
+import ../arithmetic/samples { nat }
 import ./model { Rule, expect_same_as_search, solved }
 
 test "a square and a remainder whose moduli share a factor" {
@@ -7,6 +8,23 @@ test "a square and a remainder whose moduli share a factor" {
   expect "{solutions}" == "x ≡ 1 (mod 6), x ≡ 2 or 3 (mod 5)"
   expect "{solutions.count()} in {solutions.modulus}" == "8 in 120"
   expect "{solutions.walk().list()}" == "[7, 13, 43, 37, 67, 73, 103, 97]"
+}
+
+test "neither the order of the conditions nor repeating them changes a set" {
+  (a, b) = (quadratic(2, 3, 1, factored([(7, 1), (5, 1), (3, 2)])), linear(2, 2, 4))
+  for set in [solved([a, b]), solved([b, a]), solved([b, a, b, a])] {
+    expect "{set}" == "x ≡ 1 (mod 2), x ≡ 4 or 8 (mod 9), x ≡ 2 or 4 (mod 5), x ≡ 3 or 6 (mod 7)"
+    expect "{set.count()} below {set.modulus}, period {set.period}" == "16 below 1260, period 630"
+  }
+}
+
+test "a copy of a walk goes on by itself, and both stay ended" {
+  var walk = solved([square(1, factored([(3, 1), (5, 1), (7, 1)]))]).walk()
+  for x in [1, 71, 29] { expect walk.next() == nat(x) }
+
+  var other = copy walk
+  for x in [64, 34, 104, 41, 76] { expect walk.next() == nat(x) and other.next() == nat(x) }
+  for _ in 0..2 { expect walk.next() is none and other.next() is none }
 }
 
 test "1 has four square roots modulo a power of two" {

@@ -45,6 +45,14 @@ test "the new modulus needn't divide the old one" {
   expect "{set.reduce(9).walk().list()}" == "[1, 4, 7]"
 }
 
+test "reducing again doesn't bring back what was cut off" {
+  set = roots_of_nine()
+  expect "{set.reduce(30).range_walk(0, 30).list()}" == "[7, 13]"
+
+  twice = set.reduce(10).reduce(30)
+  expect "{twice.range_walk(0, 30).list()}" == "[3, 7, 13, 17, 23, 27]" and twice.period == nat(10)
+}
+
 test "a modulus that shares no factor with the period leaves every integer" {
   (by_seven, by_one) = (roots_of_nine().reduce(7), roots_of_nine().reduce(1))
   expect "{by_seven}" == "x ≡ 0 (mod 1)" and sizes(by_seven) == "7 below 7, period 1"
