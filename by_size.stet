@@ -129,7 +129,7 @@ pub fn Solutions.range_count(self, low: any Whole, high: any Whole) -> Nat fails
     @whole_periods(start.value(), extra, whole)
   }
 
-  periods.quotient.shl(@forks.size).add(Nat.from_u64(u64(rest)))
+  periods.quotient.shl(@description.forks.size).add(Nat.from_u64(u64(rest)))
 }
 
 // Goes through the solutions that have low <= x < high, in ascending order.
@@ -259,12 +259,12 @@ fn Solutions.check_limit(self) fails TooManySolutions {
   claim if @is_sound() and fails TooManySolutions(refusal) { refusal.is_about(self) }
 
   proof if @is_sound() { @forks_decide_limit() }
-  if @forks.size > max_forks {
+  if @description.forks.size > max_forks {
     fail TooManySolutions { count: @count_per_period(), limit: one().shl(max_forks) }
   }
 }
 
-fn Solutions.count_per_period(self) -> Nat { one().shl(@forks.size) }
+fn Solutions.count_per_period(self) -> Nat { one().shl(@description.forks.size) }
 
 fn Solutions.find(self, start: Integer, place: Nat) -> Integer {
   claim if @is_sound() { @is_at_place(result.value(), start.value(), place.value()) }
@@ -289,15 +289,16 @@ fn Solutions.spacing_from(self, start: Integer) -> Class {
 
   if @can_carry_fixed() { return Class.multiples_of(one()) }
 
-  residue = reduce_signed(@fixed.residue.to_integer().sub(start), @fixed.modulus)
-  Class { residue, modulus: @fixed.modulus }
+  residue =
+    reduce_signed(@description.fixed.residue.to_integer().sub(start), @description.fixed.modulus)
+  Class { residue, modulus: @description.fixed.modulus }
 }
 
 // Whether a grid can afford the fixed modulus's digits. Leaving them out costs a walk a product at
 // each step.
 fn Solutions.can_carry_fixed(self) -> Bool {
-  rows = 1 << (@forks.size / 2)
-  bits = @fixed.modulus.bit_length()
+  rows = 1 << (@description.forks.size / 2)
+  bits = @description.fixed.modulus.bit_length()
   if bits <= 64 or rows <= 16 { return true }
 
   // That product is slow if the forks' moduli are long too, so it's worth about 130 MB to avoid it.
@@ -312,7 +313,7 @@ fn Solutions.grid_from(self, start: Integer, spacing: Class) -> Grid {
   walk = @walk()
   first = reduce_signed(walk.offset.to_integer().sub(start), @period)
   spec distance = first.value()
-  crossings = List.filled_by(@forks.size, i => walk.first_crossing(i))
+  crossings = List.filled_by(@description.forks.size, i => walk.first_crossing(i))
   steps = crossings.map(crossing => spacing.count_below(crossing))
   grid = Grid(spacing.count_below(first), steps, spacing.count_below(@period))
   proof if @is_sound() {

@@ -36,7 +36,7 @@ import ./solver/grid { Cells, Grid, ways_repeat, ways_scale }
 import ./solver/prime_powers { PrimePower, are_roots, quadratic_roots }
 import ./solver/subset_sums { ways }
 import ./solver/system {
-  Conflict, Description, Fork, LinearPart, PrimePart, System, are_free, ascend,
+  Conflict, Description, Fork, LinearPart, PrimePart, System, are_free, ascend, moduli_of,
 }
 
 // A conflict lists up to three positions in the conditions, in ascending order. No integer

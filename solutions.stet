@@ -12,43 +12,37 @@ pub type Solutions {
   pub readonly modulus: Nat,
   // The smallest step by which the solutions repeat. It divides the combined modulus.
   pub readonly period: Nat,
-  fixed: Class,
-  forks: List<Fork>,
+  description: Description,
   fork_moduli: ProductTree,
 }
-  claim @fork_moduli.is_over(@forks.map(fork => fork.modulus))
-  claim @period.value() == @fixed.modulus.value() * @fork_moduli.product.value()
+  claim @fork_moduli.is_over(moduli_of(@description.forks))
+  claim @period.value() == @description.period()
 
 // Whether x is in the set. `has` is proved to tell.
-pub spec fn Solutions.contains(self, x: Int) -> Bool {
-  @fixed.has(x) and every fork in @forks { fork.has(x) }
-}
+pub spec fn Solutions.contains(self, x: Int) -> Bool { @description.has(x) }
 
 // What the set's methods rely on. `solve` proves it, given that the primes are true ones, and
 // `reduce` keeps it.
 pub spec fn Solutions.is_sound(self) -> Bool {
-  are_free(@forks, @fixed.modulus.value()) and divides(@period.value(), @modulus.value())
+  @description.is_sound() and divides(@period.value(), @modulus.value())
+}
+
+// Makes the set that has this description. `modulus_for` takes its period, and returns its combined
+// modulus.
+fn Solutions.of(take description: Description, modulus_for: pure fn(Nat) -> Nat) -> Solutions {
+  fork_moduli = ProductTree(description.forks.map(fork => fork.modulus))
+  period = description.fixed.modulus.mul(fork_moduli.product)
+  Solutions { modulus: modulus_for(period), period, description, fork_moduli }
 }
 
 fn solutions_of(parts: System, take description: Description) -> Solutions {
-  claim result.fixed == description.fixed and result.forks == description.forks
+  claim result.description == description
   claim if parts.is_sound() and description.describes(parts) {
     result.is_sound() and result.has_modulus_of(parts)
   }
 
-  fork_moduli = ProductTree(description.forks.map(fork => fork.modulus))
-  period = description.fixed.modulus.mul(fork_moduli.product)
-  proof if parts.is_sound() and description.describes(parts) {
-    parts_repeat(parts, description, fork_moduli, period)
-  }
-
-  Solutions {
-    modulus: parts.combined_modulus(period),
-    period,
-    fixed: description.fixed,
-    forks: description.forks,
-    fork_moduli,
-  }
+  proof if parts.is_sound() and description.describes(parts) { parts_repeat(parts, description) }
+  Solutions.of(description, period => parts.combined_modulus(period))
 }
 
 // Returns how many solutions there are in 0..modulus.
@@ -58,16 +52,16 @@ pub fn Solutions.count(self) -> Nat {
   periods = quotient(@modulus, @period)
   proof if @is_sound() {
     forks_double(
-      @fixed.residue.value(),
-      @fixed.modulus.value(),
-      @forks,
+      @description.fixed.residue.value(),
+      @description.fixed.modulus.value(),
+      @description.forks,
       periods.value(),
       @modulus.value(),
     )
     @is_tallied(@modulus.value())
   }
 
-  periods.shl(@forks.size)
+  periods.shl(@description.forks.size)
 }
 
 // How many solutions there are in 0..n, found by trying each.
@@ -81,14 +75,15 @@ pub spec fn Solutions.count_below(self, n: Int) -> Int {
 pub fn Solutions.has(self, x: any Whole) -> Bool {
   claim if @is_sound() { result == @contains(x.as_integer().value()) }
 
+  Description { fixed, forks } = @description
   signed = x.as_integer()
   within = reduce_signed(signed, @period)
-  proof @repeats(signed.value(), within.value())
-  if not @fixed.contains(within) { return false }
+  proof @description.repeats(signed.value(), within.value())
+  if not fixed.contains(within) { return false }
 
-  residues = @fork_moduli.remainders(within, proof_only(@forks.map(fork => fork.modulus)))
-  for i, fork in @forks {
-    invariant every earlier in @forks[..i] { earlier.has(within.value()) }
+  residues = @fork_moduli.remainders(within, proof_only(forks.map(fork => fork.modulus)))
+  for i, fork in forks {
+    invariant every earlier in forks[..i] { earlier.has(within.value()) }
 
     proof one_residue(residues[i], fork.low, within.value(), fork.modulus)
     proof one_residue(residues[i], fork.high, within.value(), fork.modulus)
@@ -111,18 +106,14 @@ pub fn Solutions.reduce(self, modulus: any Whole) -> Solutions fails BadModulus 
   }
 
   checked = positive_modulus(modulus.as_integer())
-  Description { fixed, forks } = Description { fixed: @fixed, forks: @forks }.reduce(checked)
-  fork_moduli = ProductTree(forks.map(fork => fork.modulus))
-  period = fixed.modulus.mul(fork_moduli.product)
-  reduced = Solutions { modulus: checked, period, fixed, forks, fork_moduli }
+  reduced = Solutions.of(@description.reduce(checked), _ => checked)
   proof if @is_sound() { reduction_carries_over(reduced, self) }
   reduced
 }
 
-// Whether some solution leaves the same remainder by m as x does.
-pub spec fn Solutions.leaves(self, x: Int, m: Int) -> Bool {
-  any y: Number { @contains(y.value) and divides(m, x - y.value) }
-}
+// Whether some solution leaves the same remainder by m as x does. This is for callers' claims,
+// which can't name the description.
+pub spec fn Solutions.leaves(self, x: Int, m: Int) -> Bool { @description.leaves(x, m) }
 
 // Goes through the solutions in 0..modulus, each once. It takes one period at a time, from the
 // lowest, but those within a period come in no particular order. With only linear conditions each
@@ -134,9 +125,17 @@ pub fn Solutions.walk(self) -> Walk {
     }
   }
 
-  pieces = [@fixed].list() + @forks.map(fork => Class.around(fork.low, fork.modulus))
+  pieces = [@description.fixed].list()
+    + @description.forks.map(fork => Class.around(fork.low, fork.modulus))
   offset = join(pieces, proof_only(@period))
-  walk = Walk { set: proof_only(self), modulus: @modulus, period: @period, forks: @forks, offset }
+  walk = Walk {
+    set: proof_only(self),
+    modulus: @modulus,
+    period: @period,
+    forks: @description.forks,
+    offset,
+  }
+
   proof if @is_sound() { walk.begins(pieces) }
   walk
 }
@@ -152,9 +151,10 @@ fn join(pieces: [Class], period: ProofOnly<Nat>) -> Nat {
 
 Solutions is Shown {
   fn text(self) -> Text {
-    var pieces = @forks.map(fork => "x ≡ {fork.low} or {fork.high} (mod {fork.modulus})")
-    if pieces.is_empty() or not naturals.is_one(@fixed.modulus) {
-      pieces.insert(0, "x ≡ {@fixed.residue} (mod {@fixed.modulus})")
+    Description { fixed, forks } = @description
+    var pieces = forks.map(fork => "x ≡ {fork.low} or {fork.high} (mod {fork.modulus})")
+    if pieces.is_empty() or not naturals.is_one(fixed.modulus) {
+      pieces.insert(0, "x ≡ {fixed.residue} (mod {fixed.modulus})")
     }
 
     pieces.join(", ")
@@ -189,7 +189,7 @@ pub spec fn Walk.is_sound(self) -> Bool {
   @set.is_sound()
     and @modulus == @set.modulus
     and @period == @set.period
-    and @forks == @set.forks
+    and @forks == @set.description.forks
     and divides(@period.value(), @start.value())
     and @visited >= 0
     and @offset.value() < @period.value()

@@ -33,17 +33,23 @@ proof fn Solutions.period_slides(self, start: Int) {
   claim @count_in(start + 1, start + 1 + period) == @count_in(start, start + period)
 
   // The integer that comes in at the top is a solution just when the one that drops out is.
-  @repeats(start + period, start)
+  @description.repeats(start + period, start)
 }
 
 // A period has as many solutions wherever it begins.
 proof fn Solutions.each_period(self, start: Int) {
   require @is_sound()
   decreases start.abs()
-  claim @count_in(start, start + @period.value()) == big.power(2, @forks.size)
+  claim @count_in(start, start + @period.value()) == big.power(2, @description.forks.size)
 
   if start == 0 {
-    forks_double(@fixed.residue.value(), @fixed.modulus.value(), @forks, 1, @period.value())
+    forks_double(
+      @description.fixed.residue.value(),
+      @description.fixed.modulus.value(),
+      @description.forks,
+      1,
+      @period.value(),
+    )
     @is_tallied(@period.value())
   } else if start > 0 {
     @each_period(start - 1)
@@ -61,14 +67,14 @@ proof fn Solutions.whole_periods(self, start: Int, rest: Int, periods: Int) {
   decreases periods
 
   claim @count_in(start, end)
-    == @count_in(start, start + rest) + periods * big.power(2, @forks.size)
+    == @count_in(start, start + rest) + periods * big.power(2, @description.forks.size)
   claim @contains(end) == @contains(start + rest)
 
   if periods > 0 {
     @whole_periods(start, rest, periods - 1)
     @each_period(end - @period.value())
     @counts_add(start, end - @period.value(), end)
-    @repeats(end, end - @period.value())
+    @description.repeats(end, end - @period.value())
   }
 }
 
@@ -82,17 +88,17 @@ proof fn powers_of_two_ascend(small: Int, large: Int) {
 
 proof fn Solutions.forks_decide_limit(self) {
   require @is_sound()
-  claim @count_below(@period.value()) == big.power(2, @forks.size)
-  claim @is_over_limit() == (@forks.size > 40) and big.power(2, 40) == 1 << 40
+  claim @count_below(@period.value()) == big.power(2, @description.forks.size)
+  claim @is_over_limit() == (@description.forks.size > 40) and big.power(2, 40) == 1 << 40
 
   @each_period(0)
   prove big.power(2, 40) == 1 << 40 by { unfold big.power(2, 40) 41 }
-  if @forks.size > 40 { powers_of_two_ascend(41, @forks.size) }
+  if @description.forks.size > 40 { powers_of_two_ascend(41, @description.forks.size) }
 }
 
 // Whether x is a solution that's on the low side of each fork from this one on.
 spec fn Solutions.is_low_from(self, index: Int, x: Int) -> Bool {
-  @contains(x) and every i, fork in @forks { i < index or is_low(fork, x) }
+  @contains(x) and every i, fork in @description.forks { i < index or is_low(fork, x) }
 }
 
 // Adding a fork's crossing takes its high side to its low one, and changes nothing else.
@@ -101,14 +107,14 @@ proof fn Solutions.crossing_splits(self, index: Int, crossing: Int, first: Int, 
   claim Int(@is_low_from(index + 1, x))
     == Int(@is_low_from(index, x)) + Int(@is_low_from(index, x + crossing))
 
-  fork = @forks[index]
+  fork = @description.forks[index]
   (q, low, high) = (fork.modulus.value(), fork.low.value(), fork.high.value())
   prove divides(q, first - crossing - high) and divides(q, first - low)
   combination(q, crossing + high - low, 1, first - low, -1, first - crossing - high)
   shifted(q, x + crossing - low, x - high, 1, crossing + high - low)
   sides_differ(fork, x)
-  @fixed.compare_members(x + crossing, x)
-  prove every i, other in @forks {
+  @description.fixed.compare_members(x + crossing, x)
+  prove every i, other in @description.forks {
     i == index
       or (other.has(x + crossing) == other.has(x)
         and is_low(other, x + crossing) == is_low(other, x))
@@ -130,15 +136,15 @@ proof fn Solutions.one_way_each(self, first: Int, crossings: [Nat], x: Int) {
     @one_way_each(first, others, x + crossing.value())
     @crossing_splits(others.size, crossing.value(), first, x)
   } else {
-    if divides(@period.value(), x - first) { @repeats(x, first) }
+    if divides(@period.value(), x - first) { @description.repeats(x, first) }
     if @contains(x) { @sides_decide(x, first) }
   }
 }
 
 // Whether the class has the distance from `start` to each member of the fixed class.
 spec fn Solutions.is_spacing(self, spacing: Class, start: Int) -> Bool {
-  divides(spacing.modulus.value(), @fixed.modulus.value())
-    and spacing.has(@fixed.residue.value() - start)
+  divides(spacing.modulus.value(), @description.fixed.modulus.value())
+    and spacing.has(@description.fixed.residue.value() - start)
 }
 
 proof fn Solutions.is_spaced(self, spacing: Class, start: Int, x: Int) {
@@ -174,7 +180,7 @@ proof fn Solutions.crossings_fill(
 
   require @is_sound(), @is_low_from(0, offset), divides(period, offset - start - first)
   require @is_spacing(spacing, start), grid.period.value() == spacing.members_below(period)
-  require crossings.size == @forks.size, steps.size == @forks.size
+  require crossings.size == @description.forks.size, steps.size == @description.forks.size
   require every i, crossing in crossings { @is_crossing(i, crossing.value(), offset) }
   require every i, step in steps { step.value() == spacing.members_below(crossings[i].value()) }
   require every x: Number {
@@ -186,12 +192,12 @@ proof fn Solutions.crossings_fill(
   claim @fills(grid, spacing, start)
 
   // The first solution is in the spacing, and the period and the crossings are whole strides.
-  @repeats(offset, start + first)
+  @description.repeats(offset, start + first)
   @is_spaced(spacing, start, first)
   spacing.counts_each_member(first)
   spacing.counts_strides(period)
   prove every i, step in steps { crossings[i].value() == stride * step.value() } by {
-    transitive(stride, @fixed.modulus.value(), crossings[i].value())
+    transitive(stride, @description.fixed.modulus.value(), crossings[i].value())
   }
 
   prove every x: Number {
@@ -226,7 +232,10 @@ proof fn Solutions.grid_counts(self, grid: Grid, spacing: Class, start: Int, end
 proof fn Solutions.grid_places(self, grid: Grid, spacing: Class, start: Int, cell: Number, n: Int) {
   spec distance = spacing.member_at(cell.value)
 
-  require @is_sound(), @fills(grid, spacing, start), cell.value >= 0, n < big.power(2, @forks.size)
+  require @is_sound(),
+    @fills(grid, spacing, start),
+    cell.value >= 0,
+    n < big.power(2, @description.forks.size)
   require grid.cells_at(cell.value) > 0, grid.cells_below(cell.value) - grid.cells_below(0) == n
 
   claim @contains(start + distance) and @count_in(start, start + distance) == n
@@ -246,7 +255,7 @@ proof fn Solutions.ends_period(self, start: Int, last: Int) {
   spec end = start + @period.value()
 
   require @is_sound(), start <= last, @contains(last)
-  require @count_in(start, last) == big.power(2, @forks.size) - 1
+  require @count_in(start, last) == big.power(2, @description.forks.size) - 1
 
   claim last < end and @has_none_in(last + 1, end)
 
@@ -265,7 +274,7 @@ proof fn Solutions.fills_next(self, grid: Grid, spacing: Class, start: Int) {
   prove every x: Number {
     @contains(next + spacing.member_at(x.value)) == @contains(start + spacing.member_at(x.value))
   } by {
-    @repeats(next + spacing.member_at(x.value), start + spacing.member_at(x.value))
+    @description.repeats(next + spacing.member_at(x.value), start + spacing.member_at(x.value))
   }
 }
 

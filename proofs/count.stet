@@ -2,38 +2,6 @@
 
 part of congruence
 
-spec fn moduli_of(forks: [Fork]) -> [Nat] { forks.map(fork => fork.modulus) }
-
-proof fn Solutions.repeats(self, x: Int, y: Int) {
-  require divides(@period.value(), x - y)
-  claim @fixed.has(x) == @fixed.has(y) and every fork in @forks {
-    fork.has(x) == fork.has(y) and divides(fork.modulus.value(), x - y)
-  }
-
-  prove every i, fork in @forks {
-    fork.has(x) == fork.has(y) and divides(fork.modulus.value(), x - y)
-  } by {
-    divides_product(moduli_of(@forks), i)
-    shifted(fork.modulus.value(), x - fork.low.value(), y - fork.low.value(), 1, x - y)
-    shifted(fork.modulus.value(), x - fork.high.value(), y - fork.high.value(), 1, x - y)
-  }
-}
-
-proof fn Solutions.period_divides(self, n: Int) {
-  require are_free(@forks, @fixed.modulus.value()),
-    divides(@fixed.modulus.value(), n),
-    every fork in @forks { divides(fork.modulus.value(), n) }
-  claim divides(@period.value(), n)
-
-  each_divides(moduli_of(@forks), n)
-  prove every fork in @forks { are_coprime(@fixed.modulus.value(), fork.modulus.value()) } by {
-    coprime_both_ways(fork.modulus.value(), @fixed.modulus.value())
-  }
-
-  coprime_to_product(@fixed.modulus.value(), moduli_of(@forks))
-  product_divides(@fixed.modulus.value(), product_of(moduli_of(@forks)), n)
-}
-
 // The solutions repeat by the multiples of the period, and by no other step.
 pub proof fn Solutions.period_is_smallest(self, step: Int) {
   spec repeats = every x: Number {
@@ -48,54 +16,46 @@ pub proof fn Solutions.period_is_smallest(self, step: Int) {
     prove every x: Number {
       if @contains(x.value) { @contains(x.value + step) }
     } by {
-      @repeats(x.value + step, x.value)
+      @description.repeats(x.value + step, x.value)
     }
   }
 
   if repeats {
-    first = Description { fixed: @fixed, forks: @forks }.member()
+    first = @description.member()
     second = Number { value: first.value + step }
-    @fixed.compare_members(second.value, first.value)
-    prove every fork in @forks { divides(fork.modulus.value(), step) } by {
+    @description.fixed.compare_members(second.value, first.value)
+    prove every fork in @description.forks { divides(fork.modulus.value(), step) } by {
       step_within_pair(fork.modulus.value(), fork.low.value(), fork.high.value(), first.value, step)
     }
 
-    @period_divides(step)
+    @description.period_divides(step)
   }
 }
 
-proof fn parts_repeat(parts: System, description: Description, tree: ProductTree, period: Nat) {
-  require parts.is_sound(), description.describes(parts), tree.is_over(moduli_of(description.forks))
-  require period.value() == description.fixed.modulus.value() * tree.product.value()
-  claim parts.has_period(period.value()) and period.value() > 0
+proof fn parts_repeat(parts: System, description: Description) {
+  spec period = description.period()
 
-  set = Solutions {
-    modulus: period,
-    period,
-    fixed: description.fixed,
-    forks: description.forks,
-    fork_moduli: tree,
-  }
+  require parts.is_sound(), description.describes(parts)
+
+  claim parts.has_period(period) and period > 0
 
   first = description.member()
-  second = Number { value: first.value + period.value() }
-  third = Number { value: first.value + 2 * period.value() }
-  set.repeats(second.value, first.value)
-  set.repeats(third.value, second.value)
-  parts.repeats(first.value, period.value())
+  second = Number { value: first.value + period }
+  third = Number { value: first.value + 2 * period }
+  description.repeats(second.value, first.value)
+  description.repeats(third.value, second.value)
+  parts.repeats(first.value, period)
 }
 
 proof fn reduction_carries_over(reduced: Solutions, set: Solutions) {
   spec m = reduced.modulus.value()
-  spec cut = Description { fixed: reduced.fixed, forks: reduced.forks }
-  spec whole = Description { fixed: set.fixed, forks: set.forks }
 
-  require cut.is_reduction_of(whole, m)
+  require reduced.description.is_reduction_of(set.description, m)
 
   claim reduced.is_sound()
   claim every x: Number { reduced.contains(x.value) == set.leaves(x.value, m) }
 
-  reduced.period_divides(m)
+  reduced.description.period_divides(m)
 }
 
 spec fn Solutions.has_modulus_of(self, parts: System) -> Bool {
@@ -199,7 +159,12 @@ proof fn forks_double(r: Int, m: Int, forks: [Fork], periods: Int, n: Int) {
 
 proof fn Solutions.is_tallied(self, n: Int) {
   decreases n
-  claim @count_below(n) == tally(@fixed.residue.value(), @fixed.modulus.value(), @forks, n)
+  claim @count_below(n) == tally(
+    @description.fixed.residue.value(),
+    @description.fixed.modulus.value(),
+    @description.forks,
+    n,
+  )
 
   if n > 0 { @is_tallied(n - 1) }
 }

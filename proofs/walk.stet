@@ -94,16 +94,16 @@ proof fn same_side(fork: Fork, x: Int, y: Int) {
 // Within a period, a solution is known by its sides.
 proof fn Solutions.sides_decide(self, x: Int, y: Int) {
   require @is_sound(), @contains(x), @contains(y)
-  claim agree_from(@forks, 0, x, y) == divides(@period.value(), x - y)
+  claim agree_from(@description.forks, 0, x, y) == divides(@period.value(), x - y)
 
-  if divides(@period.value(), x - y) { @repeats(x, y) }
-  prove every fork in @forks {
+  if divides(@period.value(), x - y) { @description.repeats(x, y) }
+  prove every fork in @description.forks {
     (is_low(fork, x) == is_low(fork, y)) == divides(fork.modulus.value(), x - y)
   } by {
     same_side(fork, x, y)
   }
 
-  if agree_from(@forks, 0, x, y) { @period_divides(x - y) }
+  if agree_from(@description.forks, 0, x, y) { @description.period_divides(x - y) }
 }
 
 proof fn Walk.has_stepped(self, before: Walk, index: Int) {
@@ -138,7 +138,7 @@ proof fn Walk.has_stepped(self, before: Walk, index: Int) {
     }
   }
 
-  @set.repeats(start + offset, offset)
+  @set.description.repeats(start + offset, offset)
   shifted(period, start + period, start, 1, period)
   shifted(period, @modulus.value(), @modulus.value() - start, 1, start)
   small_multiple(period, @modulus.value() - start)
@@ -148,41 +148,42 @@ proof fn Walk.has_stepped(self, before: Walk, index: Int) {
 spec fn Solutions.is_crossing(self, index: Int, crossing: Int, offset: Int) -> Bool {
   opaque
 
-  0 <= index < @forks.size
+  0 <= index < @description.forks.size
     and crossing < @period.value()
     and @is_blind_to(crossing, index)
-    and @forks[index].has(offset - crossing)
-    and is_low(@forks[index], offset - crossing) != is_low(@forks[index], offset)
+    and @description.forks[index].has(offset - crossing)
+    and is_low(@description.forks[index], offset - crossing)
+      != is_low(@description.forks[index], offset)
 }
 
 // Whether the step is a multiple of every modulus but that fork's.
 spec fn Solutions.is_blind_to(self, step: Int, index: Int) -> Bool {
-  divides(@fixed.modulus.value(), step)
-    and every i, fork in @forks { i == index or divides(fork.modulus.value(), step) }
+  divides(@description.fixed.modulus.value(), step)
+    and every i, fork in @description.forks { i == index or divides(fork.modulus.value(), step) }
 }
 
 proof fn Solutions.is_blind_to_opposite(self, step: Int, opposite: Int, index: Int) {
   require @is_blind_to(step, index), divides(@period.value(), -step - opposite)
   claim @is_blind_to(opposite, index)
 
-  @repeats(-step, opposite)
+  @description.repeats(-step, opposite)
 }
 
 proof fn Solutions.crosses(self, index: Int, crossing: Int, back: Int, offset: Int, next: Int) {
   require @contains(offset), @is_crossing(index, crossing, offset), back < @period.value()
   require divides(@period.value(), offset - crossing - next),
     divides(@period.value(), -crossing - back)
-  claim @contains(next) and differ_only_at(@forks, index, next, offset)
+  claim @contains(next) and differ_only_at(@description.forks, index, next, offset)
   claim @is_crossing(index, back, next) and @is_blind_to(next - offset, index)
 
   @is_blind_to_opposite(crossing, back, index)
   @is_blind_to_opposite(crossing, next - offset, index)
-  @repeats(offset - crossing, next)
-  @repeats(next - back, offset)
-  same_side(@forks[index], offset - crossing, next)
-  same_side(@forks[index], next - back, offset)
-  @fixed.compare_members(next, offset)
-  prove every i, fork in @forks {
+  @description.repeats(offset - crossing, next)
+  @description.repeats(next - back, offset)
+  same_side(@description.forks[index], offset - crossing, next)
+  same_side(@description.forks[index], next - back, offset)
+  @description.fixed.compare_members(next, offset)
+  prove every i, fork in @description.forks {
     fork.has(next) and (is_low(fork, next) != is_low(fork, offset)) == (i == index)
   } by {
     same_side(fork, next, offset)
@@ -193,7 +194,7 @@ proof fn Solutions.still_crosses(self, i: Int, crossing: Int, offset: Int, next:
   require @is_crossing(i, crossing, offset), @is_blind_to(next - offset, index), i != index
   claim @is_crossing(i, crossing, next)
 
-  same_side(@forks[i], next - crossing, offset - crossing)
+  same_side(@description.forks[i], next - crossing, offset - crossing)
 }
 
 proof fn Walk.has_crossed(self, before: Walk, index: Int) {
@@ -241,9 +242,9 @@ proof fn Solutions.crosses_from_low(
   pieces: [Class],
   gap: Int,
 ) {
-  require @is_sound(), 0 <= index < @forks.size, pieces.size == 2
+  require @is_sound(), 0 <= index < @description.forks.size, pieces.size == 2
 
-  spec fork = @forks[index]
+  spec fork = @description.forks[index]
   spec (q, rest) = (fork.modulus.value(), pieces[0].modulus.value())
 
   require is_low(fork, offset), is_joint(crossing, pieces, @period)
@@ -256,14 +257,16 @@ proof fn Solutions.crosses_from_low(
   claim @is_crossing(index, crossing.value(), offset)
 
   (step, low, high) = (crossing.value(), fork.low.value(), fork.high.value())
-  @repeats(@period.value(), 0)
+  @description.repeats(@period.value(), 0)
   multiple(rest, @period.value(), q)
   prove divides(rest, step) and pieces[1].has(step) and step < @period.value()
 
-  coprime_both_ways(q, @fixed.modulus.value())
-  cancel(@fixed.modulus.value(), q, rest)
-  transitive(@fixed.modulus.value(), rest, step)
-  prove every i, other in @forks { i == index or divides(other.modulus.value(), step) } by {
+  coprime_both_ways(q, @description.fixed.modulus.value())
+  cancel(@description.fixed.modulus.value(), q, rest)
+  transitive(@description.fixed.modulus.value(), rest, step)
+  prove every i, other in @description.forks {
+    i == index or divides(other.modulus.value(), step)
+  } by {
     cancel(other.modulus.value(), q, rest)
   }
 
@@ -273,20 +276,27 @@ proof fn Solutions.crosses_from_low(
 }
 
 proof fn Walk.begins(self, pieces: [Class]) {
-  require @set.is_sound(), @modulus == @set.modulus, @period == @set.period, @forks == @set.forks
+  require @set.is_sound(),
+    @modulus == @set.modulus,
+    @period == @set.period,
+    @forks == @set.description.forks
   require @start.value() == 0,
     @visited == 0,
     @crossings.size == 0,
     is_joint(@offset, pieces, @period)
-  require pieces.size == @forks.size + 1, pieces[0] == @set.fixed
+  require pieces.size == @forks.size + 1, pieces[0] == @set.description.fixed
   require every i, fork in @forks {
     pieces[i + 1].modulus == fork.modulus and pieces[i + 1].has(fork.low.value())
   }
 
   claim @is_sound()
 
-  @set.repeats(@period.value(), 0)
-  multiple(@set.fixed.modulus.value(), @period.value(), @set.fork_moduli.product.value())
+  @set.description.repeats(@period.value(), 0)
+  multiple(
+    @set.description.fixed.modulus.value(),
+    @period.value(),
+    @set.fork_moduli.product.value(),
+  )
   prove every i, fork in @forks { is_low(fork, @offset.value()) } by {
     pieces[i + 1].compare_members(@offset.value(), fork.low.value())
   }

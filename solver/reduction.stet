@@ -16,7 +16,7 @@ pub spec fn Description.leaves(self, x: Int, m: Int) -> Bool {
 pub spec fn Description.is_reduction_of(self, whole: Description, m: Int) -> Bool {
   opaque
 
-  are_free(@forks, @fixed.modulus.value())
+  @is_sound()
     and divides(@fixed.modulus.value(), m)
     and every fork in @forks { divides(fork.modulus.value(), m) }
     and every x: Number { @has(x.value) == whole.leaves(x.value, m) }
@@ -24,22 +24,20 @@ pub spec fn Description.is_reduction_of(self, whole: Description, m: Int) -> Boo
 
 // Describes the integers that leave the same remainder by m as one of these does.
 pub fn Description.reduce(self, m: Nat) -> Description {
-  spec is_sound = are_free(@forks, @fixed.modulus.value())
-
   proved require m.value() > 0
-  claim if is_sound { result.is_reduction_of(self, m.value()) }
+  claim if @is_sound() { result.is_reduction_of(self, m.value()) }
 
   residues = remainders(m, @forks.map(fork => fork.modulus))
   first = Class.around(@fixed.residue, greatest_common_divisor(m, @fixed.modulus))
   var settled = [first].list(), forks = List<Fork>()
-  proof cut_fixed(settled[0], @fixed, m.value())
+  proof cut_fixed(settled[0], @first_forks(0), m.value())
   for i, fork in @forks {
-    invariant not is_sound or are_cut_from(settled, forks, @fixed, @forks[..i], m.value())
+    invariant not @is_sound() or are_cut_from(settled, forks, @first_forks(i), m.value())
 
     cut = fork.cut_to(greatest_common_divisor(residues[i], fork.modulus))
-    proof if is_sound {
+    proof if @is_sound() {
       same_gcd(fork.modulus.value(), m.value(), residues[i].value())
-      cut_another(settled, forks, cut, @fixed, @forks[..i + 1], m.value())
+      cut_another(settled, forks, cut, @first_forks(i + 1), m.value())
     }
 
     match cut {
@@ -49,7 +47,7 @@ pub fn Description.reduce(self, m: Nat) -> Description {
   }
 
   fixed = intersect(settled) catch _ { panic("classes with coprime moduli always meet") }
-  proof if is_sound {
+  proof if @is_sound() {
     all_are_cut(Description { fixed, forks }, settled, self, m.value())
   }
 

@@ -6,13 +6,19 @@
 // others just keeps them or rules them out. That's why a conflict needs at most three conditions:
 // one to offer two candidates, and one to rule out each.
 
-part reduction, proofs/groups, proofs/choices, proofs/conflicts, proofs/periods, proofs/reduction
+part reduction
+part proofs/description
+part proofs/groups
+part proofs/choices
+part proofs/conflicts
+part proofs/periods
+part proofs/reduction
 
 import big { Nat }
 import ../arithmetic/euclid { greatest_common_divisor }
 import ../arithmetic/naturals { Split, is_residue, one_residue, quotient, split_off, subtract }
 import ../arithmetic/product_tree {
-  ProductTree, coprime_to_product, divides_product, product_of, remainders,
+  ProductTree, coprime_to_product, divides_product, each_divides, product_of, remainders,
 }
 import ../proofs/divisibility {
   Number, cofactor, combination, divides, multiple, scaled, shifted, small_multiple,
@@ -122,11 +128,18 @@ pub spec fn are_free(forks: [Fork], modulus: Int) -> Bool {
   }
 }
 
+pub spec fn Description.is_sound(self) -> Bool { are_free(@forks, @fixed.modulus.value()) }
+
+pub spec fn moduli_of(forks: [Fork]) -> [Nat] { forks.map(fork => fork.modulus) }
+
+pub spec fn Description.period(self) -> Int {
+  @fixed.modulus.value() * product_of(moduli_of(@forks))
+}
+
 pub spec fn Description.describes(self, system: System) -> Bool {
   opaque
 
-  are_free(@forks, @fixed.modulus.value())
-    and every x: Number { @has(x.value) == system.allows(x.value) }
+  @is_sound() and every x: Number { @has(x.value) == system.allows(x.value) }
 }
 
 // If this fails, no smaller part of its conflict is a conflict.

@@ -67,22 +67,6 @@ proof fn pair_conflicts(pair: System, whole: System, a: Int, b: Int, positions: 
   claim whole.is_conflict(positions) and positions.size <= 2
 }
 
-// A description is never empty.
-pub spec fn Description.member(self) -> Number {
-  opaque
-
-  require are_free(@forks, @fixed.modulus.value())
-  claim @has(result.value)
-
-  classes = [@fixed] + @forks.map(fork => Class { residue: fork.low, modulus: fork.modulus })
-  prove classes[0] == @fixed
-  prove every i, fork in @forks {
-    classes[i + 1].residue == fork.low and classes[i + 1].modulus == fork.modulus
-  }
-
-  common_member(classes)
-}
-
 proof fn pair_meets(pair: System, whole: System, a: Int, b: Int, description: Description) {
   require pair.is_pair_of(whole, a, b), description.describes(pair)
   claim whole.can_meet([a, b])

@@ -70,29 +70,32 @@ proof fn halves_make_whole(d: Int, n: Int) {
   claim divides(d, n) == (divides(2 * d, n) or divides(2 * d, n - d))
 }
 
-spec fn period_of(fixed: Class, forks: [Fork]) -> Int {
-  fixed.modulus.value() * product_of(forks.map(fork => fork.modulus))
+spec fn Description.first_forks(self, count: Int) -> Description {
+  require 0 <= count <= @forks.size
+
+  Description { ..self, forks: @forks[..count] }
 }
 
-proof fn last_is_coprime(fixed: Class, forks: [Fork]) {
-  require forks.size > 0, are_free(forks, fixed.modulus.value())
+proof fn last_is_coprime(whole: Description) {
+  spec last = whole.forks.size - 1
 
-  spec (others, q) = (forks[..forks.size - 1], forks[forks.size - 1].modulus.value())
-  spec before = period_of(fixed, others)
+  require last >= 0, whole.is_sound()
 
-  claim are_coprime(q, before)
-  claim divides(before, period_of(fixed, forks)) and divides(q, period_of(fixed, forks))
+  spec (others, q) = (whole.first_forks(last), whole.forks[last].modulus.value())
 
-  moduli = others.map(fork => fork.modulus)
-  prove moduli == forks.map(fork => fork.modulus)[..others.size]
+  claim are_coprime(q, others.period())
+  claim divides(others.period(), whole.period()) and divides(q, whole.period())
+
+  moduli = moduli_of(others.forks)
+  prove moduli == moduli_of(whole.forks)[..last]
   coprime_to_product(q, moduli)
-  coprime_to_both(q, fixed.modulus.value(), product_of(moduli))
+  coprime_to_both(q, whole.fixed.modulus.value(), product_of(moduli))
 }
 
 // Whether each piece has x, once its modulus is cut to its gcd with m.
-spec fn suits_cuts(x: Int, fixed: Class, forks: [Fork], m: Int) -> Bool {
-  divides(gcd_of(fixed.modulus.value(), m), x - fixed.residue.value())
-    and every fork in forks { fork.has_by(gcd_of(fork.modulus.value(), m), x) }
+spec fn suits_cuts(x: Int, whole: Description, m: Int) -> Bool {
+  divides(gcd_of(whole.fixed.modulus.value(), m), x - whole.fixed.residue.value())
+    and every fork in whole.forks { fork.has_by(gcd_of(fork.modulus.value(), m), x) }
 }
 
 spec fn all_have(settled: [Class], kept: [Fork], x: Int) -> Bool {
@@ -111,63 +114,61 @@ spec fn are_free_of(kept: [Fork], settled: [Class]) -> Bool {
 }
 
 // Whether the settled classes and the kept forks are what's left of these pieces by m.
-spec fn are_cut_from(settled: [Class], kept: [Fork], fixed: Class, forks: [Fork], m: Int) -> Bool {
+spec fn are_cut_from(settled: [Class], kept: [Fork], whole: Description, m: Int) -> Bool {
   opaque
 
   are_free_of(kept, settled)
     and all_divide(settled, kept, m)
-    and all_divide(settled, kept, period_of(fixed, forks))
+    and all_divide(settled, kept, whole.period())
     and every x: Number {
-      all_have(settled, kept, x.value) == suits_cuts(x.value, fixed, forks, m)
+      all_have(settled, kept, x.value) == suits_cuts(x.value, whole, m)
     }
 }
 
-proof fn cut_fixed(first: Class, fixed: Class, m: Int) {
-  require m > 0, first.has(fixed.residue.value())
+proof fn cut_fixed(first: Class, whole: Description, m: Int) {
+  spec fixed = whole.fixed
+
+  require m > 0, whole.forks.size == 0, first.has(fixed.residue.value())
   require first.modulus.value() == gcd_of(fixed.modulus.value(), m)
-  claim are_cut_from([first], [], fixed, [], m)
+
+  claim are_cut_from([first], [], whole, m)
 
   prove every x: Number {
-    all_have([first], [], x.value) == suits_cuts(x.value, fixed, [], m)
+    all_have([first], [], x.value) == suits_cuts(x.value, whole, m)
   } by {
     first.compare_members(x.value, fixed.residue.value())
   }
 }
 
 // The new piece's modulus divides the last fork's, so it's coprime to all of the others.
-proof fn cut_another(
-  settled: [Class],
-  kept: [Fork],
-  cut: Cut,
-  fixed: Class,
-  forks: [Fork],
-  m: Int,
-) {
-  require m > 0, forks.size > 0, are_free(forks, fixed.modulus.value())
+proof fn cut_another(settled: [Class], kept: [Fork], cut: Cut, whole: Description, m: Int) {
+  spec size = whole.forks.size
 
-  spec (others, last) = (forks[..forks.size - 1], forks[forks.size - 1])
+  require m > 0, size > 0, whole.is_sound()
+
+  spec (others, last) = (whole.first_forks(size - 1), whole.forks[size - 1])
   spec q = last.modulus.value()
 
-  require are_cut_from(settled, kept, fixed, others, m), cut.is_left_of(last, gcd_of(q, m))
+  require are_cut_from(settled, kept, others, m), cut.is_left_of(last, gcd_of(q, m))
 
-  claim if cut is :one_class(class) { are_cut_from(settled + [class], kept, fixed, forks, m) }
-  claim if cut is :two_sides(fork) { are_cut_from(settled, kept + [fork], fixed, forks, m) }
+  claim if cut is :one_class(class) { are_cut_from(settled + [class], kept, whole, m) }
+  claim if cut is :two_sides(fork) { are_cut_from(settled, kept + [fork], whole, m) }
 
-  (before, period, d) = (period_of(fixed, others), period_of(fixed, forks), cut.modulus())
+  (before, period, d) = (others.period(), whole.period(), cut.modulus())
 
   // Without these steps, the proof takes a long search.
-  unfold are_cut_from(settled, kept, fixed, others, m)
+  unfold are_cut_from(settled, kept, others, m)
   unfold cut.is_left_of(last, gcd_of(q, m))
-  last_is_coprime(fixed, forks)
+  last_is_coprime(whole)
   transitive(d, gcd_of(q, m), m)
   transitive(d, gcd_of(q, m), q)
   transitive(d, q, period)
   coprime_to_one(d)
   stay_apart(settled, kept, before, period, d, q)
   prove every x: Number {
-    suits_cuts(x.value, fixed, forks, m) == (all_have(settled, kept, x.value) and cut.has(x.value))
+    suits_cuts(x.value, whole, m) == (all_have(settled, kept, x.value) and cut.has(x.value))
   } by {
-    prove all_have(settled, kept, x.value) == suits_cuts(x.value, fixed, others, m)
+    prove all_have(settled, kept, x.value) == suits_cuts(x.value, others, m)
     prove cut.has(x.value) == last.has_by(gcd_of(q, m), x.value)
   }
 }
@@ -187,45 +188,30 @@ proof fn stay_apart(settled: [Class], kept: [Fork], before: Int, period: Int, d:
 
 // Each piece can be reached from x by steps of m. Their moduli are coprime, so by the Chinese
 // remainder theorem one number of steps reaches them all, and this is it.
-spec fn steps_to_member(x: Int, fixed: Class, forks: [Fork], m: Int) -> Int {
+spec fn steps_to_member(x: Int, whole: Description, m: Int) -> Int {
   opaque
 
-  require m > 0, are_free(forks, fixed.modulus.value()), suits_cuts(x, fixed, forks, m)
-  decreases forks.size
-  claim all_have([fixed], forks, x + result * m)
+  require m > 0, whole.is_sound(), suits_cuts(x, whole, m)
+  decreases whole.forks.size
+  claim whole.has(x + result * m)
 
+  Description { fixed, forks } = whole
   last =
     forks.last() else return steps_to_multiple(x - fixed.residue.value(), m, fixed.modulus.value())
-  (others, q) = (forks[..forks.size - 1], last.modulus.value())
+  (others, q) = (whole.first_forks(forks.size - 1), last.modulus.value())
   side = if divides(gcd_of(q, m), x - last.low.value()) {
     last.low.value()
   } else {
     last.high.value()
   }
 
-  (earlier, own) = (steps_to_member(x, fixed, others, m), steps_to_multiple(x - side, m, q))
-  last_is_coprime(fixed, forks)
-  steps = with_remainders(earlier, period_of(fixed, others), own, q)
+  (earlier, own) = (steps_to_member(x, others, m), steps_to_multiple(x - side, m, q))
+  last_is_coprime(whole)
+  steps = with_remainders(earlier, others.period(), own, q)
   shifted(q, x + steps * m - side, x - side + own * m, m, steps - own)
-  combination(period_of(fixed, others), steps * m - earlier * m, m, steps - earlier, 0, 0)
-  pieces_repeat(fixed, others, x + steps * m, x + earlier * m)
+  combination(others.period(), steps * m - earlier * m, m, steps - earlier, 0, 0)
+  others.repeats(x + steps * m, x + earlier * m)
   steps
-}
-
-proof fn pieces_repeat(fixed: Class, forks: [Fork], x: Int, y: Int) {
-  require divides(period_of(fixed, forks), x - y), all_have([fixed], forks, y)
-  claim all_have([fixed], forks, x)
-
-  (moduli, period) = (forks.map(fork => fork.modulus), period_of(fixed, forks))
-  multiple(fixed.modulus.value(), period, product_of(moduli))
-  fixed.compare_members(x, y)
-  multiple(product_of(moduli), period, fixed.modulus.value())
-  transitive(product_of(moduli), period, x - y)
-  prove every i, fork in forks { fork.has(x) } by {
-    divides_product(moduli, i)
-    shifted(fork.modulus.value(), x - fork.low.value(), y - fork.low.value(), 1, x - y)
-    shifted(fork.modulus.value(), x - fork.high.value(), y - fork.high.value(), 1, x - y)
-  }
 }
 
 // Steps of m don't change what's left by the gcd.
@@ -245,18 +231,18 @@ proof fn keeps_residue(x: Int, y: Int, residue: Nat, q: Nat, m: Int) {
 proof fn cuts_decide(whole: Description, x: Int, m: Int) {
   spec (fixed, forks) = (whole.fixed, whole.forks)
 
-  require m > 0, are_free(forks, fixed.modulus.value())
+  require m > 0, whole.is_sound()
 
-  claim whole.leaves(x, m) == suits_cuts(x, fixed, forks, m)
+  claim whole.leaves(x, m) == suits_cuts(x, whole, m)
 
-  if suits_cuts(x, fixed, forks, m) {
-    steps = steps_to_member(x, fixed, forks, m)
+  if suits_cuts(x, whole, m) {
+    steps = steps_to_member(x, whole, m)
     member = Number { value: x + steps * m }
     multiple(m, x - member.value, -steps)
   }
 
   prove every y: Number {
-    if whole.has(y.value) and divides(m, x - y.value) { suits_cuts(x, fixed, forks, m) }
+    if whole.has(y.value) and divides(m, x - y.value) { suits_cuts(x, whole, m) }
   } by {
     keeps_residue(x, y.value, fixed.residue, fixed.modulus, m)
     prove every fork in forks { fork.has_by(gcd_of(fork.modulus.value(), m), x) } by {
@@ -267,8 +253,8 @@ proof fn cuts_decide(whole: Description, x: Int, m: Int) {
 }
 
 proof fn all_are_cut(reduced: Description, settled: [Class], whole: Description, m: Int) {
-  require m > 0, are_free(whole.forks, whole.fixed.modulus.value())
-  require are_cut_from(settled, reduced.forks, whole.fixed, whole.forks, m)
+  require m > 0, whole.is_sound()
+  require are_cut_from(settled, reduced.forks, whole, m)
   require every x: Number { is_in_all(x.value, settled) == reduced.fixed.has(x.value) }
   claim reduced.is_reduction_of(whole, m)
 
