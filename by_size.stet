@@ -123,7 +123,7 @@ pub fn Solutions.range_count(self, low: any Whole, high: any Whole) -> Nat fails
   spec (whole, extra) = (periods.quotient.value(), periods.remainder.value())
   spacing = @spacing_from(start)
   grid = @grid_from(start, spacing)
-  rest = grid.count_below(spacing.count_below(periods.remainder))
+  rest = grid.count_below(spacing.position_of(periods.remainder))
   proof if @is_sound() {
     @grid_counts(grid, spacing, start.value(), Number { value: extra })
     @whole_periods(start.value(), extra, whole)
@@ -163,7 +163,7 @@ pub fn Solutions.range_walk(self, low: any Whole, high: any Whole) -> RangeWalk
 pub type RangeWalk {
   set: ProofOnly<Solutions>,
   period: Nat,
-  spacing: Class,
+  spacing: Spacing,
   // How far the solutions that are left in the current period are from its start, each as its
   // position in the spacing.
   cells: Cells,
@@ -176,7 +176,7 @@ fn RangeWalk.empty(set: ProofOnly<Solutions>) -> RangeWalk {
   RangeWalk {
     set,
     period: one(),
-    spacing: Class.multiples_of(one()),
+    spacing: :every_integer,
     cells: Cells(Grid(Nat.zero(), [], one())),
     start: Integer.from_int(0),
     high: Integer.from_int(0),
@@ -230,7 +230,7 @@ pub RangeWalk is Iterator {
     spec before = self
     cell = @cells.pop()
     proof if (old self).follows_set() { @has_passed(before, Number { value: cell.value() }) }
-    solution = @start.add(@spacing.nth(cell).to_integer())
+    solution = @start.add(@spacing.distance_at(cell).to_integer())
     if solution.compare(@high) < 0 { solution } else { none }
   }
 }
@@ -279,34 +279,47 @@ fn Solutions.find(self, start: Integer, place: Nat) -> Integer {
     @whole_periods(start.value(), spacing.member_at(cell.value()), periods.quotient.value())
   }
 
-  start.add(periods.quotient.mul(@period).add(spacing.nth(cell)).to_integer())
+  start.add(periods.quotient.mul(@period).add(spacing.distance_at(cell)).to_integer())
 }
 
-// Returns a class that has the distance of each solution from `start`. A grid holds positions in
-// this class, so that its millions of numbers needn't each be as long as the fixed modulus.
-fn Solutions.spacing_from(self, start: Integer) -> Class {
+// Returns a spacing that has the distance of each solution from `start`. Every solution is in the
+// fixed class, so a grid's millions of numbers needn't each carry the fixed modulus's digits.
+fn Solutions.spacing_from(self, start: Integer) -> Spacing {
   claim @is_spacing(result, start.value())
 
-  if @can_carry_fixed() { return Class.multiples_of(one()) }
+  if @can_carry_fixed() { return :every_integer }
 
-  residue =
-    reduce_signed(@description.fixed.residue.to_integer().sub(start), @description.fixed.modulus)
-  Class { residue, modulus: @description.fixed.modulus }
+  fixed = @description.fixed
+  residue = reduce_signed(fixed.residue.to_integer().sub(start), fixed.modulus)
+  :members_of(Class { residue, modulus: fixed.modulus })
 }
 
-// Whether a grid can afford the fixed modulus's digits. Leaving them out costs a walk a product at
-// each step.
-fn Solutions.can_carry_fixed(self) -> Bool {
-  rows = 1 << (@description.forks.size / 2)
-  bits = @description.fixed.modulus.bit_length()
-  if bits <= 64 or rows <= 16 { return true }
+// A fixed modulus of up to this length adds at most one word to each of a grid's numbers.
+const word_bits = 64
 
-  // That product is slow if the forks' moduli are long too, so it's worth about 130 MB to avoid it.
-  @fork_moduli.product.bit_length() > 1024 and rows * bits <= 1 << 28
+// A grid with up to this many rows has fewer than a hundred numbers.
+const few_rows = 16
+
+// If the forks' moduli together are longer than this, multiplying a position back is slow.
+const long_forks_bits = 1024
+
+// How much the fixed modulus may add to all of a grid's rows, to avoid that. A walk's cursors take
+// as much again, and the columns twice as much, or four times with an odd number of forks. So it
+// comes to about 135 MB for an even number of forks, and 200 MB for an odd one.
+const row_allowance_bits = 1 << 28
+
+// Whether a grid can afford the fixed modulus's digits. Leaving them out costs a walk a
+// multiplication at each step.
+fn Solutions.can_carry_fixed(self) -> Bool {
+  rows = Grid.row_count(@description.forks.size)
+  bits = @description.fixed.modulus.bit_length()
+  if bits <= word_bits or rows <= few_rows { return true }
+
+  @fork_moduli.product.bit_length() > long_forks_bits and rows * bits <= row_allowance_bits
 }
 
 // Returns a grid of how far each solution is from `start`, for the period that begins there.
-fn Solutions.grid_from(self, start: Integer, spacing: Class) -> Grid {
+fn Solutions.grid_from(self, start: Integer, spacing: Spacing) -> Grid {
   proved require @is_spacing(spacing, start.value())
   claim if @is_sound() { @fills(result, spacing, start.value()) }
 
@@ -314,8 +327,8 @@ fn Solutions.grid_from(self, start: Integer, spacing: Class) -> Grid {
   first = reduce_signed(walk.offset.to_integer().sub(start), @period)
   spec distance = first.value()
   crossings = List.filled_by(@description.forks.size, i => walk.first_crossing(i))
-  steps = crossings.map(crossing => spacing.count_below(crossing))
-  grid = Grid(spacing.count_below(first), steps, spacing.count_below(@period))
+  steps = crossings.map(crossing => spacing.position_of(crossing))
+  grid = Grid(spacing.position_of(first), steps, spacing.position_of(@period))
   proof if @is_sound() {
     @crossings_fill(grid, spacing, start.value(), walk.offset.value(), distance, crossings, steps)
   }

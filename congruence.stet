@@ -34,6 +34,7 @@ import ./solver/classes {
 }
 import ./solver/grid { Cells, Grid, ways_repeat, ways_scale }
 import ./solver/prime_powers { PrimePower, are_roots, quadratic_roots }
+import ./solver/spacing { Spacing }
 import ./solver/subset_sums { ways }
 import ./solver/system {
   Conflict, Description, Fork, LinearPart, PrimePart, System, are_free, ascend, moduli_of,

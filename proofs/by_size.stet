@@ -141,21 +141,21 @@ proof fn Solutions.one_way_each(self, first: Int, crossings: [Nat], x: Int) {
   }
 }
 
-// Whether the class has the distance from `start` to each member of the fixed class.
-spec fn Solutions.is_spacing(self, spacing: Class, start: Int) -> Bool {
-  divides(spacing.modulus.value(), @description.fixed.modulus.value())
+// Whether the spacing has the distance from `start` to each member of the fixed class.
+spec fn Solutions.is_spacing(self, spacing: Spacing, start: Int) -> Bool {
+  divides(spacing.stride(), @description.fixed.modulus.value())
     and spacing.has(@description.fixed.residue.value() - start)
 }
 
-proof fn Solutions.is_spaced(self, spacing: Class, start: Int, x: Int) {
+proof fn Solutions.is_spaced(self, spacing: Spacing, start: Int, x: Int) {
   require @is_spacing(spacing, start)
   claim if @contains(start + x) { spacing.has(x) }
-  claim divides(spacing.modulus.value(), @period.value())
+  claim divides(spacing.stride(), @period.value())
 }
 
 // Whether the grid has one cell for each solution in the period that begins at `start`, which is
 // the position of its distance in the spacing.
-spec fn Solutions.fills(self, grid: Grid, spacing: Class, start: Int) -> Bool {
+spec fn Solutions.fills(self, grid: Grid, spacing: Spacing, start: Int) -> Bool {
   @is_spacing(spacing, start)
     and grid.period.value() == spacing.members_below(@period.value())
     and every x: Number {
@@ -168,14 +168,14 @@ spec fn Solutions.fills(self, grid: Grid, spacing: Class, start: Int) -> Bool {
 proof fn Solutions.crossings_fill(
   self,
   grid: Grid,
-  spacing: Class,
+  spacing: Spacing,
   start: Int,
   offset: Int,
   first: Int,
   crossings: [Nat],
   steps: [Nat],
 ) {
-  spec (period, stride) = (@period.value(), spacing.modulus.value())
+  spec (period, stride) = (@period.value(), spacing.stride())
   spec origin = spacing.members_below(first)
 
   require @is_sound(), @is_low_from(0, offset), divides(period, offset - start - first)
@@ -212,7 +212,7 @@ proof fn Solutions.crossings_fill(
   }
 }
 
-proof fn Solutions.grid_counts(self, grid: Grid, spacing: Class, start: Int, end: Number) {
+proof fn Solutions.grid_counts(self, grid: Grid, spacing: Spacing, start: Int, end: Number) {
   require @fills(grid, spacing, start), 0 <= end.value <= @period.value()
   decreases end.value
   claim grid.cells_below(spacing.members_below(end.value)) - grid.cells_below(0)
@@ -229,7 +229,14 @@ proof fn Solutions.grid_counts(self, grid: Grid, spacing: Class, start: Int, end
   }
 }
 
-proof fn Solutions.grid_places(self, grid: Grid, spacing: Class, start: Int, cell: Number, n: Int) {
+proof fn Solutions.grid_places(
+  self,
+  grid: Grid,
+  spacing: Spacing,
+  start: Int,
+  cell: Number,
+  n: Int,
+) {
   spec distance = spacing.member_at(cell.value)
 
   require @is_sound(),
@@ -264,7 +271,7 @@ proof fn Solutions.ends_period(self, start: Int, last: Int) {
   @none_counted(last + 1, end)
 }
 
-proof fn Solutions.fills_next(self, grid: Grid, spacing: Class, start: Int) {
+proof fn Solutions.fills_next(self, grid: Grid, spacing: Spacing, start: Int) {
   spec next = start + @period.value()
 
   require @is_sound(), @fills(grid, spacing, start)

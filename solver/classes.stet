@@ -52,42 +52,6 @@ pub fn Class.contains(self, n: Nat) -> Bool {
 
 pub fn Class.multiples_of(modulus: Nat) -> Class { Class { residue: Nat.zero(), modulus } }
 
-// The member that has n before it, counting from 0.
-pub spec fn Class.member_at(self, n: Int) -> Int {
-  opaque
-
-  claim @members_below(result) == n and (n < 0 or result >= 0)
-
-  @residue.value() + n * @modulus.value()
-}
-
-// How many members there are in 0..end.
-pub spec fn Class.members_below(self, end: Int) -> Int {
-  opaque
-
-  claim (end < 0 or result >= 0) and (end != 0 or result == 0)
-
-  (end + @modulus.value() - 1 - @residue.value()).floor_div(@modulus.value())
-}
-
-pub fn Class.nth(self, take n: Nat) -> Nat {
-  claim result.value() == @member_at(n.value())
-
-  if is_one(@modulus) { n } else { @residue.add(n.mul(@modulus)) }
-}
-
-pub fn Class.count_below(self, take end: Nat) -> Nat {
-  claim result.value() == @members_below(end.value())
-
-  if is_one(@modulus) { return end }
-  division = divide(end, @modulus)
-  if division.remainder.compare(@residue) > 0 {
-    division.quotient.add(one())
-  } else {
-    division.quotient
-  }
-}
-
 // Returns the position of the first of the others that has no integer in common with this class.
 pub fn Class.first_apart(self, others: [Class]) -> Int? {
   claim if result is some(i) {

@@ -31,6 +31,12 @@ spec fn copies(numbers: [Nat], y: Int) -> Int { numbers.count(n => n.value() == 
 
 spec fn rank(numbers: [Nat], y: Int) -> Int { numbers.count(n => n.value() < y) }
 
+// How many of the steps make the rows. The rest make the columns.
+fn steps_for_rows(step_count: Size) -> Size { step_count / 2 }
+
+// How many rows a grid with this many steps has.
+pub fn Grid.row_count(step_count: Size) -> Int { 1 << steps_for_rows(step_count) }
+
 pub fn Grid.new(first: Nat, steps: [Nat], period: Nat) -> Grid {
   require first.compare(period) < 0, every step in steps { step.compare(period) < 0 }
   claim result.period == period
@@ -40,7 +46,7 @@ pub fn Grid.new(first: Nat, steps: [Nat], period: Nat) -> Grid {
     }
   }
 
-  half = steps.size / 2
+  half = steps_for_rows(steps.size)
   negated = steps[..half].map(step => negate_mod(step, period))
   rows = subtract_subsets(Nat.zero(), negated, period)
   var columns = subtract_subsets(first, steps[half..], period)

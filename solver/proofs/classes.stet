@@ -219,17 +219,3 @@ pub spec fn common_member(classes: [Class]) -> Number {
 
   Number { value: x }
 }
-
-pub proof fn Class.keeps_order(self, n: Int, end: Int) {
-  claim (n < @members_below(end)) == (@member_at(n) < end)
-}
-
-pub proof fn Class.counts_each_member(self, x: Int) {
-  claim @members_below(x + 1) == @members_below(x) + Int(@has(x))
-  claim if @has(x) { @member_at(@members_below(x)) == x }
-}
-
-pub proof fn Class.counts_strides(self, end: Int) {
-  require divides(@modulus.value(), end)
-  claim end == @modulus.value() * @members_below(end)
-}
