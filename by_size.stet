@@ -148,62 +148,23 @@ pub fn Solutions.range_walk(self, low: any Whole, high: any Whole) -> RangeWalk
 
   @check_limit()
   (start, end) = (low.as_integer(), high.as_integer())
-  if end.compare(start) <= 0 { return RangeWalk.empty(proof_only(self)) }
-
-  spacing = @spacing_from(start)
-  cells = Cells(@grid_from(start, spacing))
-  walk = RangeWalk { set: proof_only(self), period: @period, spacing, cells, start, high: end }
-
-  // With all of its first period's cells left, it has the whole range ahead.
-  proof if @is_sound() { walk.begins() }
-  walk
+  ascent = if start.compare(end) < 0 { @ascend_from(start) } else { none }
+  RangeWalk { ascent, high: end }
 }
 
-// An iterator that works out each solution in a range as it's asked for.
-pub type RangeWalk {
-  set: ProofOnly<Solutions>,
-  period: Nat,
-  spacing: Spacing,
-  // How far the solutions that are left in the current period are from its start, each as its
-  // position in the spacing.
-  cells: Cells,
-  start: Integer,
-  high: Integer,
-}
-
-// A walk from 0 to 0 gives none of its cells, so the smallest grid will do.
-fn RangeWalk.empty(set: ProofOnly<Solutions>) -> RangeWalk {
-  RangeWalk {
-    set,
-    period: one(),
-    spacing: :every_integer,
-    cells: Cells(Grid(Nat.zero(), [], one())),
-    start: Integer.from_int(0),
-    high: Integer.from_int(0),
-  }
-}
+// An iterator that works out each solution in a range as it's asked for. A range with high <= low
+// has no ascent, since even beginning one can take gigabytes.
+pub type RangeWalk { ascent: Ascent?, high: Integer }
 
 // Whether the walk has yet to give x.
 pub spec fn RangeWalk.has_ahead(self, x: Int) -> Bool {
-  @set.contains(x)
-    and @start.value() <= x < @high.value()
-    and (x >= @start.value() + @period.value()
-      or @cells.left_at(@spacing.members_below(x - @start.value())) > 0)
+  @ascent is some(ascent) and ascent.has_ahead(x) and x < @high.value()
 }
 
 // What `next` relies on, and keeps true.
-pub spec fn RangeWalk.is_sound(self) -> Bool { @start.value() >= @high.value() or @follows_set() }
-
-// Whether the cells that are left are those of solutions in the current period.
-spec fn RangeWalk.follows_set(self) -> Bool {
-  @set.is_sound()
-    and @period == @set.period
-    and @set.fills(@cells.grid, @spacing, @start.value())
-    and every x: Number {
-      if 0 <= x.value < @cells.grid.period.value() {
-        @cells.left_at(x.value) <= @cells.grid.cells_at(x.value)
-      }
-    }
+pub spec fn RangeWalk.is_sound(self) -> Bool {
+  ascent = @ascent else return true
+  ascent.is_sound()
 }
 
 pub RangeWalk is Iterator {
@@ -225,33 +186,10 @@ pub RangeWalk is Iterator {
 
     claim if (old self).is_sound() { @is_sound() }
 
-    if @cells.is_empty() { @enter_next_period() }
-
-    spec before = self
-    cell = @cells.pop()
-    proof if (old self).follows_set() { @has_passed(before, Number { value: cell.value() }) }
-    solution = @start.add(@spacing.distance_at(cell).to_integer())
+    edit ascent = @ascent else return none
+    solution = ascent.pop()
     if solution.compare(@high) < 0 { solution } else { none }
   }
-}
-
-fn RangeWalk.enter_next_period(edit self) {
-  proved require every x: Number { @cells.left_at(x.value) == 0 }
-  claim @start.value() >= (old @start).value() and @high == old @high
-  claim if (old self).follows_set() {
-    @follows_set() and every x: Number { @has_ahead(x.value) == (old self).has_ahead(x.value) }
-  }
-
-  proof if @follows_set() {
-    @has_ended_period()
-    @set.fills_next(@cells.grid, @spacing, @start.value())
-  }
-
-  @start = @start.add(@period.to_integer())
-  @cells.restart()
-
-  // It's now like a new walk that begins here.
-  proof if (old self).follows_set() { @begins() }
 }
 
 fn Solutions.check_limit(self) fails TooManySolutions {

@@ -11,7 +11,15 @@
 
 pub module
 
-part conditions, solutions, by_size, proofs/solve, proofs/count, proofs/walk, proofs/by_size
+part conditions
+part solutions
+part by_size
+part ascent
+part proofs/solve
+part proofs/count
+part proofs/walk
+part proofs/by_size
+part proofs/ascent
 
 import big { Integer, Nat }
 import ./arithmetic/naturals {

@@ -285,61 +285,6 @@ proof fn Solutions.fills_next(self, grid: Grid, spacing: Spacing, start: Int) {
   }
 }
 
-// A walk at the start of a period has every solution from there to its end ahead.
-proof fn RangeWalk.begins(self) {
-  require @set.is_sound(), @period == @set.period, @cells.is_full()
-  require @set.fills(@cells.grid, @spacing, @start.value())
-  claim @follows_set()
-  claim every x: Number {
-    @has_ahead(x.value) == (@set.contains(x.value) and @start.value() <= x.value < @high.value())
-  } by {
-    cell = Number { value: @spacing.members_below(x.value - @start.value()) }
-    @has_cell(x.value, cell.value)
-  }
-}
-
-// A solution's cell tells which solution it is, and whether it's in the current period.
-proof fn RangeWalk.has_cell(self, x: Int, cell: Int) {
-  require @set.is_spacing(@spacing, @start.value())
-  require cell == @spacing.members_below(x - @start.value())
-  claim if @set.contains(x) {
-    x == @start.value() + @spacing.member_at(cell)
-      and (cell < @spacing.members_below(@period.value())) == (x < @start.value() + @period.value())
-  }
-
-  @set.is_spaced(@spacing, @start.value(), x - @start.value())
-  @spacing.keeps_order(cell, @period.value())
-}
-
-proof fn RangeWalk.has_ended_period(self) {
-  spec next = @start.value() + @period.value()
-
-  require every x: Number { @cells.left_at(x.value) == 0 }
-
-  claim every x: Number {
-    @has_ahead(x.value) == (@set.contains(x.value) and next <= x.value < @high.value())
-  } by {
-    cell = Number { value: @spacing.members_below(x.value - @start.value()) }
-    prove @cells.left_at(cell.value) == 0
-  }
-}
-
-proof fn RangeWalk.has_passed(self, before: RangeWalk, cell: Number) {
-  spec solution = @start.value() + @spacing.member_at(cell.value)
-
-  require before.follows_set(), self == RangeWalk { ..before, cells: @cells }
-  require @cells.follow(before.cells, cell.value)
-
-  claim @follows_set() and before.has_ahead(solution) == (solution < @high.value())
-  claim every x: Number {
-    before.has_ahead(x.value) == (@has_ahead(x.value) or x.value == solution < @high.value())
-      and (x.value > solution or not @has_ahead(x.value))
-  } by {
-    other = Number { value: @spacing.members_below(x.value - @start.value()) }
-    @has_cell(x.value, other.value)
-  }
-}
-
 pub proof fn Solutions.gap_adds_none(self, low: Int, from: Int, to: Int) {
   require low <= from <= to, @has_none_in(from, to)
   decreases to - from
