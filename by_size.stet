@@ -261,14 +261,15 @@ fn Solutions.grid_from(self, start: Integer, spacing: Spacing) -> Grid {
   proved require @is_spacing(spacing, start.value())
   claim if @is_sound() { @fills(result, spacing, start.value()) }
 
-  walk = @walk()
-  first = reduce_signed(walk.offset.to_integer().sub(start), @period)
+  solution = @low_solution()
+  spec offset = solution.value()
+  first = reduce_signed(solution.to_integer().sub(start), @period)
   spec distance = first.value()
-  crossings = List.filled_by(@description.forks.size, i => walk.first_crossing(i))
+  crossings = @description.forks.map(fork => first_crossing(fork, @period))
   steps = crossings.map(crossing => spacing.position_of(crossing))
   grid = Grid(spacing.position_of(first), steps, spacing.position_of(@period))
   proof if @is_sound() {
-    @crossings_fill(grid, spacing, start.value(), walk.offset.value(), distance, crossings, steps)
+    @crossings_fill(grid, spacing, start.value(), offset, distance, crossings, steps)
   }
 
   grid

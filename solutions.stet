@@ -125,19 +125,39 @@ pub fn Solutions.walk(self) -> Walk {
     }
   }
 
-  pieces = [@description.fixed].list()
-    + @description.forks.map(fork => Class.around(fork.low, fork.modulus))
-  offset = join(pieces, proof_only(@period))
-  walk = Walk {
+  Walk {
     set: proof_only(self),
     modulus: @modulus,
     period: @period,
     forks: @description.forks,
-    offset,
+    offset: @low_solution(),
+  }
+}
+
+// Returns the solution in 0..period that's on the low side of every fork.
+fn Solutions.low_solution(self) -> Nat {
+  claim if @is_sound() {
+    @is_low_from(0, result.value()) and result.value() < @period.value()
   }
 
-  proof if @is_sound() { walk.begins(pieces) }
-  walk
+  Description { fixed, forks } = @description
+  pieces = [fixed].list() + forks.map(fork => Class.around(fork.low, fork.modulus))
+  solution = join(pieces, proof_only(@period))
+  proof if @is_sound() { @low_sides_meet(solution, pieces) }
+  solution
+}
+
+// Returns what to subtract from a solution to take it from the fork's low side to its high one, and
+// change nothing else.
+fn first_crossing(fork: Fork, period: Nat) -> Nat {
+  claim is_first_crossing(result.value(), fork, period.value())
+
+  others = Class.multiples_of(quotient(period, fork.modulus))
+  gap = subtract_mod(fork.low, fork.high, fork.modulus)
+  pieces = [others, Class.around(gap, fork.modulus)]
+  crossing = join(pieces, proof_only(period))
+  proof joint_is_crossing(crossing, fork, period, pieces, gap.value())
+  crossing
 }
 
 // Returns the smallest number that's in all of these classes, whose moduli are coprime.
@@ -247,28 +267,18 @@ fn Walk.cross(edit self, index: Int) {
     @is_sound() and differ_only_at(@forks, index, @offset.value(), (old @offset).value())
   }
 
-  if index == @crossings.size { @crossings.push(@first_crossing(index)) }
+  // Until a fork is first crossed, the walk is on its low side.
+  if index == @crossings.size {
+    crossing = first_crossing(@forks[index], @period)
+    proof if @is_sound() {
+      @set.crosses_from_low(index, crossing.value(), @offset.value())
+    }
+
+    @crossings.push(crossing)
+  }
 
   spec before = self
   @offset = subtract_mod(@offset, @crossings[index], @period)
   @crossings[index] = negate_mod(@crossings[index], @period)
   proof if (old self).is_sound() { @has_crossed(before, index) }
-}
-
-// A walk begins on each fork's low side.
-fn Walk.first_crossing(self, index: Int) -> Nat {
-  claim if @is_sound() and index >= @crossings.size {
-    @set.is_crossing(index, result.value(), @offset.value())
-  }
-
-  fork = @forks[index]
-  others = Class.multiples_of(quotient(@period, fork.modulus))
-  gap = subtract_mod(fork.low, fork.high, fork.modulus)
-  pieces = [others, Class.around(gap, fork.modulus)]
-  crossing = join(pieces, proof_only(@period))
-  proof if @is_sound() and index >= @crossings.size {
-    @set.crosses_from_low(index, crossing, @offset.value(), pieces, gap.value())
-  }
-
-  crossing
 }

@@ -96,11 +96,6 @@ proof fn Solutions.forks_decide_limit(self) {
   if @description.forks.size > 40 { powers_of_two_ascend(41, @description.forks.size) }
 }
 
-// Whether x is a solution that's on the low side of each fork from this one on.
-spec fn Solutions.is_low_from(self, index: Int, x: Int) -> Bool {
-  @contains(x) and every i, fork in @description.forks { i < index or is_low(fork, x) }
-}
-
 // Adding a fork's crossing takes its high side to its low one, and changes nothing else.
 proof fn Solutions.crossing_splits(self, index: Int, crossing: Int, first: Int, x: Int) {
   require @is_sound(), @is_low_from(0, first), @is_crossing(index, crossing, first)
@@ -181,7 +176,10 @@ proof fn Solutions.crossings_fill(
   require @is_sound(), @is_low_from(0, offset), divides(period, offset - start - first)
   require @is_spacing(spacing, start), grid.period.value() == spacing.members_below(period)
   require crossings.size == @description.forks.size, steps.size == @description.forks.size
-  require every i, crossing in crossings { @is_crossing(i, crossing.value(), offset) }
+  require every i, crossing in crossings {
+    is_first_crossing(crossing.value(), @description.forks[i], period)
+  }
+
   require every i, step in steps { step.value() == spacing.members_below(crossings[i].value()) }
   require every x: Number {
     if 0 <= x.value < grid.period.value() {
@@ -190,6 +188,10 @@ proof fn Solutions.crossings_fill(
   }
 
   claim @fills(grid, spacing, start)
+
+  prove every i, crossing in crossings { @is_crossing(i, crossing.value(), offset) } by {
+    @crosses_from_low(i, crossing.value(), offset)
+  }
 
   // The first solution is in the spacing, and the period and the crossings are whole strides.
   @description.repeats(offset, start + first)

@@ -4,6 +4,11 @@ part of congruence
 
 spec fn is_low(fork: Fork, x: Int) -> Bool { divides(fork.modulus.value(), x - fork.low.value()) }
 
+// Whether x is a solution that's on the low side of each fork from this one on.
+spec fn Solutions.is_low_from(self, index: Int, x: Int) -> Bool {
+  @contains(x) and every i, fork in @description.forks { i < index or is_low(fork, x) }
+}
+
 spec fn agree_from(forks: [Fork], first: Int, x: Int, y: Int) -> Bool {
   every i, fork in forks { i < first or is_low(fork, x) == is_low(fork, y) }
 }
@@ -234,71 +239,81 @@ proof fn residue_is_joint(common: Class, pieces: [Class], period: Nat) {
   common_period(common, pieces)
 }
 
-proof fn Solutions.crosses_from_low(
-  self,
-  index: Int,
-  crossing: Nat,
-  offset: Int,
-  pieces: [Class],
-  gap: Int,
-) {
-  require @is_sound(), 0 <= index < @description.forks.size, pieces.size == 2
+// Whether the step is the gap between the fork's sides, and a multiple of the rest of the period.
+spec fn is_first_crossing(step: Int, fork: Fork, period: Int) -> Bool {
+  opaque
 
-  spec fork = @description.forks[index]
+  q = fork.modulus.value()
+  if q == 0 or period <= 0 or not divides(q, period) { return true }
+
+  step < period
+    and divides(period / q, step)
+    and divides(q, fork.low.value() - fork.high.value() - step)
+}
+
+proof fn joint_is_crossing(crossing: Nat, fork: Fork, period: Nat, pieces: [Class], gap: Int) {
+  require pieces.size == 2, is_joint(crossing, pieces, period)
+
   spec (q, rest) = (fork.modulus.value(), pieces[0].modulus.value())
 
-  require is_low(fork, offset), is_joint(crossing, pieces, @period)
   require pieces[0].residue.value() == 0,
-    not divides(q, @period.value()) or @period.value() == rest * q
+    not divides(q, period.value()) or period.value() == rest * q
   require pieces[1].modulus == fork.modulus,
     pieces[1].has(gap),
     divides(q, fork.low.value() - fork.high.value() - gap)
 
-  claim @is_crossing(index, crossing.value(), offset)
+  claim is_first_crossing(crossing.value(), fork, period.value())
 
   (step, low, high) = (crossing.value(), fork.low.value(), fork.high.value())
-  @description.repeats(@period.value(), 0)
-  multiple(rest, @period.value(), q)
-  prove divides(rest, step) and pieces[1].has(step) and step < @period.value()
+  if period.value() > 0 and divides(q, period.value()) {
+    multiple(rest, period.value(), q)
+    prove period.value() / q == rest
+    prove divides(rest, step) and pieces[1].has(step) and step < period.value()
+    combination(q, low - high - step, 1, low - high - gap, 1, gap - step)
+  }
+}
 
-  coprime_both_ways(q, @description.fixed.modulus.value())
-  cancel(@description.fixed.modulus.value(), q, rest)
-  transitive(@description.fixed.modulus.value(), rest, step)
-  prove every i, other in @description.forks {
-    i == index or divides(other.modulus.value(), step)
-  } by {
+proof fn Solutions.crosses_from_low(self, index: Int, step: Int, offset: Int) {
+  spec (fixed, forks) = (@description.fixed, @description.forks)
+
+  require @is_sound(), 0 <= index < forks.size
+  require is_low(forks[index], offset), is_first_crossing(step, forks[index], @period.value())
+
+  claim @is_crossing(index, step, offset)
+
+  fork = forks[index]
+  (q, low, high) = (fork.modulus.value(), fork.low.value(), fork.high.value())
+  rest = @period.value() / q
+  @description.repeats(@period.value(), 0)
+  prove @period.value() > 0 and divides(q, @period.value())
+  prove @period.value() == rest * q
+
+  coprime_both_ways(q, fixed.modulus.value())
+  cancel(fixed.modulus.value(), q, rest)
+  transitive(fixed.modulus.value(), rest, step)
+  prove every i, other in forks { i == index or divides(other.modulus.value(), step) } by {
     cancel(other.modulus.value(), q, rest)
   }
 
-  combination(q, low - high - step, 1, low - high - gap, 1, gap - step)
   combination(q, offset - step - high, 1, offset - low, 1, low - high - step)
   sides_differ(fork, offset - step)
 }
 
-proof fn Walk.begins(self, pieces: [Class]) {
-  require @set.is_sound(),
-    @modulus == @set.modulus,
-    @period == @set.period,
-    @forks == @set.description.forks
-  require @start.value() == 0,
-    @visited == 0,
-    @crossings.size == 0,
-    is_joint(@offset, pieces, @period)
-  require pieces.size == @forks.size + 1, pieces[0] == @set.description.fixed
-  require every i, fork in @forks {
+proof fn Solutions.low_sides_meet(self, solution: Nat, pieces: [Class]) {
+  spec (fixed, forks) = (@description.fixed, @description.forks)
+
+  require @is_sound(), is_joint(solution, pieces, @period)
+  require pieces.size == forks.size + 1, pieces[0] == fixed
+  require every i, fork in forks {
     pieces[i + 1].modulus == fork.modulus and pieces[i + 1].has(fork.low.value())
   }
 
-  claim @is_sound()
+  claim @is_low_from(0, solution.value()) and solution.value() < @period.value()
 
-  @set.description.repeats(@period.value(), 0)
-  multiple(
-    @set.description.fixed.modulus.value(),
-    @period.value(),
-    @set.fork_moduli.product.value(),
-  )
-  prove every i, fork in @forks { is_low(fork, @offset.value()) } by {
-    pieces[i + 1].compare_members(@offset.value(), fork.low.value())
+  @description.repeats(@period.value(), 0)
+  multiple(fixed.modulus.value(), @period.value(), @fork_moduli.product.value())
+  prove every i, fork in forks { is_low(fork, solution.value()) } by {
+    pieces[i + 1].compare_members(solution.value(), fork.low.value())
   }
 }
 
