@@ -1,6 +1,6 @@
 import random
+import ../test_helpers/numbers { awkward, awkward_positive, nat }
 import ./naturals { reduce }
-import ./samples { awkward, awkward_positive, nat }
 
 fn expect_bezout(a: Nat, modulus: Nat) {
   found = extended_gcd(a, modulus)

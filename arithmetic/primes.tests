@@ -1,4 +1,4 @@
-import ./samples { is_prime_by_trial, large_primes, mersenne, nat, proth }
+import ../test_helpers/numbers { is_prime_by_trial, large_primes, mersenne, nat, proth }
 
 test "the small primes multiply to their product" {
   var product = u64(1)

@@ -1,5 +1,5 @@
 import random
-import ./samples { awkward, awkward_positive }
+import ../test_helpers/numbers { awkward, awkward_positive }
 
 test "remainders agree with dividing by each modulus, for short and long numbers" (seed: Int) {
   var rng = random.new(seed)

@@ -1,6 +1,6 @@
 import random
+import ../test_helpers/numbers { awkward, nat }
 import ./naturals { multiply_mod, subtract_mod }
-import ./samples { awkward, nat }
 
 fn expect_plain_arithmetic<R: Ring>(take ring: R, modulus: Nat, a: Nat, b: Nat) {
   var x = ring.element(a), expected = reduce(a, modulus)

@@ -1,6 +1,6 @@
 import random
+import ../test_helpers/numbers { awkward, large_primes, nat, primes_from, proth }
 import ./naturals { reduce }
-import ./samples { awkward, is_prime_by_trial, large_primes, nat, proth }
 
 // Euler's criterion says which units are squares.
 fn expect_root_if_square(unit: Nat, prime: Nat) {
@@ -10,8 +10,7 @@ fn expect_root_if_square(unit: Nat, prime: Nat) {
 }
 
 test "every unit modulo every small odd prime" {
-  for p in 3..=257 {
-    if not is_prime_by_trial(p) { continue }
+  for p in primes_from(3, 54) {
     for unit in 1..p { expect_root_if_square(nat(unit), nat(p)) }
   }
 }

@@ -1,7 +1,7 @@
-import ./samples { is_prime_by_trial, nat }
+import ../test_helpers/numbers { nat, primes_from }
 
 test "the sieve gives just the primes below 100,000" {
-  expected = List.filled_by(100_000, n => n).filter(n => is_prime_by_trial(n))
+  expected = primes_from(2, 10_000).filter(prime => prime < 100_000)
   expect sieve() == expected.map(n => nat(n))
 }
 

@@ -1,32 +1,10 @@
 // Times the package on small, long and very many conditions.
 
 import big { Nat }
-import congruence { Condition, Solutions, factored, linear, quadratic, remainder, solve, square }
+import congruence { Condition, factored, linear, quadratic, remainder, square }
 import random
 import extra/timing
-
-fn solved(conditions: [Condition]) -> Solutions {
-  :solutions(solutions) = solve(conditions) else panic("every case has a solution")
-  solutions
-}
-
-fn odd_primes(count: Int) -> List<(Int, Size)> {
-  var primes = List<(Int, Size)>(), candidate = 3
-  while primes.size < count {
-    if is_odd_prime(candidate) { primes.push((candidate, 1)) }
-    candidate += 2
-  }
-
-  primes
-}
-
-fn is_odd_prime(n: Int) -> Bool {
-  for divisor in 3..=n.isqrt() by 2 {
-    if n % divisor == 0 { return false }
-  }
-
-  true
-}
+import ../test_helpers/sets { roots_of_one, solved }
 
 fn main() {
   var rng = random.new(1)
@@ -38,7 +16,7 @@ fn main() {
   proth = Nat.from_u64(2247).shl(4000).add(one)
   far = Nat.from_u64(10).pow(70)
   squared = x.mul(x)
-  many_primes = [square(1, factored(odd_primes(10_000)))]
+  many_primes = [roots_of_one(10_000)]
 
   var remainders = List<Condition>(), repeats = List<Condition>()
   for _ in 0..10_000 {
@@ -71,8 +49,8 @@ fn main() {
   huge = solved(many_primes)
   members = timing.inputs([one, huge.walk().first() else panic("there's a solution")])
   moduli = timing.inputs([huge.modulus])
-  moderate = timing.inputs([solved([square(1, factored(odd_primes(40)))])])
-  handful = timing.inputs([solved([square(1, factored(odd_primes(3)))])])
+  moderate = timing.inputs([solved([roots_of_one(40)])])
+  handful = timing.inputs([solved([roots_of_one(3)])])
 
   report = timing.run(timing.Options { rounds: 5 }, (edit bench) => {
     for (name, system) in systems {

@@ -1,9 +1,6 @@
 import random
-import ../arithmetic/samples { awkward, awkward_positive, nat }
-
-fn class_of(residue: Int, modulus: Int) -> Class {
-  Class { residue: nat(residue), modulus: nat(modulus) }
-}
+import ../test_helpers/numbers { awkward, awkward_positive, nat }
+import ../test_helpers/residue_classes { class_of }
 
 test "every small linear congruence agrees with a search" {
   for m in 1..=18 {

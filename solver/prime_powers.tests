@@ -1,5 +1,5 @@
 import random
-import ../arithmetic/samples { awkward_positive, large_primes, nat }
+import ../test_helpers/numbers { awkward_positive, large_primes, nat }
 
 // Lists the members of the classes below m. One that's in two classes is listed twice.
 fn members(roots: [Class], m: Int) -> List<Int> {

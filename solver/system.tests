@@ -1,8 +1,5 @@
-import ../arithmetic/samples { nat }
-
-fn class_of(residue: Int, modulus: Int) -> Class {
-  Class { residue: nat(residue), modulus: nat(modulus) }
-}
+import ../test_helpers/numbers { nat }
+import ../test_helpers/residue_classes { class_of }
 
 fn linear_part(position: Int, residue: Int, modulus: Int) -> LinearPart {
   LinearPart { position, modulus: nat(modulus), class: class_of(residue, modulus) }

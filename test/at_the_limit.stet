@@ -2,18 +2,16 @@
 
 import big { Integer }
 import congruence {
-  Condition, NegativePlace, Solutions, TooManySolutions, factored, quadratic, remainder, solve,
-  square,
+  Condition, NegativePlace, Solutions, TooManySolutions, factored, quadratic, remainder, square,
 }
 import tasks
+import ../test_helpers/checks { check }
+import ../test_helpers/numbers { factors_from, int, power }
+import ../test_helpers/sets { roots_of_one, solved }
 
 // Each question takes about a second. This leaves room for a slow or busy machine.
 const time_allowed = 30s
 const bytes_allowed = 1_000_000_000
-
-fn check(is_right: Bool, what: Str) {
-  if not is_right { panic("wrong: {what}") }
-}
 
 fn timed<T: Copy + Owned>(
   what: Str,
@@ -27,23 +25,6 @@ fn timed<T: Copy + Owned>(
   answer
 }
 
-fn solved(conditions: [Condition]) -> Solutions {
-  :solutions(set) = solve(conditions) else panic("every system here has solutions")
-  set
-}
-
-fn ten_to(exponent: Size) -> Integer { Integer.from_int(10).pow(exponent) }
-
-fn primes_from(first: Int, count: Int) -> List<(Int, Size)> {
-  var primes = List<(Int, Size)>(), n = first
-  while primes.size < count {
-    if every divisor in 2..n.isqrt() + 1 { n % divisor != 0 } { primes.push((n, 1)) }
-    n += 1
-  }
-
-  primes
-}
-
 // Returns the first 100,000 solutions of a range, having checked that they ascend.
 fn begin_walk(set: Solutions, low: Int, high: Integer) -> List<Integer> {
   var walk = set.range_walk(low, high), found = List<Integer>()
@@ -55,11 +36,11 @@ fn begin_walk(set: Solutions, low: Int, high: Integer) -> List<Integer> {
 // The square roots of 1 modulo the product of the first 40 odd primes and a power of 2.
 fn check_roots_of_one(twos: Size, count_below: Str, trillionth: Str) {
   name = "2^{twos} times 40 primes"
-  condition = square(1, factored([(2, twos)] + primes_from(3, 40)))
+  condition = square(1, factored([(2, twos)] + factors_from(3, 40)))
   set = solved([condition])
   check(set.count().to_u64() == u64(if twos == 3 { 1 << 42 } else { 1 << 40 }), "the total count")
 
-  found = timed("{name}, walk", () => begin_walk(set, 2, ten_to(70)))
+  found = timed("{name}, walk", () => begin_walk(set, 2, power(10, 70)))
   check(found.all(x => condition.holds(x)), "what a walk gives")
   check(
     found[..3].map(x => "{x}") == [
@@ -72,24 +53,24 @@ fn check_roots_of_one(twos: Size, count_below: Str, trillionth: Str) {
 
   check(timed("{name}, next", () => set.next(2)) == found[0], "next")
   check(timed("{name}, previous", () => set.previous(-2)) == found[0].neg(), "previous")
-  count = timed("{name}, count", () => set.range_count(0, ten_to(70)))
+  count = timed("{name}, count", () => set.range_count(0, power(10, 70)))
   check("{count}" == count_below, "a count")
-  placed = timed("{name}, place", () => set.place(0, ten_to(12)))
+  placed = timed("{name}, place", () => set.place(0, power(10, 12)))
   check("{placed}" == trillionth, "a place")
 }
 
 fn check_a_root_ruled_out() {
-  set = solved([square(1, factored(primes_from(3, 41))), remainder(1, 181)])
+  set = solved([roots_of_one(41), remainder(1, 181)])
   next = timed("a root ruled out, next", () => set.next(2))
   check("{next}" == "2061431918560963204839638923215858911895093206796531240249196", "next")
 }
 
 // The roots 1 and 7 modulo 8 take this set over the limit. By 2 or 4 they're just the odd numbers.
 fn check_reduced_to_the_limit() {
-  set = solved([square(1, factored([(2, Size(4))] + primes_from(3, 40)))])
+  set = solved([square(1, factored([(2, Size(4))] + factors_from(3, 40)))])
   for twos in [1, 2] {
     reduced = set.reduce(set.modulus.shr(4 - twos))
-    count = timed("reduced to the limit, count", () => reduced.range_count(0, ten_to(70)))
+    count = timed("reduced to the limit, count", () => reduced.range_count(0, power(10, 70)))
     check("{count}" == "368721211148", "a reduced set's count")
   }
 }
@@ -97,14 +78,14 @@ fn check_reduced_to_the_limit() {
 // A prime's share is the product of the others, and the solutions are the sums of any of those. The
 // shares are nearly equal, so all the sums of k of them are bunched together.
 fn check_bunched() {
-  primes = primes_from(30_000, 40)
+  primes = factors_from(30_000, 40)
   modulus = factored(primes)
   product = modulus.value.to_integer()
   shares = primes.map(((prime, _)) => {
-    product.div_rem_floor(Integer.from_int(prime))?.quotient else panic("a prime isn't 0")
+    product.div_rem_floor(int(prime))?.quotient else panic("a prime isn't 0")
   })
 
-  var total = Integer.from_int(0)
+  var total = int(0)
   for share in shares { total = total.add(share) }
   set = solved([quadratic(1, total.neg(), 0, modulus)])
 
@@ -118,7 +99,7 @@ fn check_bunched() {
   check(timed("bunched, count", () => set.range_count(0, early)).to_u64() == u64(n), "a count")
 
   // A far bound only costs its digits.
-  far = product.mul(ten_to(300_000))
+  far = product.mul(power(10, 300_000))
   last = timed("bunched, far previous", () => set.previous(far.sub_int(1)))
   check(last == far.sub(product).add(total), "the last before a far period")
 }
@@ -129,9 +110,7 @@ fn number(digits: Str) -> Integer { Integer.parse_decimal(digits) else panic("it
 fn shifted(twos: Size, digits: Str) -> Integer { number(digits).shl(twos) }
 
 // Returns the square roots of 1 modulo the first 40 odd primes that also meet another condition.
-fn roots_with(condition: Condition) -> Solutions {
-  solved([square(1, factored(primes_from(3, 40))), condition])
-}
+fn roots_with(condition: Condition) -> Solutions { solved([roots_of_one(40), condition]) }
 
 fn check_a_long_remainder() {
   m = shifted(100_000, "1")
@@ -145,7 +124,7 @@ fn check_a_long_remainder() {
   check(timed("long remainder, previous", () => set.previous(0)) == below, "previous")
   check(timed("long remainder, walk", () => set.range_walk(1, b).list()) == [one, a], "a walk")
 
-  far = m.mul(ten_to(70))
+  far = m.mul(power(10, 70))
   for (low, high, expected) in [
     (0, far, "737442412731"),
     (1, number("2"), "1"),
@@ -157,7 +136,7 @@ fn check_a_long_remainder() {
   }
 
   steps = "13560381232027049638804815559839508961248087436987110249374632408383393"
-  placed = timed("long remainder, place", () => set.place(0, ten_to(12)))
+  placed = timed("long remainder, place", () => set.place(0, power(10, 12)))
   check(placed == one.add(shifted(100_000, steps)), "a place")
 
   last = timed("long remainder, 100,000 steps", () => set.range_walk(0, far).get(99_999))
@@ -181,8 +160,8 @@ fn check_a_long_repeated_root() {
 
 // With long "or" pieces, leaving a long piece out of the grid makes each step 70 times slower.
 fn check_both_long() {
-  ors = square(1, factored(primes_from(3, 10).map(((prime, _)) => (prime, Size(3000)))))
-  set = solved([ors, remainder(1, Integer.from_int(181).pow(13_000))])
+  ors = roots_of_one(10, exponent: 3000)
+  set = solved([ors, remainder(1, power(181, 13_000))])
   far = set.period.shl(10)
   last = timed("both long, 400,000 steps", () => set.range_walk(0, far).get(399_999))
   check(last == set.place(0, 399_999), "a long walk")
@@ -190,7 +169,7 @@ fn check_both_long() {
 
 // Any other range of this set would take over ten gigabytes.
 fn check_empty_ranges() {
-  set = solved([square(1, factored(primes_from(3, 40).map(((prime, _)) => (prime, Size(100)))))])
+  set = solved([roots_of_one(40, exponent: 100)])
   for (low, high) in [(0, 0), (5, -5)] {
     check(timed("empty range, walk", () => set.range_walk(low, high).list()) == [], "a walk")
     check(timed("empty range, count", () => set.range_count(low, high)).is_zero(), "a count")

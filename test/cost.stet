@@ -4,6 +4,7 @@
 import big { Nat }
 import congruence { Condition, factored, linear, quadratic, remainder, solve, square }
 import extra/timing
+import ../test_helpers/numbers { factors_from }
 
 // Only a ratio of best times is judged, so a slow or busy machine doesn't matter.
 const allowed_ratio = 15.0
@@ -34,13 +35,7 @@ fn Mix.ratio(self) -> F64 {
 
 // The square (k x + k)² has the root -1 modulo every prime.
 fn long_coefficients(k: Nat) -> Mix {
-  var primes = List<(Int, Size)>(), n = 2
-  while primes.size < many {
-    if every divisor in 2..n.isqrt() + 1 { n % divisor != 0 } { primes.push((n, 1)) }
-    n += 1
-  }
-
-  (a, b, modulus) = (k.mul(k), k.mul(k).shl(1), factored(primes))
+  (a, b, modulus) = (k.mul(k), k.mul(k).shl(1), factored(factors_from(2, many)))
   Mix {
     name: "long coefficients, and many primes",
     apart: [[quadratic(a, b, a, factored([(3, 1)]))], [quadratic(1, 0, -4, modulus)]],

@@ -4,10 +4,9 @@
 import big { Nat }
 import congruence { Condition, Solutions, factored, linear, remainder, solve, square }
 import random
-
-fn check(is_right: Bool, what: Str) {
-  if not is_right { panic("wrong: {what}") }
-}
+import ../test_helpers/checks { check }
+import ../test_helpers/numbers { factors_from }
+import ../test_helpers/sets { solved }
 
 // Solves conditions that x satisfies.
 fn check_solutions(what: Str, conditions: [Condition], x: Nat) -> Solutions {
@@ -38,17 +37,7 @@ fn check_many_remainders(edit rng: random.Rng) {
 }
 
 fn check_many_primes() {
-  var is_composite = List.filled(104_744, false), factors = List<(Int, Size)>()
-  for n in 3..is_composite.size by 2 {
-    if is_composite[n] { continue }
-    factors.push((n, 1))
-    var multiple = n * n
-    while multiple < is_composite.size {
-      is_composite[multiple] = true
-      multiple += n
-    }
-  }
-
+  factors = factors_from(3, 10_000)
   roots = check_solutions("10,000 primes", [square(4, factored(factors))], Nat.from_u64(2))
   check(roots.count() == Nat.from_u64(1).shl(10_000), "the count for 10,000 primes")
 }
@@ -57,8 +46,7 @@ fn check_long_among_short() {
   seven = factored([(7, 1)])
   (short, long) = (square(2, seven), square(2, factored([(7, 100_000)])))
   var conditions = List.filled(20_000, short) + [long]
-  :solutions(solutions) = solve(conditions) else panic("no solutions: a long root among short ones")
-  roots = solutions.walk().list()
+  roots = solved(conditions).walk().list()
   check(roots.size == 2 and roots.all(x => short.holds(x) and long.holds(x)), "both long roots")
 
   conditions.grow_by(20_000, remainder(1, 3))

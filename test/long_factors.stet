@@ -4,6 +4,7 @@ import big { Integer }
 import congruence { factored }
 import random
 import tasks
+import ../test_helpers/numbers { is_prime_by_trial, power }
 
 // Each refusal takes a fraction of a second. This leaves room for a slow machine.
 const time_allowed = 2s
@@ -19,11 +20,9 @@ fn check_refused(name: Str, factor: Integer) {
   if not is_named { panic("not refused by name: {name}") }
 }
 
-fn power(base: Int, exponent: Size) -> Integer { Integer.from_int(base).pow(exponent) }
-
 fn prime_up_to(bound: Int) -> Int {
   var n = bound
-  while any divisor in 2..n.isqrt() + 1 { n % divisor == 0 } { n -= 1 }
+  while not is_prime_by_trial(n) { n -= 1 }
   n
 }
 

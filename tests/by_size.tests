@@ -1,25 +1,9 @@
 // Finding, counting and walking solutions by size. model.tests also asks these of every small set.
 
-import big { Integer, Nat }
-import congruence {
-  Condition, NegativePlace, TooManySolutions, factored, quadratic, remainder, square,
-}
-import ../arithmetic/samples { is_prime_by_trial, nat }
-import ./model { solved }
-
-pub fn int(n: Int) -> Integer { Integer.from_int(n) }
-
-pub fn power(base: Int, exponent: Size) -> Integer { int(base).pow(exponent) }
-
-// x² ≡ 1 modulo the product of the odd primes up to this one.
-pub fn roots_of_one(last_prime: Int) -> Condition {
-  var factors = List<(Int, Size)>()
-  for n in 3..=last_prime {
-    if is_prime_by_trial(n) { factors.push((n, 1)) }
-  }
-
-  square(1, factored(factors))
-}
+import big { Nat }
+import congruence { NegativePlace, TooManySolutions, factored, quadratic, remainder, square }
+import ../test_helpers/numbers { int, nat, power }
+import ../test_helpers/sets { roots_of_one, solved }
 
 test "a square and a remainder, on both sides of 0" {
   set = solved([square(9, factored([(2, 3), (5, 1)])), remainder(1, 6)])
@@ -75,7 +59,7 @@ test "the extreme Ints can be a residue, a modulus and bounds" {
 }
 
 test "ten \"or\" pieces, with another that's just longer than a word" {
-  set = solved([roots_of_one(31), remainder(-1, power(2, 64))])
+  set = solved([roots_of_one(10), remainder(-1, power(2, 64))])
   (low, high) = (set.previous(-2), set.next(0))
   expect "{low}" == "-365988475277017774188134401" and "{high}" == "1401514070495293846774087679"
   expect set.range_walk(low, high.add_int(1)).list() == [low, int(-1), high]
@@ -86,7 +70,7 @@ test "ten \"or\" pieces, with another that's just longer than a word" {
 }
 
 test "a set with 2^41 solutions in a period is refused, whatever is asked" {
-  set = solved([roots_of_one(181)])
+  set = solved([roots_of_one(41)])
   (count, limit) = (nat(2_199_023_255_552), nat(1_099_511_627_776))
   n = each(-1, 0, 2)
   expect set.range_count(0, n) fails TooManySolutions { count, limit }
@@ -98,7 +82,7 @@ test "a set with 2^41 solutions in a period is refused, whatever is asked" {
 }
 
 test "a set over the limit is refused for an empty range, even with a long piece" {
-  set = solved([roots_of_one(181), remainder(1, power(2, 100_000))])
+  set = solved([roots_of_one(41), remainder(1, power(2, 100_000))])
   (count, limit) = (nat(2_199_023_255_552), nat(1_099_511_627_776))
   expect set.range_walk(0, 0) fails TooManySolutions { count, limit }
 }
@@ -110,8 +94,8 @@ test "a refusal prints its numbers" {
 }
 
 test "a caller can tell the two refusals apart" {
-  (last_prime, expected) = each((7, "place -4"), (181, "count 2199023255552"))
-  set = solved([roots_of_one(last_prime)])
+  (primes, expected) = each((3, "place -4"), (41, "count 2199023255552"))
+  set = solved([roots_of_one(primes)])
   said = "{set.place(0, -4)}" catch refusal {
     match refusal {
       TooManySolutions(too_many) => "count {too_many.count}"
@@ -123,7 +107,7 @@ test "a caller can tell the two refusals apart" {
 }
 
 test "walks don't disturb each other, and one that has ended stays ended" {
-  set = solved([roots_of_one(5)])
+  set = solved([roots_of_one(2)])
   var first = set.range_walk(0, 20), second = set.range_walk(3, 17)
   var pairs = List<Text>()
   for _ in 0..9 {

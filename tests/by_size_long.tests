@@ -1,30 +1,10 @@
 // Sets with long periods and hundreds of solutions in each, compared with sorting a plain walk.
 
 import big { Integer, Nat }
-import congruence { Solutions, factored, quadratic, remainder, square }
+import congruence { Solutions, remainder }
 import random
-import ../arithmetic/samples { awkward, is_prime_by_trial, large_primes, nat }
-import ./model { solved }
-
-// Returns a set with the roots r and r + gap at each of some primes. A gap that's the sum of the
-// modulus over each prime power bunches the solutions together, if the primes are long.
-pub fn drawn_set(edit rng: random.Rng) -> Solutions {
-  primes = large_primes()[..rng.below(8)] + [nat(3), nat(5), nat(7)][..rng.below(4)]
-  factors = primes.map(prime => (prime, Size(1 + rng.below(2))))
-  modulus = factored(factors)
-  var gap = awkward(edit rng, 12)
-  if rng.chance(0.5) {
-    gap = nat(0)
-    for (prime, exponent) in factors {
-      gap = gap.add(modulus.value.div_rem(prime.pow(exponent))?.quotient else panic("it isn't 0"))
-    }
-  }
-
-  r = awkward(edit rng, 12).to_integer()
-  s = r.add(gap.to_integer())
-  pair = quadratic(1, r.add(s).neg(), r.mul(s), modulus)
-  solved([pair, remainder(r, nat(22).pow(rng.below(3) * rng.below(20)))])
-}
+import ../test_helpers/numbers { awkward, nat }
+import ../test_helpers/sets { drawn_set, roots_of_one, solved }
 
 // Returns the solutions of three periods in a row, which may be far from 0 on either side.
 fn sorted_solutions(set: Solutions, edit rng: random.Rng) -> List<Integer> {
@@ -50,8 +30,7 @@ test "answers by size agree with a sorted walk" (seed: Int) {
 // These have 9 to 11 "or" pieces, so the other piece is left out of the grid if it's long enough.
 test "they agree too when the piece with no \"or\" is the longest" (seed: Int) {
   var rng = random.new(seed)
-  primes = [3, 5, 7, 11, 13, 17, 19, 23, 29, 31, 37][..rng.between(9, 11)]
-  ors = square(1, factored(primes.map(prime => (prime, Size(1)))))
+  ors = roots_of_one(rng.between(9, 11))
   modulus = nat([2, 41, 82][rng.below(3)]).pow([12, 63, 64, 200][rng.below(4)])
   expect_same_as_sorted(solved([ors, remainder(awkward(edit rng, 20), modulus)]), edit rng)
 }
@@ -75,9 +54,8 @@ fn expect_same_as_sorted(set: Solutions, edit rng: random.Rng) {
 // The first of these powers of two just fits the allowance of memory, and the second doesn't.
 test "both kinds of piece are long" {
   (twos, count) = each((65_000, 4_047_830), (66_000, 4_048_312))
-  primes = List.filled_by(95, i => i + 3).filter(n => is_prime_by_trial(n))
   m = nat(1).shl(twos)
-  set = solved([square(1, factored(primes.map(prime => (prime, Size(10))))), remainder(1, m)])
+  set = solved([roots_of_one(24, exponent: 10), remainder(1, m)])
   expect set.range_count(0, m.mul(nat(10).pow(360))) == nat(count)
 
   period = set.period.to_integer()

@@ -4,14 +4,14 @@ import big { Integer, Nat }
 import congruence { Condition, Solutions, factored, linear, quadratic, remainder, square }
 import random
 import tasks
-import ../arithmetic/samples { awkward, is_prime_by_trial, nat }
-import ./model { solved }
+import ../test_helpers/numbers { awkward, nat, primes_from }
+import ../test_helpers/sets { solved }
 
 const long_bits = 100_000
 
 // Returns a condition with this many "or" pieces, whose primes are above 7.
 fn draw_ors(edit rng: random.Rng, count: Int, exponent: Size) -> Condition {
-  var primes = List.filled_by(200, i => i + 11).filter(n => is_prime_by_trial(n))
+  var primes = primes_from(11, 42)
   rng.shuffle(edit primes)
   square(1, factored(primes[..count].map(prime => (prime, exponent))))
 }

@@ -1,7 +1,9 @@
-import big { Integer, Nat }
+import big { Nat }
 import congruence { linear, remainder, solve }
 import random
-import ./model { Rule, expect_same_as_search, solved }
+import ../test_helpers/numbers { int }
+import ../test_helpers/sets { solved }
+import ./model { Rule, expect_same_as_search }
 
 test "Sunzi's puzzle" {
   solutions = solved([remainder(2, 3), remainder(3, 5), remainder(2, 7)])
@@ -28,7 +30,7 @@ test "a conflict names only the conditions at fault" {
 
 test "a modulus has to be positive" {
   modulus = each(0, -5, Int.min_value())
-  expect remainder(1, modulus) fails congruence.BadModulus.not_positive(Integer.from_int(modulus))
+  expect remainder(1, modulus) fails congruence.BadModulus.not_positive(int(modulus))
 }
 
 test "a condition prints as it was given" {

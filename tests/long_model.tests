@@ -3,7 +3,7 @@
 
 import big { Integer, Nat }
 import congruence { Condition }
-import ../arithmetic/samples { nat }
+import ../test_helpers/numbers { int, nat }
 
 // Says that a (x - r), or a (x - r) (x - s), is a multiple of the modulus. A quadratic's modulus
 // only has the primes that are given to the functions below, but a linear one may have others.
@@ -101,10 +101,8 @@ fn residue(n: Integer, modulus: Nat) -> Nat {
 
 test "the count agrees with a search, where one is possible" (drawn: [(i8, i8, i8?, u8); 3]) {
   rules = drawn.map(((a, r, s, m)) => Planted {
-    a: Integer.from_int(a),
-    roots: (if s is some(second) { [r, second].list() } else { [r].list() }).map(
-      root => Integer.from_int(root)
-    ),
+    a: int(a),
+    roots: (if s is some(second) { [r, second].list() } else { [r].list() }).map(root => int(root)),
     modulus: nat(if s is none { 360 / 360.gcd(m) } else { 72 / 72.gcd(m) }),
   })
 

@@ -3,11 +3,11 @@
 import big { Integer, Nat }
 import congruence { Condition, Solutions, factored, remainder, solve, square }
 import random
-import ../arithmetic/samples {
-  awkward, awkward_positive, is_prime_by_trial, large_primes, mersenne, nat,
+import ../test_helpers/numbers {
+  awkward, awkward_positive, factors_from, int, large_primes, mersenne, nat,
 }
+import ../test_helpers/sets { solved }
 import ./long_model { Planted, all_hold, combined_modulus, count }
-import ./model { solved }
 
 fn primes() -> List<Nat> { [nat(2), nat(3), nat(5)] + large_primes()[..5] }
 
@@ -24,7 +24,7 @@ fn planted(edit rng: random.Rng, x: Integer) -> Planted {
   other = x.add(modulus.gcd(nat(30).pow(rng.below(4))).mul(awkward(edit rng, 2)).to_integer())
   match rng.below(3) {
     0 => Planted { a, roots: [x], modulus: modulus.mul(awkward_positive(edit rng, 2)) }
-    1 => Planted { a: Integer.from_int(1), roots: [x, x.neg()], modulus }
+    1 => Planted { a: int(1), roots: [x, x.neg()], modulus }
     else => Planted { a, roots: [x, other], modulus }
   }
 }
@@ -97,12 +97,7 @@ test "three quadratics that share roots in pairs agree with the model" (seed: In
 }
 
 test "1 has 2^302 square roots modulo 8 times the first 300 odd primes" {
-  var factors: List<(Int, Size)> = [(2, 3)]
-  for n in 3..=1993 {
-    if is_prime_by_trial(n) { factors.push((n, 1)) }
-  }
-
-  solutions = solved([square(1, factored(factors))])
+  solutions = solved([square(1, factored([(2, Size(3))] + factors_from(3, 300)))])
   expect solutions.count() == nat(1).shl(302)
   expect solutions.has(-1) and not solutions.has(1 + 2 * 1993)
 }

@@ -1,6 +1,7 @@
 // A plain version of the package, which tries every integer, and the comparison with it.
 
 import congruence { Condition, Solutions }
+import ../test_helpers/sets { solved }
 
 // Says that a x² + b x + c is a multiple of the modulus. In a linear rule, a is 0.
 pub data Rule { a: Int, b: Int, c: Int, modulus: Int, is_linear: Bool = false }
@@ -40,11 +41,6 @@ fn members_below(modulus: Int, is_member: fn(Int) -> Bool) -> List<Int> {
 
 fn search(rules: [Rule]) -> List<Int> {
   members_below(combined_modulus(rules), x => all_hold(rules, x))
-}
-
-pub fn solved(conditions: [Condition]) -> Solutions {
-  :solutions(solutions) = congruence.solve(conditions) else panic("expected a solution")
-  solutions
 }
 
 pub fn expect_same_as_search(rules: [Rule]) {

@@ -1,7 +1,8 @@
 import congruence { factored, linear, quadratic, remainder, solve, square }
 import random
-import ../arithmetic/samples { nat }
-import ./model { Rule, expect_same_as_search, solved }
+import ../test_helpers/numbers { nat }
+import ../test_helpers/sets { solved }
+import ./model { Rule, expect_same_as_search }
 
 test "a square and a remainder whose moduli share a factor" {
   solutions = solved([square(9, factored([(2, 3), (5, 1)])), remainder(1, 6)])

@@ -1,14 +1,13 @@
 // Reducing a set by a modulus.
 
-import big { Integer, Nat }
+import big { Nat }
 import congruence {
   BadModulus, Solutions, TooManySolutions, factored, quadratic, remainder, square,
 }
 import random
-import ../arithmetic/samples { awkward_positive, large_primes, nat }
-import ./by_size { int, power, roots_of_one }
-import ./by_size_long { drawn_set }
-import ./model { Rule, expect_reductions, solved }
+import ../test_helpers/numbers { awkward_positive, int, large_primes, nat, power }
+import ../test_helpers/sets { drawn_set, roots_of_one, solved }
+import ./model { Rule, expect_reductions }
 
 // x ≡ 1 (mod 6), x ≡ 2 or 3 (mod 5)
 fn roots_of_nine() -> Solutions {
@@ -68,7 +67,7 @@ test "reducing by a modulus below 1 is refused" {
 }
 
 test "a set that's over the limit can be reduced" {
-  set = solved([roots_of_one(181)])
+  set = solved([roots_of_one(41)])
   expect set.reduce(105).count() == nat(8)
   expect "{set.reduce(105).range_walk(0, 105).list()}" == "[1, 29, 34, 41, 64, 71, 76, 104]"
 

@@ -1,9 +1,13 @@
-// Numbers for the tests of every module.
+// Numbers for the tests, the scripts and the bench.
 
-import big { Nat }
+import big { Integer, Nat }
 import random
 
 pub fn nat(n: Int) -> Nat { Nat.from_u64(u64(n)) }
+
+pub fn int(n: Int) -> Integer { Integer.from_int(n) }
+
+pub fn power(base: Int, exponent: Size) -> Integer { int(base).pow(exponent) }
 
 // Returns a number of up to this many limbs. Many are empty or full, where carries go wrong.
 pub fn awkward(edit rng: random.Rng, max_limbs: Int) -> Nat {
@@ -30,12 +34,29 @@ pub fn mersenne(bits: Size) -> Nat { nat(1).shl(bits).checked_sub(nat(1)) else p
 // Returns k * 2^bits + 1.
 pub fn proth(k: Int, bits: Size) -> Nat { nat(k).shl(bits).add(nat(1)) }
 
+// This is the slow model of the prime test, so it shares no code with the package.
 pub fn is_prime_by_trial(n: Int) -> Bool {
   for divisor in 2..=n.isqrt() {
     if n % divisor == 0 { return false }
   }
 
   n >= 2
+}
+
+// Returns this many primes in a row, beginning at or above `first`.
+pub fn primes_from(first: Int, count: Int) -> List<Int> {
+  var primes = List<Int>(), n = first
+  while primes.size < count {
+    if is_prime_by_trial(n) { primes.push(n) }
+    n += 1
+  }
+
+  primes
+}
+
+// Returns those primes as `factored` takes them, each with the same exponent.
+pub fn factors_from(first: Int, count: Int, exponent: Size = 1) -> List<(Int, Size)> {
+  primes_from(first, count).map(prime => (prime, exponent))
 }
 
 // Primes on both sides of a word's limit, with few and with many twos in p - 1.
