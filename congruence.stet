@@ -27,8 +27,7 @@ import ./arithmetic/naturals {
 }
 import ./arithmetic/primes { is_prime }
 import ./arithmetic/product_tree {
-  ProductTree, are_all_coprime, are_residues, coprime_to_product, divides_product, each_divides,
-  product_of, remainders,
+  ProductTree, are_all_coprime, are_residues, divides_product, each_divides, product_of, remainders,
 }
 import ./proofs/divisibility {
   Number, combination, divides, multiple, shifted, small_multiple, step_within_pair, transitive,
@@ -40,13 +39,12 @@ import ./proofs/primality {
 import ./solver/classes {
   Class, common_member, common_period, intersect, is_in, is_in_all, is_in_any, solve_linear, solves,
 }
+import ./solver/descriptions { Description, Fork, are_free, moduli_of }
 import ./solver/grid { Cells, Grid, ways_repeat, ways_scale }
 import ./solver/prime_powers { PrimePower, are_roots, quadratic_roots }
 import ./solver/spacing { Spacing }
 import ./solver/subset_sums { ways }
-import ./solver/system {
-  Conflict, Description, Fork, LinearPart, PrimePart, System, are_free, ascend, moduli_of,
-}
+import ./solver/system { Conflict, LinearPart, PrimePart, System, ascend }
 
 // A conflict lists up to three positions in the conditions, in ascending order. No integer
 // satisfies all that it names, but leave out any one of them and some integer satisfies the rest.

@@ -37,11 +37,14 @@ fn Solutions.of(take description: Description, modulus_for: pure fn(Nat) -> Nat)
 
 fn solutions_of(parts: System, take description: Description) -> Solutions {
   claim result.description == description
-  claim if parts.is_sound() and description.describes(parts) {
+  claim if parts.is_sound() and parts.is_described_by(description) {
     result.is_sound() and result.has_modulus_of(parts)
   }
 
-  proof if parts.is_sound() and description.describes(parts) { parts_repeat(parts, description) }
+  proof if parts.is_sound() and parts.is_described_by(description) {
+    parts_repeat(parts, description)
+  }
+
   Solutions.of(description, period => parts.combined_modulus(period))
 }
 

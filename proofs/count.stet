@@ -35,7 +35,7 @@ pub proof fn Solutions.period_is_smallest(self, step: Int) {
 proof fn parts_repeat(parts: System, description: Description) {
   spec period = description.period()
 
-  require parts.is_sound(), description.describes(parts)
+  require parts.is_sound(), parts.is_described_by(description)
 
   claim parts.has_period(period) and period > 0
 

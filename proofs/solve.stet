@@ -312,7 +312,7 @@ proof fn each_position(parts: System, size: Int, x: Int) {
 }
 
 proof fn solutions_carry_over(parts: System, conditions: [Condition], description: Description) {
-  require stand_for(parts, conditions), description.describes(parts)
+  require stand_for(parts, conditions), parts.is_described_by(description)
   claim description.is_sound()
   claim every x: Number { description.has(x.value) == meets_all(x.value, conditions) } by {
     each_position(parts, conditions.size, x.value)

@@ -15,7 +15,7 @@ import ../arithmetic/product_tree {
 import ../proofs/divisibility {
   Number, cofactor, combination, divides, multiple, scaled, transitive,
 }
-import ../proofs/primality { with_remainders }
+import ../proofs/primality { are_coprime, coprime_to_divisor, with_remainders }
 
 // The integers that leave this residue.
 pub data Class { residue: Nat, modulus: Nat } where residue.compare(modulus) < 0

@@ -3,7 +3,7 @@
 // Adding multiples of m to an integer keeps its residue by the gcd of m and a piece's modulus, and
 // can change the rest at will. The pieces' moduli are coprime, so each can be cut by itself.
 
-part of system
+part of descriptions
 
 // What's left of a fork modulo a divisor of its modulus.
 type Cut = one_class(Class) | two_sides(Fork)

@@ -1,37 +1,31 @@
-// Combines conditions that have each been solved alone, or finds the ones that conflict.
+// Combines conditions that have each been solved alone into one description.
 //
 // A linear condition leaves one class. A quadratic leaves one or two for each prime of its modulus.
 // Two classes modulo powers of one prime are either nested or disjoint, so of all the quadratics
 // with that prime, the one with the largest modulus has the only candidates, and each of the
-// others just keeps them or rules them out. That's why a conflict needs at most three conditions:
-// one to offer two candidates, and one to rule out each.
+// others just keeps them or rules them out.
 
-part reduction
-part proofs/description
+part conflicts
+part combined_modulus
 part proofs/groups
 part proofs/choices
 part proofs/conflicts
-part proofs/periods
-part proofs/reduction
+part proofs/combined_modulus
 
 import big { Nat }
-import ../arithmetic/euclid { greatest_common_divisor }
-import ../arithmetic/naturals { Split, is_residue, one_residue, quotient, split_off, subtract }
-import ../arithmetic/product_tree {
-  ProductTree, coprime_to_product, divides_product, each_divides, product_of, remainders,
-}
+import ../arithmetic/naturals { Split, is_residue, one_residue, quotient, split_off }
+import ../arithmetic/product_tree { ProductTree, product_of, remainders }
 import ../proofs/divisibility {
-  Number, cofactor, combination, divides, multiple, scaled, shifted, small_multiple,
-  step_within_pair, transitive,
+  Number, cofactor, combination, divides, multiple, scaled, shifted, step_within_pair, transitive,
 }
 import ../proofs/primality {
-  are_coprime, cancel_unit, coprime_both_ways, coprime_to_both, coprime_to_divisor, coprime_to_one,
-  divisor_of_power, gcd_of, is_power_of, is_truly_prime, no_other_prime, power_is_coprime,
-  powers_nest, product_divides, raised, same_gcd, steps_to_multiple, with_remainders,
+  are_coprime, cancel_unit, coprime_both_ways, coprime_to_divisor, divisor_of_power, is_power_of,
+  is_truly_prime, no_other_prime, power_is_coprime, powers_nest, product_divides, raised,
 }
 import ./classes {
-  Class, common_member, common_period, intersect, is_in_all, is_in_any, least_common_multiple,
+  Class, coprime_to_intersection, intersect, is_in_all, is_in_any, least_common_multiple,
 }
+import ./descriptions { Description, Fork, are_free }
 import ./prime_powers { are_twins }
 
 // The linear condition at this position has this modulus, and needs x to be in this class.
@@ -44,16 +38,6 @@ pub data PrimePart { position: Int, prime: Nat, modulus: Nat, roots: List<Class>
 
 // Each condition has solutions by itself. The linear parts are in order of position.
 pub data System { linear: List<LinearPart> = [], quadratic: List<PrimePart> = [] }
-
-// A free choice between two residues, modulo a power of a prime.
-pub data Fork { low: Nat, high: Nat, modulus: Nat }
-
-// The integers that are in the fixed class and on either side of each fork. All of the moduli are
-// coprime, and the forks are in order of their primes.
-pub data Description { fixed: Class, forks: List<Fork> }
-
-// The positions of conditions that can't all hold, in ascending order.
-pub data Conflict { positions: List<Int> }
 
 // Whether the prime is one, and the roots are as `quadratic_roots` then leaves them.
 pub spec fn PrimePart.is_sound(self) -> Bool {
@@ -73,78 +57,15 @@ pub spec fn System.allows(self, x: Int) -> Bool {
     and every each in @quadratic { is_in_any(x, each.roots) }
 }
 
-// Whether the condition at this position allows x.
-pub spec fn System.allows_at(self, position: Int, x: Int) -> Bool {
-  every each in @linear { each.position != position or each.class.has(x) }
-    and every each in @quadratic { each.position != position or is_in_any(x, each.roots) }
-}
-
-pub spec fn System.has_position(self, position: Int) -> Bool {
-  any each in @linear { each.position == position }
-    or any each in @quadratic { each.position == position }
-}
-
-// Whether some integer suits the conditions at all of these positions.
-pub spec fn System.can_meet(self, positions: [Int]) -> Bool {
-  any x: Number {
-    every position in positions { @allows_at(position, x.value) }
-  }
-}
-
-pub spec fn System.is_conflict(self, positions: [Int]) -> Bool {
+pub spec fn System.is_described_by(self, description: Description) -> Bool {
   opaque
 
-  positions.size <= 3
-    and ascend(positions)
-    and every position in positions { @has_position(position) }
-    and not @can_meet(positions)
-}
-
-pub spec fn ascend(positions: [Int]) -> Bool {
-  every i in 1..positions.size { positions[i - 1] < positions[i] }
-}
-
-pub spec fn Fork.has(self, x: Int) -> Bool {
-  divides(@modulus.value(), x - @low.value()) or divides(@modulus.value(), x - @high.value())
-}
-
-// Whether the two sides differ, and can't be written as one class.
-pub spec fn Fork.is_sound(self) -> Bool {
-  @low.value() < @high.value() < @modulus.value()
-    and not divides(@modulus.value(), 2 * (@low.value() - @high.value()))
-}
-
-pub spec fn Description.has(self, x: Int) -> Bool {
-  @fixed.has(x) and every fork in @forks { fork.has(x) }
-}
-
-// Whether each fork's side can be chosen without regard to the others, or to a class of this
-// modulus.
-pub spec fn are_free(forks: [Fork], modulus: Int) -> Bool {
-  every i, fork in forks {
-    fork.is_sound()
-      and are_coprime(fork.modulus.value(), modulus)
-      and every j in 0..i { are_coprime(fork.modulus.value(), forks[j].modulus.value()) }
-  }
-}
-
-pub spec fn Description.is_sound(self) -> Bool { are_free(@forks, @fixed.modulus.value()) }
-
-pub spec fn moduli_of(forks: [Fork]) -> [Nat] { forks.map(fork => fork.modulus) }
-
-pub spec fn Description.period(self) -> Int {
-  @fixed.modulus.value() * product_of(moduli_of(@forks))
-}
-
-pub spec fn Description.describes(self, system: System) -> Bool {
-  opaque
-
-  @is_sound() and every x: Number { @has(x.value) == system.allows(x.value) }
+  description.is_sound() and every x: Number { description.has(x.value) == @allows(x.value) }
 }
 
 // If this fails, no smaller part of its conflict is a conflict.
 pub fn System.solve(self) -> Description fails Conflict {
-  claim if @is_sound() and succeeds { result.describes(self) }
+  claim if @is_sound() and succeeds { @is_described_by(result) }
   claim if @is_sound() and fails Conflict { positions } { @is_conflict(positions) }
   claim if @is_sound() and fails Conflict { positions } and positions is [a, b, c] {
     @can_meet([a, b]) and @can_meet([a, c]) and @can_meet([b, c])
@@ -162,28 +83,8 @@ pub fn System.solve(self) -> Description fails Conflict {
   }
 }
 
-fn System.try_pair(self, a: Int, b: Int) fails Conflict {
-  claim if @is_sound() and fails Conflict { positions } {
-    @is_conflict(positions) and positions.size <= 2
-  }
-
-  claim if @is_sound() and succeeds { @can_meet([a, b]) }
-
-  pair = System {
-    linear: @linear.filter(each => each.position == a or each.position == b),
-    quadratic: @quadratic.filter(each => each.position == a or each.position == b),
-  }
-
-  _description = pair.combine() catch conflict {
-    proof if @is_sound() { pair_conflicts(pair, self, a, b, conflict.positions) }
-    fail conflict
-  }
-
-  proof if @is_sound() { pair_meets(pair, self, a, b, _description) }
-}
-
 fn System.combine(self) -> Description fails Conflict {
-  claim if @is_sound() and succeeds { result.describes(self) }
+  claim if @is_sound() and succeeds { @is_described_by(result) }
   claim if @is_sound() and fails Conflict { positions } { @is_conflict(positions) }
 
   merged = @merge_linear()
@@ -248,7 +149,7 @@ fn Choices.add(edit self, roots: [Class], share: Nat) {
 }
 
 fn Choices.describe(take self, merged: Class) -> Description {
-  claim result.sums_up(self, merged)
+  claim sums_up(result, self, merged)
 
   spec all = self
   rest = Class.around(merged.residue, quotient(merged.modulus, ProductTree(@implied).product))
@@ -349,106 +250,4 @@ fn objector(group: [read PrimePart], candidate: Class) -> Int? {
   }
 
   none
-}
-
-// Returns the position of the first linear condition that rules out a class, given that they rule
-// it out together. There is one, because classes that meet in pairs all meet.
-fn System.linear_objector(self, class: Class) -> Int {
-  claim @rules_out(result, class)
-
-  index = class.first_apart(@linear.map(each => each.class))
-    else panic("classes with nothing in common include a pair with nothing in common")
-  @linear[index].position
-}
-
-// Names the condition that offered a group's candidates, and those that ruled them all out.
-fn System.blame(self, group: [read PrimePart]) -> Conflict {
-  claim if @has_group(group) { @is_conflict(result.positions) }
-
-  offer = group[0]
-  first = @any_objector(group, offer.roots[0])
-  second = if offer.roots.size == 2 { @any_objector(group, offer.roots[1]) } else { first }
-  conflict = Conflict.between(offer.position, first, second)
-  proof if @has_group(group) {
-    no_candidate_is_left(self, conflict.positions, offer, first, second)
-  }
-
-  conflict
-}
-
-fn System.any_objector(self, group: [read PrimePart], candidate: Class) -> Int {
-  claim if @has_group(group) and candidate.modulus.value() == group[0].period() {
-    @rules_out(result, candidate)
-  }
-
-  position = objector(group, candidate) else return @linear_objector(candidate)
-  proof if @has_group(group) and candidate.modulus.value() == group[0].period() {
-    objects_to_all(self, group, position, candidate)
-  }
-
-  position
-}
-
-// The positions may repeat, and be in any order.
-fn Conflict.between(a: Int, b: Int, c: Int) -> Conflict {
-  claim are_just(result.positions, a, b, c)
-
-  var positions = [min(a, min(b, c))].list()
-  positions.push_unique(a.clamp(min(b, c), max(b, c)))
-  positions.push_unique(max(a, max(b, c)))
-  Conflict { positions }
-}
-
-fn Fork.between(first: Class, second: Class) -> Fork {
-  claim result.joins(first, second)
-
-  var low = first.residue, high = second.residue
-  if low.compare(high) > 0 { swap(edit low, edit high) }
-  Fork { low, high, modulus: first.modulus }
-}
-
-// Whether n is a multiple of every condition's modulus.
-pub spec fn System.has_multiple(self, n: Int) -> Bool {
-  every each in @linear { divides(each.modulus.value(), n) }
-    and every each in @quadratic { divides(each.modulus.value(), n) }
-}
-
-// Whether n is a multiple of every class's modulus.
-pub spec fn System.has_period(self, n: Int) -> Bool {
-  every each in @linear { divides(each.class.modulus.value(), n) }
-    and every each in @quadratic { divides(each.period(), n) }
-}
-
-// Returns the least common multiple of the conditions' moduli, given the solutions' period. Most
-// parts have the same modulus as their classes, so it already divides the period.
-pub fn System.combined_modulus(self, period: Nat) -> Nat {
-  claim if @has_period(period.value()) { divides(period.value(), result.value()) }
-
-  claim if @has_period(period.value()) {
-    every n: Number {
-      divides(result.value(), n.value)
-        == (divides(period.value(), n.value) and @has_multiple(n.value))
-    }
-  }
-
-  spec repeats = @has_period(period.value())
-  var moduli = [period].list()
-  for i, each in @linear {
-    invariant not repeats or have_multiples_of(moduli, period, @first_parts(i, 0))
-
-    proof if repeats {
-      next_modulus(moduli, period, @first_parts(i, 0), @first_parts(i + 1, 0), each.modulus)
-    }
-
-    if each.modulus != each.class.modulus { moduli.push(each.modulus) }
-  }
-
-  spec all = @linear.size
-  for i, each in @quadratic {
-    invariant not repeats or have_multiples_of(moduli, period, @first_parts(all, i))
-
-    if each.modulus != each.roots[0].modulus { moduli.push(each.modulus) }
-  }
-
-  least_common_multiple(moduli)
 }

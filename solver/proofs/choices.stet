@@ -52,12 +52,6 @@ proof fn share_says_all(
   shifted(p * share, long, modulus, 1, long - modulus)
 }
 
-spec fn Fork.joins(self, first: Class, second: Class) -> Bool {
-  @modulus == first.modulus
-    and @low.value() == min(first.residue.value(), second.residue.value())
-    and @high.value() == max(first.residue.value(), second.residue.value())
-}
-
 spec fn Choices.follows(self, before: Choices, roots: [Class], share: Nat) -> Bool {
   opaque
 
@@ -275,12 +269,12 @@ proof fn cover_another(
   }
 }
 
-spec fn Description.sums_up(self, choices: Choices, merged: Class) -> Bool {
+spec fn sums_up(description: Description, choices: Choices, merged: Class) -> Bool {
   opaque
 
   not (divides(product_of(choices.implied), merged.modulus.value()) and choices.are_apart(merged))
-    or (are_free(@forks, @fixed.modulus.value())
-      and every x: Number { @has(x.value) == choices.allow(merged, x.value) })
+    or (are_free(description.forks, description.fixed.modulus.value())
+      and every x: Number { description.has(x.value) == choices.allow(merged, x.value) })
 }
 
 proof fn sum_up(description: Description, choices: Choices, merged: Class, rest: Class) {
@@ -293,7 +287,7 @@ proof fn sum_up(description: Description, choices: Choices, merged: Class, rest:
     is_in_all(x.value, classes) == description.fixed.has(x.value)
   }
 
-  claim description.sums_up(choices, merged)
+  claim sums_up(description, choices, merged)
 
   if divides(taken, whole) and choices.are_apart(merged) {
     prove rest.modulus.value() == choices.rest(merged)
@@ -308,22 +302,6 @@ proof fn sum_up(description: Description, choices: Choices, merged: Class, rest:
         == (is_in_all(x.value, choices.settled) and rest.has(x.value))
     }
   }
-}
-
-proof fn coprime_to_intersection(n: Int, common: Class, classes: [Class]) {
-  require every x: Number { is_in_all(x.value, classes) == common.has(x.value) }
-  require every class in classes { are_coprime(n, class.modulus.value()) }
-  claim are_coprime(n, common.modulus.value())
-
-  moduli = classes.map(class => class.modulus)
-  product = Number { value: product_of(moduli) }
-  coprime_to_product(n, moduli)
-  common_period(common, classes)
-  prove every i, class in classes { divides(class.modulus.value(), product.value) } by {
-    divides_product(moduli, i)
-  }
-
-  coprime_to_divisor(n, common.modulus.value(), product.value)
 }
 
 spec fn System.merges_to(self, merged: Class) -> Bool {
@@ -341,9 +319,9 @@ proof fn all_are_covered(
   merged: Class,
   system: System,
 ) {
-  require description.sums_up(choices, merged), choices.cover(groups, merged)
+  require sums_up(description, choices, merged), choices.cover(groups, merged)
   require are_groups(groups, system.quadratic), system.merges_to(merged)
-  claim description.describes(system)
+  claim system.is_described_by(description)
 
   prove every x: Number { description.has(x.value) == system.allows(x.value) } by {
     prove all_allow(system.quadratic, x.value)

@@ -219,3 +219,19 @@ pub spec fn common_member(classes: [Class]) -> Number {
 
   Number { value: x }
 }
+
+pub proof fn coprime_to_intersection(n: Int, common: Class, classes: [Class]) {
+  require every x: Number { is_in_all(x.value, classes) == common.has(x.value) }
+  require every class in classes { are_coprime(n, class.modulus.value()) }
+  claim are_coprime(n, common.modulus.value())
+
+  moduli = classes.map(class => class.modulus)
+  product = Number { value: product_of(moduli) }
+  coprime_to_product(n, moduli)
+  common_period(common, classes)
+  prove every i, class in classes { divides(class.modulus.value(), product.value) } by {
+    divides_product(moduli, i)
+  }
+
+  coprime_to_divisor(n, common.modulus.value(), product.value)
+}

@@ -68,7 +68,7 @@ proof fn pair_conflicts(pair: System, whole: System, a: Int, b: Int, positions: 
 }
 
 proof fn pair_meets(pair: System, whole: System, a: Int, b: Int, description: Description) {
-  require pair.is_pair_of(whole, a, b), description.describes(pair)
+  require pair.is_pair_of(whole, a, b), pair.is_described_by(description)
   claim whole.can_meet([a, b])
 
   x = description.member()

@@ -1,6 +1,6 @@
 // Why cutting each piece down leaves just the remainders that the solutions do.
 
-part of system
+part of descriptions
 
 // Whether x leaves the same remainder by the divisor as one of the sides.
 spec fn Fork.has_by(self, divisor: Int, x: Int) -> Bool {

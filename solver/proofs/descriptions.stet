@@ -1,6 +1,6 @@
 // Why a description has a member, and why it repeats by its period.
 
-part of system
+part of descriptions
 
 // A description is never empty.
 pub spec fn Description.member(self) -> Number {
