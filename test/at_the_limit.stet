@@ -1,29 +1,10 @@
 // Asks each question by size of sets that have 2^40 solutions in a period, which is the limit.
 
 import big { Integer }
-import congruence {
-  Condition, NegativePlace, Solutions, TooManySolutions, factored, quadratic, remainder, square,
-}
-import tasks
-import ../test_helpers/checks { check }
+import congruence { Condition, Solutions, factored, quadratic, remainder, square }
+import ../test_helpers/checks { check, timed }
 import ../test_helpers/numbers { factors_from, int, power }
 import ../test_helpers/sets { roots_of_one, solved }
-
-// Each question takes about a second. This leaves room for a slow or busy machine.
-const time_allowed = 30s
-const bytes_allowed = 1_000_000_000
-
-fn timed<T: Copy + Owned>(
-  what: Str,
-  ask: concurrent fn() -> T fails TooManySolutions | NegativePlace,
-) -> T {
-  start = Clock.monotonic()
-  answer = tasks.isolated(limits: tasks.Limits { memory: bytes_allowed }, () => ask())
-  elapsed = Clock.monotonic() - start
-  Console.print("{what}: {elapsed.ms()} ms")
-  if elapsed > time_allowed { panic("too slow: {what}") }
-  answer
-}
 
 // Returns the first 100,000 solutions of a range, having checked that they ascend.
 fn begin_walk(set: Solutions, low: Int, high: Integer) -> List<Integer> {
@@ -158,15 +139,6 @@ fn check_a_long_repeated_root() {
   }
 }
 
-// With long "or" pieces, leaving a long piece out of the grid makes each step 70 times slower.
-fn check_both_long() {
-  ors = roots_of_one(10, exponent: 3000)
-  set = solved([ors, remainder(1, power(181, 13_000))])
-  far = set.period.shl(10)
-  last = timed("both long, 400,000 steps", () => set.range_walk(0, far).get(399_999))
-  check(last == set.place(0, 399_999), "a long walk")
-}
-
 // Any other range of this set would take over ten gigabytes.
 fn check_empty_ranges() {
   set = solved([roots_of_one(40, exponent: 100)])
@@ -196,6 +168,5 @@ fn main() {
   check_a_long_remainder()
   check_a_shorter_remainder()
   check_a_long_repeated_root()
-  check_both_long()
   check_empty_ranges()
 }

@@ -1,5 +1,6 @@
 import sim
 import tasks
+import ../test_helpers/checks { check }
 
 test "a check that's wrong stops its script" {
   check(true, "a right answer")

@@ -1,4 +1,4 @@
-// Finding, counting and walking solutions by size. model.tests also asks these of every small set.
+// Finding, counting and walking solutions by size. by_size_model.tests checks these on small sets.
 
 import big { Nat }
 import congruence { NegativePlace, TooManySolutions, factored, quadratic, remainder, square }

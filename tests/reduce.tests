@@ -7,7 +7,8 @@ import congruence {
 import random
 import ../test_helpers/numbers { awkward_positive, int, large_primes, nat, power }
 import ../test_helpers/sets { drawn_set, roots_of_one, solved }
-import ./model { Rule, expect_reductions }
+import ./model { Rule }
+import ./reduce_model { expect_reductions }
 
 // x ≡ 1 (mod 6), x ≡ 2 or 3 (mod 5)
 fn roots_of_nine() -> Solutions {
