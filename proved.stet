@@ -93,6 +93,36 @@ pub spec fn is_listed(x: Int, list: [Nat]) -> Bool {
   any n in list { n.value() == x }
 }
 
+// If all of the conditions are linear, even the plain walk strictly ascends.
+pub fn walk_linear(conditions: [Condition]) -> List<Nat> {
+  proved require every condition in conditions { condition.is_linear() }
+  claim every i in 1..result.size { result[i - 1].value() < result[i].value() }
+
+  :solutions(set) = solve(conditions) else return []
+  var walk = set.walk(), found = List<Nat>()
+  loop {
+    spec period = set.period.value()
+
+    invariant walk.is_sound()
+    invariant every x: Number {
+      if walk.has_ahead(x.value) { set.contains(x.value) }
+    }
+
+    // The last one that was given isn't ahead, and nor is any in an earlier period.
+    invariant if found.last() is some(last) {
+      set.contains(last.value()) and every x: Number {
+        if walk.has_ahead(x.value) {
+          x.value != last.value() and x.value / period >= last.value() / period
+        }
+      }
+    }
+
+    next = walk.next() else return found
+    proof if found.last() is some(last) { set.linear_ones_ascend(conditions, last, next) }
+    found.push(next)
+  }
+}
+
 // A whole range walk lists just the solutions in the range, strictly ascending, and has as many as
 // `range_count` is proved to count.
 pub fn walk_a_range(set: Solutions, low: Integer, high: Integer) -> List<Integer>

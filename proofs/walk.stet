@@ -328,6 +328,7 @@ proof fn Condition.steps_alike(self, x: Int, y: Int, z: Int) {
 }
 
 // Linear conditions have one solution in each period. A walk's periods ascend, so these do too.
+// `walk_linear` in proved.stet states that law.
 pub proof fn Solutions.linear_ones_ascend(self, conditions: [Condition], given: Nat, later: Nat) {
   require @is_sound(), every x: Number { @contains(x.value) == meets_all(x.value, conditions) }
   require every condition in conditions { condition.is_linear() }
