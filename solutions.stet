@@ -78,18 +78,26 @@ pub spec fn Solutions.count_below(self, n: Int) -> Int {
 pub fn Solutions.has(self, x: any Whole) -> Bool {
   claim if @is_sound() { result == @contains(x.as_integer().value()) }
 
-  Description { fixed, forks } = @description
   signed = x.as_integer()
   within = reduce_signed(signed, @period)
   proof @description.repeats(signed.value(), within.value())
-  if not fixed.contains(within) { return false }
+  @fits_each_piece(within)
+}
 
-  residues = @fork_moduli.remainders(within, proof_only(forks.map(fork => fork.modulus)))
+// This is apart from `has`, since `stet prove` would report the invariant as not proved if it were
+// in a function that takes any kind of number.
+fn Solutions.fits_each_piece(self, n: Nat) -> Bool {
+  claim if @is_sound() { result == @contains(n.value()) }
+
+  Description { fixed, forks } = @description
+  if not fixed.contains(n) { return false }
+
+  residues = @fork_moduli.remainders(n, proof_only(forks.map(fork => fork.modulus)))
   for i, fork in forks {
-    invariant every earlier in forks[..i] { earlier.has(within.value()) }
+    invariant every earlier in forks[..i] { earlier.has(n.value()) }
 
-    proof one_residue(residues[i], fork.low, within.value(), fork.modulus)
-    proof one_residue(residues[i], fork.high, within.value(), fork.modulus)
+    proof one_residue(residues[i], fork.low, n.value(), fork.modulus)
+    proof one_residue(residues[i], fork.high, n.value(), fork.modulus)
     if residues[i] != fork.low and residues[i] != fork.high { return false }
   }
 

@@ -9,18 +9,6 @@ proof fn linear_roots(class: Class?, b: Int, c: Int, target: Int, m: Int) {
   if class is some(root) { roots_repeat([root], 0, b, c, m) }
 }
 
-// A step that takes each root to a root is a multiple of the classes' modulus.
-pub proof fn smallest_step(roots: [Class], step: Int) {
-  require roots.size == 1 or (roots.size == 2 and are_twins(roots[0], roots[1]))
-  require every root in roots { is_in_any(root.residue.value() + step, roots) }
-  claim divides(roots[0].modulus.value(), step)
-
-  if roots.size == 2 {
-    gap = roots[0].residue.value() - roots[1].residue.value()
-    combination(roots[0].modulus.value(), 2 * gap, 1, step + gap, -1, step - gap)
-  }
-}
-
 proof fn roots_repeat(roots: [Class], a: Int, b: Int, c: Int, m: Int) {
   require m > 0, roots.size <= 1 or (roots.size == 2 and are_twins(roots[0], roots[1]))
   require every x: Number {
