@@ -49,8 +49,9 @@ fn Solutions.ascend_from(self, take start: Integer) -> Ascent {
   ascent
 }
 
-// Gives the smallest of the solutions that were ahead, and leaves just the others there.
-fn Ascent.pop(edit self) -> Integer {
+// Gives the smallest of the solutions that were ahead, and leaves just the others there. As a call,
+// this slowed a walk by 2%.
+inline fn Ascent.pop(edit self) -> Integer {
   claim if (old self).is_sound() { @is_sound() and @follows(old self, result.value()) }
 
   if @cells.is_empty() { @enter_next_period() }

@@ -85,8 +85,8 @@ pub fn Solutions.has(self, x: any Whole) -> Bool {
 }
 
 // This is apart from `has`, since `stet prove` would report the invariant as not proved if it were
-// in a function that takes any kind of number.
-fn Solutions.fits_each_piece(self, n: Nat) -> Bool {
+// in a function that takes any kind of number. As a call, it slowed a small `has` by 3%.
+inline fn Solutions.fits_each_piece(self, n: Nat) -> Bool {
   claim if @is_sound() { result == @contains(n.value()) }
 
   Description { fixed, forks } = @description
@@ -278,18 +278,24 @@ fn Walk.cross(edit self, index: Int) {
     @is_sound() and differ_only_at(@forks, index, @offset.value(), (old @offset).value())
   }
 
-  // Until a fork is first crossed, the walk is on its low side.
-  if index == @crossings.size {
-    crossing = first_crossing(@forks[index], @period)
-    proof if @is_sound() {
-      @set.crosses_from_low(index, crossing.value(), @offset.value())
-    }
-
-    @crossings.push(crossing)
-  }
+  if index == @crossings.size { @crossings.push(@new_crossing(index)) }
 
   spec before = self
   @offset = subtract_mod(@offset, @crossings[index], @period)
   @crossings[index] = negate_mod(@crossings[index], @period)
   proof if (old self).is_sound() { @has_crossed(before, index) }
+}
+
+// Until a fork is first crossed, the walk is on its low side.
+fn Walk.new_crossing(self, index: Int) -> Nat {
+  claim if @is_sound() and index >= @crossings.size {
+    @set.is_crossing(index, result.value(), @offset.value())
+  }
+
+  crossing = first_crossing(@forks[index], @period)
+  proof if @is_sound() and index >= @crossings.size {
+    @set.crosses_from_low(index, crossing.value(), @offset.value())
+  }
+
+  crossing
 }
