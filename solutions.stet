@@ -94,6 +94,7 @@ inline fn Solutions.fits_each_piece(self, n: Nat) -> Bool {
 
   residues = @fork_moduli.remainders(n, proof_only(forks.map(fork => fork.modulus)))
   for i, fork in forks {
+    // n is on a side of each fork so far.
     invariant every earlier in forks[..i] { earlier.has(n.value()) }
 
     proof one_residue(residues[i], fork.low, n.value(), fork.modulus)

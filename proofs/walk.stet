@@ -263,14 +263,6 @@ proof fn joint_is_crossing(crossing: Nat, fork: Fork, period: Nat, pieces: [Clas
     divides(q, fork.low.value() - fork.high.value() - gap)
 
   claim is_first_crossing(crossing.value(), fork, period.value())
-
-  (step, low, high) = (crossing.value(), fork.low.value(), fork.high.value())
-  if period.value() > 0 and divides(q, period.value()) {
-    multiple(rest, period.value(), q)
-    prove period.value() / q == rest
-    prove divides(rest, step) and pieces[1].has(step) and step < period.value()
-    combination(q, low - high - step, 1, low - high - gap, 1, gap - step)
-  }
 }
 
 proof fn Solutions.crosses_from_low(self, index: Int, step: Int, offset: Int) {
@@ -286,7 +278,6 @@ proof fn Solutions.crosses_from_low(self, index: Int, step: Int, offset: Int) {
   rest = @period.value() / q
   @description.repeats(@period.value(), 0)
   prove @period.value() > 0 and divides(q, @period.value())
-  prove @period.value() == rest * q
 
   coprime_both_ways(q, fixed.modulus.value())
   cancel(fixed.modulus.value(), q, rest)

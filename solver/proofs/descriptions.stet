@@ -24,11 +24,6 @@ pub proof fn Description.repeats(self, x: Int, y: Int) {
     fork.has(x) == fork.has(y) and divides(fork.modulus.value(), x - y)
   }
 
-  product = product_of(moduli_of(@forks))
-  multiple(@fixed.modulus.value(), @period(), product)
-  @fixed.compare_members(x, y)
-  multiple(product, @period(), @fixed.modulus.value())
-  transitive(product, @period(), x - y)
   prove every i, fork in @forks {
     fork.has(x) == fork.has(y) and divides(fork.modulus.value(), x - y)
   } by {
