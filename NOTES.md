@@ -9,7 +9,7 @@ README.md explains a set's pieces and their "or".
 5. A huge solution set costs no more to find, count or test than its description does. That's the count below the combined modulus, and not a range count.
 6. Asking by size never skips a solution. Next, Previous and Place give me the true one. A range walk gives me every solution in my range and nothing else, strictly ascending, and the range count says how many that is.
 7. When I ask by size, I get an exact answer or a refusal, unless long moduli in the "or" pieces use up my memory, which stops my program. I'm refused only for a set with more than 2^40 solutions in a smallest period, or for a negative place.
-8. When I ask by size, a long piece with no "or" costs me only its digits, even at the limit, and a walk's steps may be slower to save that memory. There's one allowance, which keeps walks fast: if the "or" pieces have over 1,024 bits together, that piece may add up to about 135 MB when there's an even number of them, and about 200 MB when there's an odd number.
+8. When I ask by size, a long piece with no "or" costs me only its digits, even at the limit, and a walk's steps may be slower to save that memory. Today's allowance keeps some walks fast: if the "or" pieces have over 1,024 bits together, that piece may add up to about 135 MB when there's an even number of them, and about 200 MB when there's an odd number.
 9. A set that I reduce by m has an integer exactly when some solution of the old set leaves the same remainder by m. Its combined modulus is m, and rules 2 and 5 to 8 hold for it too. Reducing is refused only when m is below 1.
 
 ## Other rules
